@@ -1,0 +1,110 @@
+test "a coordinate may be typed with signs or with spaces" {
+  text =
+    each("50°21.5'N", "50 21.5 N", "50° 21.500′ N", "50º21.5’n", "  050   21.5N ", "50 ° 21.5 ' N")
+  expect parse_latitude(text) == 50_358_333
+}
+
+test "south and west are negative" {
+  expect parse_latitude("33 51 S") == -33_850_000
+  expect parse_latitude("0 30 S") == -500_000
+  expect parse_longitude("004°09.0'W") == -4_150_000
+  expect parse_longitude("151 12.6 E") == 151_210_000
+}
+
+test "the poles and the antimeridian are in range, and nothing past them is" {
+  expect parse_latitude("90 00.000 S") == -90_000_000
+  expect parse_longitude("180 0 E") == 180_000_000
+  expect parse_latitude(each("90 01 N", "90 00.1 N", "90 00.00000001 S")) fails :minutes
+  expect parse_longitude("180 00.001 W") fails :minutes
+  expect parse_latitude("91 00 N") fails :degrees
+  expect parse_longitude("181 00 E") fails :degrees
+}
+
+test "minutes are rounded to the nearest microdegree, however many decimals they have" {
+  expect parse_latitude("0 0.0000299999999999999999999999 N") == 0
+  expect parse_latitude("0 0.00003 N") == 1
+  expect parse_latitude("89 59.99999999 N") == 90_000_000
+}
+
+test "bad degrees are named" {
+  text = each(
+    "",
+    "north",
+    "-50 21.5 N",
+    "+50 21.5 N",
+    "50.5 N",
+    "5O 21.5 N",
+    "°21.5'N",
+    "N 50 21.5",
+    "5 0°21.5'N",
+    "99999999999999999999 0 N",
+    "91 60 X",
+  )
+  expect parse_latitude(text) fails :degrees
+}
+
+test "bad minutes are named" {
+  text = each(
+    "50 60 N",
+    "50 60.0 N",
+    "50",
+    "50 N",
+    "50°N",
+    "50 -1 N",
+    "50 21. N",
+    "50 .5 N",
+    "50 21,5 N",
+    "50 21.5.5 N",
+    "50 2O N",
+    "50 1e1 N",
+    "50 21 30 N",
+    `50°21'30"N`,
+    "50 21 .5 N",
+    "50 60 X",
+  )
+  expect parse_latitude(text) fails :minutes
+}
+
+test "a bad hemisphere is named" {
+  expect parse_latitude(
+    each("50 21.5", "50°21.5'", "50 21.5 E", "50 21.5 NS", "50 21.5 North")
+  ) fails :hemisphere
+  expect parse_longitude(each("4 09 N", "4 09 Ø")) fails :hemisphere
+}
+
+type Degrees = Int where 0 <= it <= 200
+type Thousandths = Int where 0 <= it <= 70_000
+
+test "whole texts are accepted just when they're in range" (
+  degrees: Degrees,
+  thousandths: Thousandths,
+  has_signs: Bool,
+) {
+  minutes = "{thousandths / 1000}.{(thousandths % 1000).zero_pad(3)}"
+  text = if has_signs { "{degrees}°{minutes}'W" } else { "{degrees} {minutes} W" }
+  exact = F64(degrees) + F64(thousandths) / 60_000.0
+  if degrees > 180 {
+    expect parse_longitude(text) fails :degrees
+  } else if thousandths >= 60_000 or exact > 180.0 {
+    expect parse_longitude(text) fails :minutes
+  } else {
+    expect (F64(parse_longitude(text)) + exact * 1e6).abs() <= 0.5
+  }
+}
+
+type Piece = Int where 0 <= it < 12
+
+test "splitting never loses, adds or reorders a digit of a text that's accepted" (
+  picks: List<Piece>,
+) {
+  pieces = ["0", "5", "9", " ", "°", "º", "'", "′", ".", "N", "-", "Ø"]
+  text = "1{picks.first_items(5).map(pick => Text(pieces[pick])).join("")} 2N"
+  _ = parse_latitude(text) catch _ { return }
+  fields = split(text)
+  decimals = if text.contains(".") { fields.decimals } else { "" }
+  expect text.bytes.filter(c => c.is_digit()) == concat([fields.degrees, fields.minutes, decimals])
+}
+
+test "no text panics" (text: Str, axis: Axis) {
+  _ = parse(text, axis) catch _ { return }
+}
