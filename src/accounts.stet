@@ -1,13 +1,24 @@
 // Sailors' accounts, and the sessions that keep their devices signed in.
+import error
 import json { Json }
-import server/account
+import server/account { Password }
 import server/auth
-import server/http { Anyone, NoLimit, Request, Response }
-import server/members
+import server/db
+import server/http { Anyone, NoLimit, Request, Response, SignedIn }
+import server/members { SessionInfo }
 import server/members_sql
+import server/rules
 import server/verbs { Verbs }
 
-const accounts = members_sql.Accounts {}
+const accounts = members_sql.Accounts {
+  options: members.Options {
+    // A tablet may be out of reach of the server for a whole ocean crossing.
+    idle_timeout: 24h * 90,
+    lifetime: 24h * 365,
+    max_sessions_per_member: 100,
+    record_devices: true,
+  },
+}
 
 pub fn identify_caller(request: http.SignInRequest) -> auth.SignIn<Text> {
   members_sql.identify_caller(request, accounts)
@@ -15,19 +26,50 @@ pub fn identify_caller(request: http.SignInRequest) -> auth.SignIn<Text> {
 
 pub fn add_routes(edit router: http.Router<Text>) {
   // The library limits the rate of these itself.
-  router.with(members.slow, group => { group.write("POST /accounts", sign_up) })
+  router.with(members.slow, group => {
+    group.write("POST /accounts", sign_up)
+    group.write("POST /sessions", sign_in)
+  })
+
+  router.read("GET /sessions", list_sessions)
+  router.write("DELETE /sessions/current", sign_out)
+  router.write("DELETE /sessions/:id", sign_out_remotely)
 }
 
-fn sign_up(_: Anyone<NoLimit>, request: Request, login: Credentials) -> Response {
-  members.sign_up_and_log_in(
-    request,
-    members.Login(login.name, login.password),
-    accounts,
-    (_, sailor) => {
-      http.json(201, json.encode(Sailor { id: sailor.id, name: sailor.name }))
-    },
-  )
-}
-
-data Credentials is Json { name: Text, password: account.Password }
+data Credentials is Json { name: Text, password: Password }
 data Sailor is Json { id: Text, name: Text }
+
+// The library adds the session's token to this reply.
+fn welcome(sailor: members.Member) -> Response {
+  http.json(201, json.encode(Sailor { id: sailor.id, name: sailor.name }))
+}
+
+fn sign_up(_: Anyone<NoLimit>, request: Request, given: Credentials) -> Response {
+  login = members.Login(given.name, given.password)
+  members.sign_up_and_log_in(request, login, accounts, (_, sailor) => welcome(sailor.to_member()))
+}
+
+fn sign_in(_: Anyone<NoLimit>, request: Request, given: Credentials) -> Response {
+  login = members.Login(given.name, given.password)
+  members.log_in(request, login, accounts, (_, sailor) => welcome(sailor))
+}
+
+data Sessions is Json { items: List<SessionInfo> }
+
+fn list_sessions(sailor: SignedIn<Text>, request: Request) -> Sessions {
+  Sessions { items: members_sql.list_sessions(request, rules.caller(sailor), accounts) }
+}
+
+fn sign_out(sailor: SignedIn<Text>, request: Request) -> Response {
+  members.log_out(request, sailor, accounts)
+}
+
+fn sign_out_remotely(sailor: SignedIn<Text>, request: Request, id: Str) {
+  // The library ignores an id that it doesn't know. A sailor who mistyped one would then believe
+  // that the tablet was signed out.
+  if not list_sessions(sailor, request).items.any(session => session.id == id) {
+    fail error.not_found()
+  }
+
+  db.transaction(tx => members.end_session(edit tx, sailor.id, id, accounts))
+}
