@@ -2,9 +2,21 @@
 // 50 21.5 N on a keyboard that has no degree sign.
 import ./position { Latitude, Longitude, degree }
 
-pub table Axis | max_degrees: Int | positive: Str | negative: Str {
-  latitude     | 90               | "N"           | "S"
-  longitude    | 180              | "E"           | "W"
+pub table Axis | max_degrees: Int | degree_digits: Int | positive: Str | negative: Str {
+  latitude     | 90               | 2                  | "N"           | "S"
+  longitude    | 180              | 3                  | "E"           | "W"
+}
+
+pub fn format_latitude(latitude: Latitude) -> Text { format(latitude, :latitude) }
+pub fn format_longitude(longitude: Longitude) -> Text { format(longitude, :longitude) }
+
+// A microdegree is 0.00006', so minutes that were typed with up to four decimals come back as they
+// were typed. The last microdegree of a degree is 59.99994', which doesn't round up to 60.
+fn format(angle: Longitude, axis: Axis) -> Text {
+  degrees = (angle.abs() / degree).zero_pad(axis.degree_digits)
+  ten_thousandths = (angle.abs() % degree * 6 + 5) / 10
+  minutes = "{(ten_thousandths / 10_000).zero_pad(2)}.{(ten_thousandths % 10_000).zero_pad(4)}"
+  "{degrees}°{minutes}'{if angle < 0 { axis.negative } else { axis.positive }}"
 }
 
 // The first field that's wrong.

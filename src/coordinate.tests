@@ -108,3 +108,26 @@ test "splitting never loses, adds or reorders a digit of a text that's accepted"
 test "no text panics" (text: Str, axis: Axis) {
   _ = parse(text, axis) catch _ { return }
 }
+
+test "a coordinate is written as on a chart" {
+  expect format_latitude(50_358_333) == "50°21.5000'N"
+  expect format_latitude(-500_000) == "00°30.0000'S"
+  expect format_latitude(89_999_999) == "89°59.9999'N"
+  expect format_longitude(-4_150_000) == "004°09.0000'W"
+  expect format_longitude(0) == "000°00.0000'E"
+}
+
+test "what's written reads back to within a microdegree" (
+  latitude: Latitude,
+  longitude: Longitude,
+) {
+  expect (parse_latitude(format_latitude(latitude)) - latitude).abs() <= 1
+  expect (parse_longitude(format_longitude(longitude)) - longitude).abs() <= 1
+}
+
+type Minutes = Decimal(4) where 0 <= it < 60
+
+test "minutes with four decimals come back as they were typed" (minutes: Minutes) {
+  text = "179°{minutes.text().pad_start(7, '0')}'W"
+  expect format_longitude(parse_longitude(text)) == text
+}
