@@ -14,5 +14,18 @@ pub Migrations is db.Schema {
     idempotency_sql.create_table,
     session_sql.create_table,
     members_sql.create_table,
+    // Coordinates are in microdegrees.
+    db.step(
+      "create_waypoint",
+      """
+        create table waypoint (
+          id bigserial primary key,
+          sailor_id text not null references st_member on delete cascade,
+          name text not null,
+          latitude integer not null check (latitude between -90000000 and 90000000),
+          longitude integer not null check (longitude between -180000000 and 180000000),
+          unique (sailor_id, id))
+        """,
+    ),
   ]
 }

@@ -14,9 +14,11 @@ import server/session
 import server/session_sql
 import ./accounts
 import ./database
+import ./waypoints
 
 fn add_routes(edit router: http.Router<Text>) {
   accounts.add_routes(edit router)
+  waypoints.add_routes(edit router)
   router.health("/healthz", () => true)
 }
 

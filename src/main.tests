@@ -2,6 +2,7 @@
 import json
 import keys { FakeKeys }
 import tasks
+import server/access_test { Customer }
 import server/db { Schema }
 import server/scenarios { Reply, TestClient, anonymous, as_user, day, kill, start, wait }
 import server/test_db
@@ -50,9 +51,11 @@ fn sign_in_on_tablet(name: Str) -> TestClient {
 }
 
 fn session_id(device: TestClient) -> Text {
-  sessions = json.parse(device.get("/sessions").body)
-  for session in sessions.at("items").items() {
-    if session.at("is_current").bool() { return session.at("id").text() }
+  sessions = device.get("/sessions")
+  for at in 0..sessions.int_at("items.size") {
+    if sessions.json_at("items.{at}.is_current") == "true" {
+      return sessions.text_at("items.{at}.id")
+    }
   }
 
   panic("a device that's signed in has a session")
@@ -125,4 +128,115 @@ test "a tablet stays signed in for a year, unless it's unused for 90 days" {
     restart_after(2)
     expect tablet.get("/sessions").status() == 401
   })
+}
+
+// ## Waypoints
+
+fn entry(name: Str, latitude: Str = "50 21.5 N", longitude: Str = "4 09 W") -> Text {
+  json.object().put("name", name).put("latitude", latitude).put("longitude", longitude).finish()
+}
+
+fn add_waypoint(
+  sailor: TestClient,
+  name: Str,
+  latitude: Str = "50 21.5 N",
+  longitude: Str = "4 09 W",
+) -> Int {
+  sailor.post("/waypoints", entry(name, latitude, longitude)).int_at("id")
+}
+
+test "a waypoint is saved, outlasts a restart, and can be moved and deleted" {
+  with_server(() => {
+    ann = sign_up("ann")
+    id = add_waypoint(ann, "Plymouth")
+    restart_after(0)
+    expect ann.get("/waypoints/{id}").body
+      == `{"id":1,"name":"Plymouth","latitude":"50°21.5000'N","longitude":"004°09.0000'W"}`
+
+    expect ann.put("/waypoints/{id}", entry("Sydney", "33°51'S", "151°12.6'E")).status() == 200
+    expect ann.get("/waypoints").json_at("items")
+      == `[{"id":1,"name":"Sydney","latitude":"33°51.0000'S","longitude":"151°12.6000'E"}]`
+
+    expect ann.delete("/waypoints/{id}").status() == 204
+    expect ann.get("/waypoints/{id}").status() == 404
+    expect ann.put("/waypoints/{id}", entry("Plymouth")).status() == 404
+  })
+}
+
+test "a mistyped position is refused by its field, and nothing is saved" {
+  with_server(() => {
+    ann = sign_up("ann")
+    id = add_waypoint(ann, "Plymouth")
+    before = ann.get("/waypoints").body
+    for (latitude, longitude, field, code) in [
+      ("91 00 N", "4 09 W", "latitude", "bad_degrees"),
+      ("50 60 N", "4 09 W", "latitude", "bad_minutes"),
+      ("4 09 W", "50 21.5 N", "latitude", "bad_hemisphere"),
+      ("50 21.5 N", "181 00 W", "longitude", "bad_degrees"),
+      ("50 21.5 N", "180 00.1 W", "longitude", "bad_minutes"),
+      ("50 21.5 N", "4 09", "longitude", "bad_hemisphere"),
+    ] {
+      body = entry("Typo", latitude, longitude)
+      for reply in [ann.post("/waypoints", body), ann.put("/waypoints/{id}", body)] {
+        expect (reply.status(), reply.text_at("field"), reply.text_at("code")) == (400, field, code)
+      }
+    }
+
+    for name in ["", " ", "x".repeat(101), "a\u{0}"] {
+      expect ann.post("/waypoints", entry(name)).status() == 400
+    }
+
+    expect ann.get("/waypoints").body == before
+  })
+}
+
+test "waypoints are listed a page at a time, oldest first" {
+  with_server(() => {
+    ann = sign_up("ann")
+    for name in ["C", "B", "A"] { _ = add_waypoint(ann, name) }
+    first = ann.get("/waypoints?limit=2")
+    expect first.int_at("items.size") == 2
+    expect ann.get("/waypoints?after={first.text_at("next")}").text_at("items.0.name") == "A"
+  })
+}
+
+test "a retry doesn't save a waypoint twice, even if a reply is lost" {
+  with_server(() => {
+    ann = sign_up("ann").with_header("idempotency-key", "k")
+    _ = simulate(only: [:lost_reply], () => ann.post("/waypoints", entry("Plymouth")))
+    expect ann.post("/waypoints", entry("Plymouth")).status() == 201
+    expect ann.get("/waypoints").int_at("items.size") == 1
+  })
+}
+
+test "a tablet that's been signed out can't read or change a waypoint" {
+  with_server(() => {
+    (phone, tablet) = (sign_up("ann"), sign_in_on_tablet("ann"))
+    id = add_waypoint(tablet, "Plymouth")
+    expect phone.delete("/sessions/{session_id(tablet)}").status() == 204
+    expect tablet.get("/waypoints/{id}").status() == 401
+    expect tablet.delete("/waypoints/{id}").status() == 401
+    expect phone.get("/waypoints/{id}").status() == 200
+  })
+}
+
+// ## Access
+
+fn set_up_sailor(name: Str) -> Customer {
+  (phone, tablet, old_tablet) = (sign_up(name), sign_in_on_tablet(name), sign_in_on_tablet(name))
+  _ = phone.delete("/sessions/{session_id(sign_in_on_tablet(name))}")
+  for port in ["home", "away"] { _ = add_waypoint(phone, "{name}'s {port}") }
+  _ = phone.put("/waypoints/{add_waypoint(phone, name)}", entry("{name}'s anchorage"))
+  _ = phone.get("/waypoints?after={phone.get("/waypoints?limit=1").text_at("next")}")
+  Customer {
+    people: [phone, tablet],
+    leavers: [(old_tablet, phone.new_request("DELETE", "/sessions/{session_id(old_tablet)}", ""))],
+  }
+}
+
+// This finds each route by itself, including any that's added later. It fails if one sailor can see
+// or change another's data, or if a tablet can once it's been signed out.
+test "each route keeps sailors apart" {
+  set_time_limit(5m)
+  access_test.run(with_server, set_up_sailor)
 }

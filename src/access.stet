@@ -1,0 +1,24 @@
+// Which rows a sailor may reach. A statement takes each table from one of these functions, and the
+// library adds the owner's condition, so a handler can't forget it.
+import sql
+import server/http { SignedIn }
+import server/row_ids
+import server/tables
+
+pub type Waypoints {}
+
+Waypoints is tables.OfMember {
+  name = "waypoint"
+  member_column = "sailor_id"
+}
+
+// A change that replies with a row's text needs its Id, so that the reply isn't repeated after the
+// row has been deleted.
+pub Waypoints is row_ids.Table {
+  Key = Int
+  fn column() -> row_ids.Column { Waypoints.whole().ids_in("id") }
+}
+
+pub fn waypoints(sailor: SignedIn<Text>) -> sql.Writable<Waypoints> {
+  Waypoints.writable(sailor.owner())
+}

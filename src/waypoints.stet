@@ -1,0 +1,113 @@
+// A sailor's saved waypoints.
+import error
+import json { Json }
+import sql { Row }
+import unicode
+import server/db { Page, Tx }
+import server/http { Created, SignedIn }
+import server/owned
+import server/row
+import server/row_ids { Id }
+import server/verbs { Verbs }
+import ./access { Waypoints }
+import ./coordinate { Axis, Fault }
+import ./position { Latitude, Longitude, Position }
+
+const max_per_sailor = 10_000
+
+pub fn add_routes(edit router: http.Router<Text>) {
+  router.read("GET /waypoints", list)
+  router.change("POST /waypoints", add)
+  router.read("GET /waypoints/:id", show)
+  router.change("PUT /waypoints/:id", update)
+  router.change("DELETE /waypoints/:id", remove)
+}
+
+pub type Name = Text
+  where it.char_count() <= 100 and not unicode.trim(it).is_empty(),
+    "must have 1 to 100 characters, and not be blank"
+
+// A waypoint as it's stored.
+pub data Saved { id: Id<Waypoints>, name: Text, latitude: Latitude, longitude: Longitude }
+pub Saved is Row
+
+pub fn Saved.position(self) -> Position { Position { latitude: @latitude, longitude: @longitude } }
+
+// A waypoint as a sailor reads it.
+pub data Waypoint { id: Id<Waypoints>, name: Text, latitude: Text, longitude: Text }
+pub Waypoint is Json
+
+pub fn Saved.view(self) -> Waypoint {
+  Waypoint {
+    id: @id,
+    name: @name,
+    latitude: coordinate.format_latitude(@latitude),
+    longitude: coordinate.format_longitude(@longitude),
+  }
+}
+
+// A waypoint as a sailor types it.
+data Entry is Json { name: Name, latitude: Text, longitude: Text }
+
+fn Entry.position(self) -> Position {
+  Position {
+    latitude: coordinate.parse_latitude(@latitude) catch fault { fail refusal(:latitude, fault) },
+    longitude: coordinate.parse_longitude(@longitude) catch fault {
+      fail refusal(:longitude, fault)
+    },
+  }
+}
+
+fn refusal(axis: Axis, fault: Fault) -> error.Error {
+  most = axis.max_degrees
+  reason = match fault {
+    :degrees =>
+      error.bad_request("the degrees must be a whole number from 0 to {most}", code: "bad_degrees")
+    :minutes => error.bad_request(
+      "the minutes must be a number below 60, such as 21.5, and 0 at {most} degrees",
+      code: "bad_minutes",
+    )
+    :hemisphere if axis is :latitude =>
+      error.bad_request("the hemisphere must be N or S", code: "bad_hemisphere")
+    :hemisphere => error.bad_request("the hemisphere must be E or W", code: "bad_hemisphere")
+  }
+
+  error.with_field(reason, axis.name)
+}
+
+fn list(sailor: SignedIn<Text>, paging: owned.Wanted<500>) -> Page<Waypoint> {
+  page = db.page<Saved>(access.waypoints(sailor), "id", paging.page())
+  Page { items: page.items.map(saved => saved.view()), next: page.next }
+}
+
+fn show(sailor: SignedIn<Text>, id: Id<Waypoints>) -> Waypoint {
+  error.found(db.find<Saved>(access.waypoints(sailor), id)).view()
+}
+
+fn add(sailor: SignedIn<Text>, edit tx: Tx, entry: Entry) -> Created<Waypoint> {
+  at = entry.position()
+  waypoints = access.waypoints(sailor)
+  if row.required(tx.one<Int>("select count(*) from {waypoints}")) >= max_per_sailor {
+    fail error.conflict("a sailor can have {max_per_sailor} waypoints", code: "too_many_waypoints")
+  }
+
+  saved = row.required(tx.execute_one<Saved>("""
+    insert into {waypoints} (name, latitude, longitude)
+    values ({entry.name}, {at.latitude}, {at.longitude}) returning *
+    """))
+  Created(saved.view())
+}
+
+fn update(sailor: SignedIn<Text>, edit tx: Tx, id: Id<Waypoints>, entry: Entry) -> Waypoint {
+  at = entry.position()
+  saved = error.found(tx.execute_one<Saved>("""
+    update {access.waypoints(sailor)}
+    set name = {entry.name}, latitude = {at.latitude}, longitude = {at.longitude}
+    where id = {id} returning *
+    """))
+  saved.view()
+}
+
+fn remove(sailor: SignedIn<Text>, edit tx: Tx, id: Id<Waypoints>) {
+  tx.must_change("delete from {access.waypoints(sailor)} where id = {id}")
+}
