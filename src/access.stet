@@ -22,3 +22,27 @@ pub Waypoints is row_ids.Table {
 pub fn waypoints(sailor: SignedIn<Text>) -> sql.Writable<Waypoints> {
   Waypoints.writable(sailor.owner())
 }
+
+pub type Routes {}
+
+Routes is tables.OfMember {
+  name = "route"
+  member_column = "sailor_id"
+}
+
+pub Routes is row_ids.Table {
+  Key = Int
+  fn column() -> row_ids.Column { Routes.whole().ids_in("id") }
+}
+
+pub fn routes(sailor: SignedIn<Text>) -> sql.Writable<Routes> { Routes.writable(sailor.owner()) }
+
+// A stop is one waypoint's place in one route.
+pub type Stops {}
+
+Stops is tables.OfMember {
+  name = "stop"
+  member_column = "sailor_id"
+}
+
+pub fn stops(sailor: SignedIn<Text>) -> sql.Writable<Stops> { Stops.writable(sailor.owner()) }

@@ -27,5 +27,25 @@ pub Migrations is db.Schema {
           unique (sailor_id, id))
         """,
     ),
+    // With sailor_id in both foreign keys, a route can only stop at its own sailor's waypoints.
+    db.step(
+      "create_route",
+      """
+        create table route (
+          id bigserial primary key,
+          sailor_id text not null references st_member on delete cascade,
+          name text not null,
+          unique (sailor_id, id));
+        create table stop (
+          sailor_id text not null,
+          route_id bigint not null,
+          number integer not null,
+          waypoint_id bigint not null,
+          primary key (sailor_id, route_id, number),
+          foreign key (sailor_id, route_id) references route (sailor_id, id) on delete cascade,
+          foreign key (sailor_id, waypoint_id) references waypoint (sailor_id, id));
+        create index stop_by_waypoint on stop (sailor_id, waypoint_id)
+        """,
+    ),
   ]
 }

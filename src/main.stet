@@ -14,11 +14,13 @@ import server/session
 import server/session_sql
 import ./accounts
 import ./database
+import ./routes
 import ./waypoints
 
 fn add_routes(edit router: http.Router<Text>) {
   accounts.add_routes(edit router)
   waypoints.add_routes(edit router)
+  routes.add_routes(edit router)
   router.health("/healthz", () => true)
 }
 

@@ -220,6 +220,131 @@ test "a tablet that's been signed out can't read or change a waypoint" {
   })
 }
 
+// ## Routes
+
+fn route(name: Str, waypoint_ids: [Int]) -> Text {
+  json.object().put("name", name).put("waypoint_ids", waypoint_ids).finish()
+}
+
+fn add_route(sailor: TestClient, name: Str, waypoint_ids: [Int]) -> Int {
+  sailor.post("/routes", route(name, waypoint_ids)).int_at("id")
+}
+
+fn stops(plan: Reply) -> List<Int> {
+  List.filled_by(plan.int_at("waypoints.size"), at => plan.int_at("waypoints.{at}.id"))
+}
+
+test "a route has a leg from each waypoint to the next" {
+  with_server(() => {
+    ann = sign_up("ann")
+    cherbourg = add_waypoint(ann, "Cherbourg", "49 40 N", "1 37 W")
+    plymouth = add_waypoint(ann, "Plymouth")
+    plan = ann.post("/routes", route("There and back", [plymouth, cherbourg, cherbourg, plymouth]))
+    expect plan.status() == 201 and stops(plan) == [plymouth, cherbourg, cherbourg, plymouth]
+    expect plan.json_at("legs.0")
+      == `{"from_id":2,"to_id":1,"true_course":112.96,"distance_nm":106.481}`
+    expect plan.json_at("legs.1")
+      == `{"from_id":1,"to_id":1,"true_course":null,"distance_nm":0.000}`
+    expect plan.json_at("legs.2")
+      == `{"from_id":1,"to_id":2,"true_course":292.96,"distance_nm":106.481}`
+    expect plan.int_at("legs.size") == 3 and plan.json_at("distance_nm") == "212.962"
+
+    restart_after(0)
+    expect ann.get("/routes/{plan.int_at("id")}").body == plan.body
+    expect ann.get("/routes").json_at("items") == `[{"id":1,"name":"There and back"}]`
+  })
+}
+
+test "moving a waypoint changes its legs, here to the short way across the antimeridian" {
+  with_server(() => {
+    ann = sign_up("ann")
+    (from, to) = (add_waypoint(ann, "A", "0 0 N", "179 30 E"), add_waypoint(ann, "B"))
+    id = add_route(ann, "Pacific", [from, to])
+    _ = ann.put("/waypoints/{to}", entry("B", "0 0 N", "179 30 W"))
+    plan = ann.get("/routes/{id}")
+    expect (plan.json_at("legs.0.true_course"), plan.json_at("distance_nm")) == ("90.00", "60.108")
+  })
+}
+
+test "a route can begin empty, and be reordered, renamed and deleted" {
+  with_server(() => {
+    ann = sign_up("ann")
+    (a, b, id) = (add_waypoint(ann, "A"), add_waypoint(ann, "B"), add_route(ann, "Draft", []))
+    orders: List<List<Int>> = [[a], [a, b, a], [b, a], []]
+    for order in orders {
+      expect ann.put("/routes/{id}", route("Final", order)).text_at("name") == "Final"
+      expect stops(ann.get("/routes/{id}")) == order
+    }
+
+    expect ann.delete("/routes/{id}").status() == 204
+    expect ann.get("/routes/{id}").status() == 404
+    expect ann.put("/routes/{id}", route("Final", [a])).status() == 404
+  })
+}
+
+test "another sailor's waypoint is refused as an unknown one is, and the route stays as it was" {
+  with_server(() => {
+    (ann, bo) = (sign_up("ann"), sign_up("bo"))
+    (own, other) = (add_waypoint(ann, "A"), add_waypoint(bo, "B"))
+    id = add_route(ann, "Home", [own])
+    before = ann.get("/routes/{id}").body
+    for unknown in [other, 999, Int.max_value()] {
+      body = route("Away", [own, unknown])
+      for reply in [ann.post("/routes", body), ann.put("/routes/{id}", body)] {
+        expect (reply.status(), reply.text_at("field")) == (400, "waypoint_ids[1]")
+      }
+    }
+
+    expect ann.get("/routes/{id}").body == before and ann.get("/routes").int_at("items.size") == 1
+  })
+}
+
+test "a waypoint can't be deleted while a route uses it" {
+  with_server(() => {
+    ann = sign_up("ann")
+    waypoint = add_waypoint(ann, "A")
+    id = add_route(ann, "Home", [waypoint])
+    expect ann.delete("/waypoints/{waypoint}").text_at("code") == "in_use"
+    expect ann.delete("/routes/{id}").status() == 204
+    expect ann.delete("/waypoints/{waypoint}").status() == 204
+  })
+}
+
+test "if a waypoint is deleted just as it's put in a route, only one of the two happens" {
+  with_server(() => {
+    ann = sign_up("ann")
+    waypoint = add_waypoint(ann, "A")
+    statuses = simulate(only: [], () => tasks.map_index(2, i => {
+      if i == 0 {
+        ann.post("/routes", route("Home", [waypoint])).status()
+      } else {
+        ann.delete("/waypoints/{waypoint}").status()
+      }
+    }))
+
+    expect statuses == [201, 409] or statuses == [400, 204]
+  })
+}
+
+test "when two devices reorder a route at once, it has one's order and not a mixture" {
+  with_server(() => {
+    devices = [sign_up("ann"), sign_in_on_tablet("ann")]
+    (a, b) = (add_waypoint(devices[0], "A"), add_waypoint(devices[0], "B"))
+    id = add_route(devices[0], "Draft", [a])
+    orders: List<List<Int>> = [[a, b, a], [b, a]]
+    statuses = simulate(
+      only: [],
+      () => tasks.map_index(
+        2,
+        i => devices[i].put("/routes/{id}", route("{i}", orders[i])).status(),
+      ),
+    )
+    plan = devices[0].get("/routes/{id}")
+    expect statuses == [200, 200]
+    expect stops(plan) == orders[if plan.text_at("name") == "0" { 0 } else { 1 }]
+  })
+}
+
 // ## Access
 
 fn set_up_sailor(name: Str) -> Customer {
@@ -228,6 +353,10 @@ fn set_up_sailor(name: Str) -> Customer {
   for port in ["home", "away"] { _ = add_waypoint(phone, "{name}'s {port}") }
   _ = phone.put("/waypoints/{add_waypoint(phone, name)}", entry("{name}'s anchorage"))
   _ = phone.get("/waypoints?after={phone.get("/waypoints?limit=1").text_at("next")}")
+  ports = [add_waypoint(phone, "{name}'s start"), add_waypoint(phone, "{name}'s end", "49 40 N")]
+  _ = add_route(phone, "{name}'s cruise", ports)
+  _ = phone.put("/routes/{add_route(phone, name, [])}", route("{name}'s race", ports))
+  _ = phone.get("/routes?after={phone.get("/routes?limit=1").text_at("next")}")
   Customer {
     people: [phone, tablet],
     leavers: [(old_tablet, phone.new_request("DELETE", "/sessions/{session_id(old_tablet)}", ""))],

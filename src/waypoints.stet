@@ -109,5 +109,11 @@ fn update(sailor: SignedIn<Text>, edit tx: Tx, id: Id<Waypoints>, entry: Entry) 
 }
 
 fn remove(sailor: SignedIn<Text>, edit tx: Tx, id: Id<Waypoints>) {
+  // A foreign key refuses this too, but can't say why.
+  if tx.one<Int>("select route_id from {access.stops(sailor)} where waypoint_id = {id} limit 1")
+      is some(route_id) {
+    fail error.conflict("take the waypoint out of route {route_id} first", code: "in_use")
+  }
+
   tx.must_change("delete from {access.waypoints(sailor)} where id = {id}")
 }

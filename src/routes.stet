@@ -1,0 +1,128 @@
+// A sailor's routes, each a chain of their waypoints. Legs are worked out as a route is read, so
+// they follow a waypoint that has been moved.
+import error
+import json { Json }
+import sql { Row }
+import server/db { Page, Tx }
+import server/http { Created, SignedIn }
+import server/owned
+import server/row
+import server/row_ids { Id }
+import server/verbs { Verbs }
+import ./access { Routes }
+import ./legs { Course, NauticalMiles }
+import ./waypoints { Name, Saved, Waypoint }
+
+const max_per_sailor = 1_000
+const max_stops = 1_000
+
+pub fn add_routes(edit router: http.Router<Text>) {
+  router.read("GET /routes", list)
+  router.change("POST /routes", add)
+  router.query("GET /routes/:id", show)
+  router.change("PUT /routes/:id", update)
+  router.change("DELETE /routes/:id", remove)
+}
+
+// ## Reading
+
+data Route is Json, Row { id: Id<Routes>, name: Text }
+
+pub data Plan {
+  id: Id<Routes>,
+  name: Text,
+  waypoints: List<Waypoint>,
+  legs: List<PlannedLeg>,
+  distance_nm: NauticalMiles,
+}
+
+pub Plan is Json
+
+pub data PlannedLeg { from_id: Int, to_id: Int, true_course: Course?, distance_nm: NauticalMiles }
+pub PlannedLeg is Json { writes_null = true }
+
+fn list(sailor: SignedIn<Text>, paging: owned.Wanted<500>) -> Page<Route> {
+  db.page<Route>(access.routes(sailor), "id", paging.page())
+}
+
+fn show(sailor: SignedIn<Text>, edit tx: Tx, id: Id<Routes>) -> Plan {
+  route = error.found(tx.find<Route>(access.routes(sailor), id))
+  stops = tx.all<Saved>("""
+    select waypoint.id, waypoint.name, waypoint.latitude, waypoint.longitude
+    from {access.stops(sailor)} join {access.waypoints(sailor)} on waypoint.id = stop.waypoint_id
+    where stop.route_id = {id} order by stop.number
+    """)
+  plan_of(route, stops)
+}
+
+fn plan_of(route: Route, stops: [Saved]) -> Plan {
+  claim result.distance_nm >= 0
+  claim result.legs.size == max(stops.size - 1, 0)
+  claim every at, leg in result.legs {
+    leg.distance_nm >= 0
+      and if stops[at].position() == stops[at + 1].position() { leg.distance_nm == 0 }
+  }
+
+  sailed = legs.along(stops.map(stop => stop.position()))
+  Plan {
+    id: route.id,
+    name: route.name,
+    waypoints: stops.map(stop => stop.view()),
+    legs: List.filled_by(sailed.size, at => PlannedLeg {
+      from_id: stops[at].id.value,
+      to_id: stops[at + 1].id.value,
+      true_course: sailed[at].course,
+      distance_nm: sailed[at].distance,
+    }),
+    distance_nm: legs.total(sailed),
+  }
+}
+
+// ## Writing
+
+type WaypointIds = List<Int> where it.size <= max_stops
+data Entry is Json { name: Name, waypoint_ids: WaypointIds }
+
+fn add(sailor: SignedIn<Text>, edit tx: Tx, entry: Entry) -> Created<Plan> {
+  routes = access.routes(sailor)
+  if row.required(tx.one<Int>("select count(*) from {routes}")) >= max_per_sailor {
+    fail error.conflict("a sailor can have {max_per_sailor} routes", code: "too_many_routes")
+  }
+
+  id = row.required(
+    tx.execute_one<Id<Routes>>("insert into {routes} (name) values ({entry.name}) returning id")
+  )
+  add_stops(sailor, edit tx, id, entry.waypoint_ids)
+  Created(show(sailor, edit tx, id))
+}
+
+fn update(sailor: SignedIn<Text>, edit tx: Tx, id: Id<Routes>, entry: Entry) -> Plan {
+  tx.must_change("update {access.routes(sailor)} set name = {entry.name} where id = {id}")
+  tx.execute("delete from {access.stops(sailor)} where route_id = {id}")
+  add_stops(sailor, edit tx, id, entry.waypoint_ids)
+  show(sailor, edit tx, id)
+}
+
+data Stop is Row { route_id: Id<Routes>, number: Int, waypoint_id: Int }
+
+fn add_stops(sailor: SignedIn<Text>, edit tx: Tx, route_id: Id<Routes>, waypoint_ids: [Int]) {
+  own = Set.of(
+    tx.all<Int>("select id from {access.waypoints(sailor)} where id = any({waypoint_ids})")
+  )
+  if waypoint_ids.find_where(id => not own.has(id)) is some(at) {
+    unknown = error.bad_request("isn't one of your waypoints", code: "unknown_waypoint")
+    fail error.with_field(unknown, "waypoint_ids[{at}]")
+  }
+
+  stops = List.filled_by(waypoint_ids.size, at => Stop {
+    route_id,
+    number: at + 1,
+    waypoint_id: waypoint_ids[at],
+  })
+
+  _ = tx.insert_all(access.stops(sailor), stops)
+}
+
+fn remove(sailor: SignedIn<Text>, edit tx: Tx, id: Id<Routes>) {
+  tx.must_change("delete from {access.routes(sailor)} where id = {id}")
+}
