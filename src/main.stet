@@ -15,12 +15,14 @@ import server/session_sql
 import ./accounts
 import ./database
 import ./routes
+import ./sheet
 import ./waypoints
 
 fn add_routes(edit router: http.Router<Text>) {
   accounts.add_routes(edit router)
   waypoints.add_routes(edit router)
   routes.add_routes(edit router)
+  sheet.add_routes(edit router)
   router.health("/healthz", () => true)
 }
 

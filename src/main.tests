@@ -1,4 +1,5 @@
 // These tests run the real server beside an empty database, on a simulated network and clock.
+import csv
 import json
 import keys { FakeKeys }
 import tasks
@@ -342,6 +343,47 @@ test "when two devices reorder a route at once, it has one's order and not a mix
     plan = devices[0].get("/routes/{id}")
     expect statuses == [200, 200]
     expect stops(plan) == orders[if plan.text_at("name") == "0" { 0 } else { 1 }]
+  })
+}
+
+// ## Spreadsheets
+
+// Returns each row's cells, with a | between them.
+fn sheet_rows(download: Reply) -> List<Text> {
+  csv.rows(download.body.trim_prefix("\u{feff}"), ',').map(cells => cells.join("|"))
+}
+
+test "a spreadsheet has a row for each leg, with the distance so far" {
+  with_server(() => {
+    ann = sign_up("ann")
+    plymouth = add_waypoint(ann, "Plymouth")
+    cherbourg = add_waypoint(ann, "Cherbourg", "49 40 N", "1 37 W")
+    id = add_route(ann, "Channel", [plymouth, cherbourg, cherbourg, plymouth])
+    download = ann.get("/routes/{id}/legs.csv")
+    expect download.header("content-type") == "text/csv; charset=utf-8"
+    expect download.header("content-disposition").starts_with(`attachment; filename="Channel.csv"`)
+    expect download.body.starts_with("\u{feff}")
+    expect sheet_rows(download) == [
+      "Leg|From|From latitude|From longitude|To|To latitude|To longitude|True course (°)|Distance (NM)|Total (NM)",
+      "1|Plymouth|50°21.5000'N|004°09.0000'W|Cherbourg|49°40.0000'N|001°37.0000'W|112.96|106.481|106.481",
+      "2|Cherbourg|49°40.0000'N|001°37.0000'W|Cherbourg|49°40.0000'N|001°37.0000'W||0.000|106.481",
+      "3|Cherbourg|49°40.0000'N|001°37.0000'W|Plymouth|50°21.5000'N|004°09.0000'W|292.96|106.481|212.962",
+    ]
+
+    expect sheet_rows(ann.get("/routes/{add_route(ann, "Draft", [])}/legs.csv")).size == 1
+    expect sign_up("bo").get("/routes/{id}/legs.csv").status() == 404
+  })
+}
+
+test "an odd name can't run as a formula, shift the columns or break the file's name" {
+  with_server(() => {
+    ann = sign_up("ann")
+    ports = [add_waypoint(ann, "=1+1"), add_waypoint(ann, "Île \"A\",\nnord")]
+    download = ann.get("/routes/{add_route(ann, "../Å \"b\"\r\nx: y", ports)}/legs.csv")
+    expect sheet_rows(download)[1]
+      == "1|'=1+1|50°21.5000'N|004°09.0000'W|Île \"A\",\nnord|50°21.5000'N|004°09.0000'W||0.000|0.000"
+    expect download.header("content-disposition")
+      == `attachment; filename="..__ _b___x_ y.csv"; filename*=UTF-8''.._%C3%85%20%22b%22__x%3A%20y.csv`
   })
 }
 

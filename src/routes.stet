@@ -45,7 +45,7 @@ fn list(sailor: SignedIn<Text>, paging: owned.Wanted<500>) -> Page<Route> {
   db.page<Route>(access.routes(sailor), "id", paging.page())
 }
 
-fn show(sailor: SignedIn<Text>, edit tx: Tx, id: Id<Routes>) -> Plan {
+pub fn show(sailor: SignedIn<Text>, edit tx: Tx, id: Id<Routes>) -> Plan {
   route = error.found(tx.find<Route>(access.routes(sailor), id))
   stops = tx.all<Saved>("""
     select waypoint.id, waypoint.name, waypoint.latitude, waypoint.longitude
