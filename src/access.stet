@@ -2,8 +2,24 @@
 // library adds the owner's condition, so a handler can't forget it.
 import sql
 import server/http { SignedIn }
+import server/rate
 import server/row_ids
 import server/tables
+import server/verbs
+
+// The caller of a route that changes waypoints or routes. A change's reply is kept for retries, so
+// without a limit on changes one sailor could fill the database and stay within every quota.
+pub check Editor { pub readonly sailor: SignedIn<Text> }
+
+const changes = rate.Rate { name: "changes", n: 1_000, per: 1h, burst: 2_000 }
+
+pub Editor is verbs.Caller<Text> {
+  checks = []
+  fn enter(by: SignedIn<Text>, _: http.Request) { rate.enforce(changes, by.id) }
+  fn admit(take by: SignedIn<Text>, _: (), edit _tx: verbs.NoDatabase) -> Editor {
+    Editor { sailor: by }
+  }
+}
 
 pub type Waypoints {}
 

@@ -2,6 +2,7 @@
 import csv
 import json
 import keys { FakeKeys }
+import sql
 import tasks
 import server/access_test { Customer }
 import server/db { Schema }
@@ -384,6 +385,60 @@ test "an odd name can't run as a formula, shift the columns or break the file's 
       == "1|'=1+1|50°21.5000'N|004°09.0000'W|Île \"A\",\nnord|50°21.5000'N|004°09.0000'W||0.000|0.000"
     expect download.header("content-disposition")
       == `attachment; filename="..__ _b___x_ y.csv"; filename*=UTF-8''.._%C3%85%20%22b%22__x%3A%20y.csv`
+  })
+}
+
+// ## Limits
+
+// Sends a statement straight to the database, as another program might.
+fn send(statement: sql.Statement) -> Int {
+  with db.Pool = db.new_pool(), db.Db = test_db.of_scene() { db.execute(statement) }
+}
+
+test "when two devices race for a sailor's last waypoint or route, only one gets it" {
+  with_server(() => {
+    (devices, bo) = ([sign_up("ann"), sign_in_on_tablet("ann")], sign_up("bo"))
+    _ = send("""
+      insert into waypoint (sailor_id, name, latitude, longitude)
+      select id, 'A', 0, 0 from st_member, generate_series(1, 9999) where name = 'ann'
+      """)
+    _ = send("""
+      insert into route (sailor_id, name)
+      select id, 'A' from st_member, generate_series(1, 999) where name = 'ann'
+      """)
+    for (path, body) in [("/waypoints", entry("Last")), ("/routes", route("Last", []))] {
+      expect tasks.map_index(2, i => devices[i].post(path, body).status()).sorted() == [201, 409]
+      expect bo.post(path, body).status() == 201
+    }
+  })
+}
+
+test "a route can have 1,000 stops, and no more" {
+  with_server(() => {
+    ann = sign_up("ann")
+    waypoint = add_waypoint(ann, "A")
+    expect ann.post("/routes", route("Long", List.filled(1_000, waypoint))).int_at("legs.size")
+      == 999
+    expect ann.post("/routes", route("Long", List.filled(1_001, waypoint))).status() == 400
+  })
+}
+
+test "a sailor who makes thousands of changes at once has to wait, but can still read and sign out" {
+  set_time_limit(120s)
+  with_server(() => {
+    (ann, bo) = (sign_up("ann"), sign_up("bo"))
+    began = Clock.now()
+    var allowed = 0
+    while allowed < 3_000 and ann.delete("/routes/1").status() == 404 { allowed += 1 }
+
+    // The requests take time, and one more change is allowed every 3.6 s.
+    expect 2_000 <= allowed <= 2_000 + (Clock.now() - began).ms() / 3_600
+    expect ann.post("/waypoints", entry("A")).status() == 429
+    expect bo.post("/waypoints", entry("A")).status() == 201
+    expect ann.get("/routes").status() == 200
+    wait(4s)
+    expect ann.post("/waypoints", entry("A")).status() == 201
+    expect ann.delete("/sessions/current").status() == 204
   })
 }
 

@@ -9,7 +9,7 @@ import server/owned
 import server/row
 import server/row_ids { Id }
 import server/verbs { Verbs }
-import ./access { Routes }
+import ./access { Editor, Routes }
 import ./legs { Course, NauticalMiles }
 import ./waypoints { Name, Saved, Waypoint }
 
@@ -83,8 +83,8 @@ fn plan_of(route: Route, stops: [Saved]) -> Plan {
 type WaypointIds = List<Int> where it.size <= max_stops
 data Entry is Json { name: Name, waypoint_ids: WaypointIds }
 
-fn add(sailor: SignedIn<Text>, edit tx: Tx, entry: Entry) -> Created<Plan> {
-  routes = access.routes(sailor)
+fn add(editor: Editor, edit tx: Tx, entry: Entry) -> Created<Plan> {
+  routes = access.routes(editor.sailor)
   if row.required(tx.one<Int>("select count(*) from {routes}")) >= max_per_sailor {
     fail error.conflict("a sailor can have {max_per_sailor} routes", code: "too_many_routes")
   }
@@ -92,15 +92,15 @@ fn add(sailor: SignedIn<Text>, edit tx: Tx, entry: Entry) -> Created<Plan> {
   id = row.required(
     tx.execute_one<Id<Routes>>("insert into {routes} (name) values ({entry.name}) returning id")
   )
-  add_stops(sailor, edit tx, id, entry.waypoint_ids)
-  Created(show(sailor, edit tx, id))
+  add_stops(editor.sailor, edit tx, id, entry.waypoint_ids)
+  Created(show(editor.sailor, edit tx, id))
 }
 
-fn update(sailor: SignedIn<Text>, edit tx: Tx, id: Id<Routes>, entry: Entry) -> Plan {
-  tx.must_change("update {access.routes(sailor)} set name = {entry.name} where id = {id}")
-  tx.execute("delete from {access.stops(sailor)} where route_id = {id}")
-  add_stops(sailor, edit tx, id, entry.waypoint_ids)
-  show(sailor, edit tx, id)
+fn update(editor: Editor, edit tx: Tx, id: Id<Routes>, entry: Entry) -> Plan {
+  tx.must_change("update {access.routes(editor.sailor)} set name = {entry.name} where id = {id}")
+  tx.execute("delete from {access.stops(editor.sailor)} where route_id = {id}")
+  add_stops(editor.sailor, edit tx, id, entry.waypoint_ids)
+  show(editor.sailor, edit tx, id)
 }
 
 data Stop is Row { route_id: Id<Routes>, number: Int, waypoint_id: Int }
@@ -123,6 +123,6 @@ fn add_stops(sailor: SignedIn<Text>, edit tx: Tx, route_id: Id<Routes>, waypoint
   _ = tx.insert_all(access.stops(sailor), stops)
 }
 
-fn remove(sailor: SignedIn<Text>, edit tx: Tx, id: Id<Routes>) {
-  tx.must_change("delete from {access.routes(sailor)} where id = {id}")
+fn remove(editor: Editor, edit tx: Tx, id: Id<Routes>) {
+  tx.must_change("delete from {access.routes(editor.sailor)} where id = {id}")
 }

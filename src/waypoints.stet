@@ -9,7 +9,7 @@ import server/owned
 import server/row
 import server/row_ids { Id }
 import server/verbs { Verbs }
-import ./access { Waypoints }
+import ./access { Editor, Waypoints }
 import ./coordinate { Axis, Fault }
 import ./position { Latitude, Longitude, Position }
 
@@ -84,9 +84,9 @@ fn show(sailor: SignedIn<Text>, id: Id<Waypoints>) -> Waypoint {
   error.found(db.find<Saved>(access.waypoints(sailor), id)).view()
 }
 
-fn add(sailor: SignedIn<Text>, edit tx: Tx, entry: Entry) -> Created<Waypoint> {
+fn add(editor: Editor, edit tx: Tx, entry: Entry) -> Created<Waypoint> {
   at = entry.position()
-  waypoints = access.waypoints(sailor)
+  waypoints = access.waypoints(editor.sailor)
   if row.required(tx.one<Int>("select count(*) from {waypoints}")) >= max_per_sailor {
     fail error.conflict("a sailor can have {max_per_sailor} waypoints", code: "too_many_waypoints")
   }
@@ -98,22 +98,23 @@ fn add(sailor: SignedIn<Text>, edit tx: Tx, entry: Entry) -> Created<Waypoint> {
   Created(saved.view())
 }
 
-fn update(sailor: SignedIn<Text>, edit tx: Tx, id: Id<Waypoints>, entry: Entry) -> Waypoint {
+fn update(editor: Editor, edit tx: Tx, id: Id<Waypoints>, entry: Entry) -> Waypoint {
   at = entry.position()
   saved = error.found(tx.execute_one<Saved>("""
-    update {access.waypoints(sailor)}
+    update {access.waypoints(editor.sailor)}
     set name = {entry.name}, latitude = {at.latitude}, longitude = {at.longitude}
     where id = {id} returning *
     """))
   saved.view()
 }
 
-fn remove(sailor: SignedIn<Text>, edit tx: Tx, id: Id<Waypoints>) {
+fn remove(editor: Editor, edit tx: Tx, id: Id<Waypoints>) {
   // A foreign key refuses this too, but can't say why.
-  if tx.one<Int>("select route_id from {access.stops(sailor)} where waypoint_id = {id} limit 1")
-      is some(route_id) {
+  if tx.one<Int>(
+    "select route_id from {access.stops(editor.sailor)} where waypoint_id = {id} limit 1"
+  ) is some(route_id) {
     fail error.conflict("take the waypoint out of route {route_id} first", code: "in_use")
   }
 
-  tx.must_change("delete from {access.waypoints(sailor)} where id = {id}")
+  tx.must_change("delete from {access.waypoints(editor.sailor)} where id = {id}")
 }
