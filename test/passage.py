@@ -1,0 +1,86 @@
+#!/usr/bin/env python3
+"""Plans the longest allowed route on the built server, and then signs the tablet out."""
+import csv, io, json, os, random, subprocess, time, urllib.error, urllib.request
+
+
+def call(method, path, token=None, body=None):
+    headers = {"content-type": "application/json"}
+    if token:
+        headers["authorization"] = f"Bearer {token}"
+    data = None if body is None else json.dumps(body).encode()
+    request = urllib.request.Request(os.environ["URL"] + path, data, headers, method=method)
+    try:
+        with urllib.request.urlopen(request, timeout=60) as reply:
+            return reply.status, reply.read().decode("utf-8-sig")
+    except urllib.error.HTTPError as refusal:
+        return refusal.code, refusal.read().decode()
+
+
+def expect(status, *request):
+    found, body = call(*request)
+    assert found == status, (request[:2], found, body)
+    return body
+
+
+def wait_until_ready(server):
+    for _ in range(600):
+        assert server.poll() is None, "the server stopped"
+        try:
+            if call("GET", "/healthz")[0] == 200:
+                return
+        except OSError:
+            pass
+        time.sleep(0.1)
+    raise TimeoutError("the server didn't start")
+
+
+def plan_passage():
+    login = {"name": "ann", "password": "fair winds, following seas"}
+    phone = json.loads(expect(201, "POST", "/accounts", None, login))["token"]
+    tablet = json.loads(expect(201, "POST", "/sessions", None, login))["token"]
+
+    # The names are as many bytes as a name can be.
+    rng, name, saved = random.Random(1), "🧭" * 100, []
+    for _ in range(1000):
+        entry = {
+            "name": name,
+            "latitude": f"{rng.randrange(90):02}°{rng.randrange(600000) / 1e4:07.4f}'{rng.choice('NS')}",
+            "longitude": f"{rng.randrange(180):03}°{rng.randrange(600000) / 1e4:07.4f}'{rng.choice('EW')}",
+        }
+        waypoint = json.loads(expect(201, "POST", "/waypoints", tablet, entry))
+        assert waypoint == {"id": waypoint["id"], **entry}, waypoint
+        saved.append(waypoint)
+    assert json.loads(expect(200, "GET", "/waypoints", tablet))["items"] == saved[:500]
+
+    route = {"name": name, "waypoint_ids": [waypoint["id"] for waypoint in saved]}
+    path = "/routes/%d" % json.loads(expect(201, "POST", "/routes", tablet, route))["id"]
+    route["waypoint_ids"].reverse()
+    expect(200, "PUT", path, tablet, route)
+
+    began = time.monotonic()
+    plan = json.loads(expect(200, "GET", path, tablet), parse_float=str)
+    rows = list(csv.reader(io.StringIO(expect(200, "GET", path + "/legs.csv", tablet))))[1:]
+    print(f"999 legs, as JSON and then as a spreadsheet: {time.monotonic() - began:.2f} s")
+    assert plan["waypoints"] == saved[::-1] and len(rows) == 999
+    assert [row[7:9] for row in rows] == [[leg["true_course"], leg["distance_nm"]] for leg in plan["legs"]]
+    assert rows[-1][9] == plan["distance_nm"]
+
+    # A coordinate can be as long as a request.
+    long = {"name": "A", "latitude": "0 0." + "9" * 65000 + " N", "longitude": "0 0 E"}
+    assert json.loads(expect(201, "POST", "/waypoints", tablet, long))["latitude"] == "00°01.0000'N"
+
+    sessions = json.loads(expect(200, "GET", "/sessions", phone))["items"]
+    [other] = [session["id"] for session in sessions if not session["is_current"]]
+    expect(204, "DELETE", f"/sessions/{other}", phone)
+    expect(401, "GET", path + "/legs.csv", tablet)
+    expect(204, "DELETE", path, phone)
+
+
+with open("server.log", "w") as log:
+    server = subprocess.Popen([os.environ["PROGRAM"]], stdout=log, stderr=log)
+    try:
+        wait_until_ready(server)
+        plan_passage()
+    finally:
+        server.terminate()
+        server.wait()
