@@ -1,5 +1,6 @@
 // These tests run the real server beside an empty database, on a simulated network and clock.
 import csv
+import error
 import json
 import keys { FakeKeys }
 import sql
@@ -393,6 +394,30 @@ test "an odd name can't run as a formula, shift the columns or break the file's 
 // Sends a statement straight to the database, as another program might.
 fn send(statement: sql.Statement) -> Int {
   with db.Pool = db.new_pool(), db.Db = test_db.of_scene() { db.execute(statement) }
+}
+
+test "the database itself refuses an impossible position, a stranger's stop and the loss of a stop" {
+  with_server(() => {
+    (ann, bo) = (sign_up("ann"), sign_up("bo"))
+    _ = add_route(ann, "Home", [add_waypoint(ann, "A")])
+    other = add_waypoint(bo, "B")
+    expect send("update waypoint set latitude = 90000001") fails error.Error {
+      cause: :constraint(_),
+      ..,
+    }
+
+    expect send("update waypoint set longitude = -180000001") fails error.Error {
+      cause: :constraint(_),
+      ..,
+    }
+
+    expect send("update stop set waypoint_id = {other}") fails error.Error {
+      cause: :foreign_key(_),
+      ..,
+    }
+
+    expect send("delete from waypoint") fails error.Error { cause: :foreign_key(_), .. }
+  })
 }
 
 test "when two devices race for a sailor's last waypoint or route, only one gets it" {
