@@ -21,3 +21,21 @@
 5. My route never loses a waypoint, or changes its order, unless I change that route.
 6. No other sailor can see or change my waypoints, routes or sessions.
 7. The tablet stays signed in while I use it, and once I sign it out it can do nothing as me.
+
+## Other rules
+- A leg between opposite meridians goes east.
+- 180°E and 180°W are one meridian, and each is shown as it was typed. Zero is shown as N or E.
+- At 90° of latitude or 180° of longitude, any minutes but zero are the faulty field.
+- If several fields are wrong, the first is named: latitude before longitude, and degrees, then
+  minutes, then hemisphere. Seconds, a decimal comma, a sign and a leading hemisphere are refused.
+- Minutes may have any number of decimals. They're saved to the nearest microdegree, which is
+  about 11 cm, and shown with four.
+- A leg is nearly east-west if its isometric latitude changes by under 0.00002 radians, which is
+  about 130 m at the equator. It then uses the parallel at its middle latitude.
+- A course that rounds to 360.00° is shown as 0.00°. A total is the sum of the rounded legs.
+- A route may have no waypoints yet, or the same one several times. Names needn't be unique.
+- If two devices save one waypoint or route, the later save replaces the earlier whole.
+- Any of a sailor's devices can sign out any other. An unknown session's id gets 404, so that a typo
+  doesn't look like success.
+- A sailor's 101st session ends the one that was used least recently.
+- In a spreadsheet, a name that would be taken for a formula or a number gets a ' in front.
