@@ -28,6 +28,8 @@
 - At 90° of latitude or 180° of longitude, any minutes but zero are the faulty field.
 - If several fields are wrong, the first is named: latitude before longitude, and degrees, then
   minutes, then hemisphere. Seconds, a decimal comma, a sign and a leading hemisphere are refused.
+- A coordinate is read from the left. A stray character that touches the minutes is their fault if a
+  hemisphere follows, as in `50 2ON`. Anything after the hemisphere is its fault, as in `50 21.5 N.`
 - Minutes may have any number of decimals. They're saved to the nearest microdegree, which is
   about 11 cm, and shown with four.
 - A leg is nearly east-west if its isometric latitude changes by under 0.00002 radians, which is

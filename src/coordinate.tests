@@ -1,6 +1,13 @@
 test "a coordinate may be typed with signs or with spaces" {
-  text =
-    each("50°21.5'N", "50 21.5 N", "50° 21.500′ N", "50º21.5’n", "  050   21.5N ", "50 ° 21.5 ' N")
+  text = each(
+    "50°21.5'N",
+    "50 21.5 N",
+    "50° 21.500′ N",
+    "50º21.5’n",
+    "  050   21.5N ",
+    "50 ° 21.5 ' N",
+    "50\t21.5\tN",
+  )
   expect parse_latitude(text) == 50_358_333
 }
 
@@ -56,6 +63,12 @@ test "bad minutes are named" {
     "50 21,5 N",
     "50 21.5.5 N",
     "50 2O N",
+    "50 2ON",
+    "50°2O'N",
+    "50 2S N",
+    "50 2O X",
+    "50 21.5°N",
+    "50 21.5''N",
     "50 1e1 N",
     "50 21 30 N",
     `50°21'30"N`,
@@ -69,7 +82,24 @@ test "a bad hemisphere is named" {
   expect parse_latitude(
     each("50 21.5", "50°21.5'", "50 21.5 E", "50 21.5 NS", "50 21.5 North")
   ) fails :hemisphere
+  expect parse_latitude(
+    each("50 21.5 N.", "50 21.5N.", "50 21.5 N°", "50 21.5North", "50 21.5M", "50 21.5 N 4 09 W")
+  ) fails :hemisphere
   expect parse_longitude(each("4 09 N", "4 09 Ø")) fails :hemisphere
+}
+
+test "a stray character is blamed on the field that it's in" {
+  stray = each("O", "l", "x", "-", "+", ",", "?", "/", "Ø")
+  (sign, mark) = each((" ", " "), (" ", ""), ("°", "'"), ("º ", "′ "))
+  for degrees in ["{stray}50", "5{stray}0", "50{stray}"] {
+    expect parse_latitude("{degrees}{sign}21.5{mark}N") fails :degrees
+  }
+
+  for minutes in ["{stray}21.5", "2{stray}1.5", "21{stray}.5", "21.{stray}5", "21.5{stray}"] {
+    expect parse_latitude("50{sign}{minutes}{mark}N") fails :minutes
+  }
+
+  expect parse_latitude("50{sign}21.5{mark}N{stray}") fails :hemisphere
 }
 
 type Degrees = Int where 0 <= it <= 200
@@ -100,9 +130,9 @@ test "splitting never loses, adds or reorders a digit of a text that's accepted"
   pieces = ["0", "5", "9", " ", "°", "º", "'", "′", ".", "N", "-", "Ø"]
   text = "1{picks.first_items(5).map(pick => Text(pieces[pick])).join("")} 2N"
   _ = parse_latitude(text) catch _ { return }
-  fields = split(text)
-  decimals = if text.contains(".") { fields.decimals } else { "" }
-  expect text.bytes.filter(c => c.is_digit()) == concat([fields.degrees, fields.minutes, decimals])
+  Fields { degrees, minutes, decimals, .. } = split(text)
+  expect text.bytes.filter(c => c.is_digit())
+    == concat([degrees.of(text), minutes.of(text), decimals.of(text)])
 }
 
 test "no text panics" (text: Str, axis: Axis) {
