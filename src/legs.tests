@@ -12,6 +12,14 @@ test "a course that's a hair west of north is 0°, and never 360°" {
   expect between(at(0, 0), at(10 * degree, -1_000)).course == 359.99
 }
 
+test "a leg along a meridian or a parallel has a cardinal course, even from a pole" {
+  here = at(50 * degree, 180 * degree)
+  expect between(here, at(90 * degree, 170 * degree)).course == 0.00
+  expect between(here, at(50 * degree, -179 * degree)).course == 90.00
+  expect between(at(90 * degree, -170 * degree), here).course == 180.00
+  expect between(here, at(50 * degree, 179 * degree)).course == 270.00
+}
+
 test "a route needs two stops to have a leg" {
   expect along([]).is_empty() and along([at(0, 0)]).is_empty()
   expect total([]) == 0

@@ -18,6 +18,9 @@ pub data Line { course: F64?, meters: F64 }
 pub fn between(from: Position, to: Position) -> Line {
   claim not (result.meters < 0.0)
   claim if from == to { result.meters == 0.0 and result.course is none }
+  claim if result.course is some(course) {
+    is_in_quadrant(course, to.latitude - from.latitude, position.longitude_difference(from.longitude, to.longitude))
+  }
 
   eastward = position.longitude_difference(from.longitude, to.longitude)
   if from.latitude == to.latitude and (eastward == 0 or from.is_pole()) {
@@ -25,10 +28,29 @@ pub fn between(from: Position, to: Position) -> Line {
   }
 
   northing = meridian_arc(from.latitude, to.latitude)
-  departure = radians(eastward) * mean_parallel_radius(from, to, northing)
+  departure = radians(eastward.abs()) * mean_parallel_radius(from, to, northing)
+  off_meridian = departure.atan2(northing.abs()).to_degrees()
   Line {
-    course: departure.atan2(northing).to_degrees().floor_mod(360.0),
+    course: course_in_quadrant(off_meridian, to.latitude - from.latitude, eastward),
     meters: (northing * northing + departure * departure).sqrt(),
+  }
+}
+
+// The quadrant comes from whole microdegrees, so no rounding can turn a course the wrong way.
+fn course_in_quadrant(off_meridian: F64, northward: Int, eastward: Int) -> F64 {
+  require 0.0 <= off_meridian <= 90.0
+  claim is_in_quadrant(result, northward, eastward)
+
+  off_north = if northward < 0 { 180.0 - off_meridian } else { off_meridian }
+  if eastward < 0 { 360.0 - off_north } else { off_north }
+}
+
+pub spec fn is_in_quadrant(course: F64, northward: Int, eastward: Int) -> Bool {
+  match (northward >= 0, eastward >= 0) {
+    (true, true) => 0.0 <= course <= 90.0
+    (false, true) => 90.0 <= course <= 180.0
+    (false, false) => 180.0 <= course <= 270.0
+    (true, false) => 270.0 <= course <= 360.0
   }
 }
 
