@@ -19,7 +19,11 @@ pub fn between(from: Position, to: Position) -> Line {
   claim not (result.meters < 0.0)
   claim if from == to { result.meters == 0.0 and result.course is none }
   claim if result.course is some(course) {
-    is_in_quadrant(course, to.latitude - from.latitude, position.longitude_difference(from.longitude, to.longitude))
+    is_in_quadrant(
+      course,
+      to.latitude - from.latitude,
+      position.longitude_difference(from.longitude, to.longitude),
+    )
   }
 
   eastward = position.longitude_difference(from.longitude, to.longitude)

@@ -63,6 +63,26 @@ fn plan_of(route: Route, stops: [Saved]) -> Plan {
       and if stops[at].position() == stops[at + 1].position() { leg.distance_nm == 0 }
   }
 
+  // The stops are all shown, in order, and each leg is the one between its own two.
+  claim result.waypoints.size == stops.size
+  claim every at, waypoint in result.waypoints { waypoint == stops[at].view() }
+
+  claim every at, leg in result.legs {
+    (from, to) = (stops[at], stops[at + 1])
+    line = legs.between(from.position(), to.position())
+    (leg.from_id, leg.to_id) == (from.id.value, to.id.value)
+      and (leg.true_course, leg.distance_nm) == (line.course, line.distance)
+  }
+
+  claim result.distance_nm == result.legs.sum(leg => leg.distance_nm)
+
+  // No leg heads away from its waypoint, or the long way round.
+  claim every at, leg in result.legs {
+    if leg.true_course is some(course) {
+      legs.heads_toward(course, stops[at].position(), stops[at + 1].position())
+    }
+  }
+
   sailed = legs.along(stops.map(stop => stop.position()))
   Plan {
     id: route.id,

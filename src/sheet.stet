@@ -8,6 +8,7 @@ import server/verbs { Verbs }
 import ./access { Routes }
 import ./legs { NauticalMiles }
 import ./routes { Plan }
+import ./waypoints { Waypoint }
 
 pub fn add_routes(edit router: http.Router<Text>) {
   router.query("GET /routes/:id/legs.csv", download)
@@ -33,12 +34,28 @@ table Column     | heading: Str      | format: csv.ColumnFormat {
 }
 
 fn write(plan: Plan) -> csv.Writer {
+  // There's a row for each leg, in order, with that leg's own figures and the total up to its end.
+  claim csv.Writer.write_row.calls.size == plan.legs.size
+  claim before csv.Writer.write_row(_, cells) {
+    at = csv.Writer.write_row.calls.size
+    (leg, from, to) = (plan.legs[at], plan.waypoints[at], plan.waypoints[at + 1])
+    so_far = plan.legs[..at + 1].sum(sailed => sailed.distance_nm)
+    shows(cells, :from_name, from)
+      and shows(cells, :to_name, to)
+      and cells[Int(Column.course)]
+        == (if leg.true_course is some(course) { course.text() } else { "" })
+      and cells[Int(Column.distance)] == leg.distance_nm.text()
+      and cells[Int(Column.total)] == so_far.text()
+  }
+
   var sheet = csv.Writer.for_people(',', Column.all.map(column => column.format))
   for column in Column.all { sheet.write_cell(column.heading) }
   sheet.end_row()
 
   var total: NauticalMiles = 0
   for at, leg in plan.legs {
+    invariant total == plan.legs[..at].sum(sailed => sailed.distance_nm)
+
     (from, to) = (plan.waypoints[at], plan.waypoints[at + 1])
     total += leg.distance_nm
     sheet.write_row(Column.all.map(column => match column {
@@ -56,4 +73,13 @@ fn write(plan: Plan) -> csv.Writer {
   }
 
   sheet
+}
+
+// The waypoint's name is in this column, and its latitude and longitude are in the next two.
+spec fn shows(cells: [Text], column: Column, waypoint: Waypoint) -> Bool {
+  at = Int(column)
+  at + 2 < cells.size
+    and cells[at] == waypoint.name
+    and cells[at + 1] == waypoint.latitude
+    and cells[at + 2] == waypoint.longitude
 }

@@ -31,7 +31,11 @@ pub type Name = Text
 pub data Saved { id: Id<Waypoints>, name: Text, latitude: Latitude, longitude: Longitude }
 pub Saved is Row
 
-pub fn Saved.position(self) -> Position { Position { latitude: @latitude, longitude: @longitude } }
+pub fn Saved.position(self) -> Position {
+  claim result.latitude == @latitude and result.longitude == @longitude
+
+  Position { latitude: @latitude, longitude: @longitude }
+}
 
 // A waypoint as a sailor reads it.
 pub data Waypoint { id: Id<Waypoints>, name: Text, latitude: Text, longitude: Text }
