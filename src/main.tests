@@ -133,6 +133,54 @@ test "a tablet stays signed in for a year, unless it's unused for 90 days" {
   })
 }
 
+fn is_signed_in(device: TestClient) -> Bool { device.get("/waypoints").status() == 200 }
+
+test "a sailor's 101st session ends the one that was used least recently" {
+  set_time_limit(120s)
+  stale = each(0, 50, 99)
+  with_server(() => {
+    bo = sign_up("bo")
+    devices = [sign_up("ann")] + List.filled_by(99, _ => sign_in_on_tablet("ann"))
+    restart_after(1)
+    for at, device in devices {
+      if at != stale { expect is_signed_in(device) }
+    }
+
+    newest = sign_in_on_tablet("ann")
+    expect newest.get("/sessions").int_at("items.size") == 100
+    for at, device in devices { expect is_signed_in(device) == (at != stale) }
+    expect is_signed_in(bo)
+  })
+}
+
+test "a session that has run out doesn't count toward the 100, however recently it was used" {
+  set_time_limit(120s)
+  with_server(() => {
+    expiring = sign_up("ann")
+    for _ in 0..4 {
+      restart_after(89)
+      expect is_signed_in(expiring)
+    }
+
+    devices = List.filled_by(99, _ => sign_in_on_tablet("ann"))
+    restart_after(8)
+    expect is_signed_in(expiring)
+    restart_after(2)
+    expect sign_in_on_tablet("ann").get("/sessions").int_at("items.size") == 100
+    expect devices.all(is_signed_in) and not is_signed_in(expiring)
+  })
+}
+
+test "two sign-ins at once for the last session leave 100" {
+  set_time_limit(120s)
+  with_server(() => {
+    _ = sign_up("ann")
+    for _ in 1..99 { _ = sign_in_on_tablet("ann") }
+    newest = tasks.map_index(2, _ => sign_in_on_tablet("ann"))
+    for device in newest { expect device.get("/sessions").int_at("items.size") == 100 }
+  })
+}
+
 // ## Waypoints
 
 fn entry(name: Str, latitude: Str = "50 21.5 N", longitude: Str = "4 09 W") -> Text {
