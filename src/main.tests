@@ -3,6 +3,7 @@ import csv
 import error
 import json
 import keys { FakeKeys }
+import net
 import sql
 import tasks
 import server/access_test { Customer }
@@ -512,6 +513,151 @@ test "a sailor who makes thousands of changes at once has to wait, but can still
     wait(4s)
     expect ann.post("/waypoints", entry("A")).status() == 201
     expect ann.delete("/sessions/current").status() == 204
+  })
+}
+
+// ## Signing out, on two copies of the server and in the middle of a change
+
+const second_port: net.Port = 9000
+
+// Starts another copy of the server, on the same database.
+fn start_second_copy() {
+  _ = scenarios.start_command("PORT={second_port}")
+  expect scenarios.becomes_true(
+    10s,
+    () => anonymous().with_port(second_port).get("/healthz").end is :status(200),
+  )
+}
+
+fn saved_rows() -> List<List<Text?>> {
+  test_db.rows("select * from waypoint order by id")
+    + test_db.rows("select * from route order by id")
+    + test_db.rows("select * from stop order by route_id, number")
+}
+
+// Saves the rows that each of `changes` needs.
+fn set_up_changes(sailor: TestClient) {
+  _ = add_route(sailor, "Home", [add_waypoint(sailor, "Used")])
+  _ = add_waypoint(sailor, "Spare")
+}
+
+table Change      | method: Str | path: Str      | success: Int {
+  add_waypoint    | "POST"      | "/waypoints"   | 201
+  move_waypoint   | "PUT"       | "/waypoints/1" | 200
+  delete_waypoint | "DELETE"    | "/waypoints/2" | 204
+  add_route       | "POST"      | "/routes"      | 201
+  reorder_route   | "PUT"       | "/routes/1"    | 200
+  delete_route    | "DELETE"    | "/routes/1"    | 204
+}
+
+fn Change.send_from(self, device: TestClient) -> Reply {
+  if @method == "DELETE" { return device.delete(@path) }
+  body = if @path.starts_with("/routes") { route("New", [2, 1]) } else { entry("New") }
+  device.call(@method, @path, body)
+}
+
+test "a tablet that's signed out on one copy of the server can do nothing on another" {
+  with_server(() => {
+    start_second_copy()
+    phone = sign_up("ann")
+    tablet = sign_in_on_tablet("ann").with_port(second_port)
+    set_up_changes(tablet)
+    reads = [
+      "/sessions", "/waypoints", "/waypoints/1", "/routes", "/routes/1", "/routes/1/legs.csv",
+    ]
+    for path in reads { expect tablet.get(path).status() == 200 }
+    repeater = tablet.with_header("idempotency-key", "k")
+    expect Change.move_waypoint.send_from(repeater).status() == 200
+    before = saved_rows()
+
+    // No time passes, so a copy that remembered the session for a moment would be caught.
+    expect phone.delete("/sessions/{session_id(tablet)}").status() == 204
+    for path in reads { expect tablet.get(path).status() == 401 }
+    for change in Change.all { expect change.send_from(tablet).status() == 401 }
+    expect Change.move_waypoint.send_from(repeater).status() == 401
+    expect tablet.delete("/sessions/{session_id(phone)}").status() == 401
+    expect saved_rows() == before and is_signed_in(phone.with_port(second_port))
+  })
+}
+
+test "a change that's still being sent when the tablet is signed out isn't saved" {
+  change = each(Change.all.filter(change => change.method != "DELETE"))
+
+  // The library refuses a write whose session has ended. It also looks again at the session of a
+  // request that takes seconds to arrive, and cancels that request.
+  (time, refusal) = each((500ms, 401), (20s, 503))
+  with_server(() => {
+    start_second_copy()
+    phone = sign_up("ann")
+    tablet = sign_in_on_tablet("ann").with_port(second_port)
+    set_up_changes(phone)
+    (id, before) = (session_id(tablet), saved_rows())
+    (sent, signed_out) = tasks.all(
+      () => change.send_from(tablet.with_slow_body(time)),
+      () => {
+        wait(time / 2)
+        phone.delete("/sessions/{id}")
+      },
+    )
+
+    expect (sent.status(), signed_out.status()) == (refusal, 204)
+    expect saved_rows() == before
+    expect change.send_from(tablet).status() == 401
+
+    // It was the sign-out that stopped it, and not its slowness.
+    expect change.send_from(phone.with_slow_body(time)).status() == change.success
+  })
+}
+
+// Holds up every write to waypoints or routes for a while, as a busy database might. A transaction
+// can't sleep, so this one passes the time in round trips.
+fn hold_up_writes(time: Duration) {
+  until = Clock.now() + time
+  with db.Pool = db.new_pool(), db.Db = test_db.of_scene() {
+    db.transaction(tx => {
+      tx.execute("lock table waypoint, route in exclusive mode")
+      while Clock.now() < until { _ = tx.one<Int>("select 1") }
+    })
+  }
+}
+
+test "nothing is saved for a tablet after its sign-out is answered, even if its change had begun" {
+  change = each(Change.all)
+  with_server(() => {
+    start_second_copy()
+    phone = sign_up("ann")
+    tablet = sign_in_on_tablet("ann").with_port(second_port)
+    set_up_changes(phone)
+    (id, before) = (session_id(tablet), saved_rows())
+    (_, sent, at_sign_out) = tasks.all(
+      () => hold_up_writes(600ms),
+      () => {
+        wait(100ms)
+        change.send_from(tablet)
+      },
+      () => {
+        wait(300ms)
+        expect saved_rows() == before
+        expect phone.delete("/sessions/{id}").status() == 204
+        saved_rows()
+      },
+    )
+
+    expect saved_rows() == at_sign_out
+    expect sent.status() == if at_sign_out == before { 401 } else { change.success }
+  })
+}
+
+test "when two devices sign each other out at once, the one that's first stays signed in" {
+  with_server(() => {
+    devices = [sign_up("ann"), sign_in_on_tablet("ann")]
+    ids = devices.map(session_id)
+    statuses = simulate(
+      only: [],
+      () => tasks.map_index(2, i => devices[i].delete("/sessions/{ids[1 - i]}").status()),
+    )
+    expect statuses.sorted() == [204, 401]
+    for i in 0..2 { expect is_signed_in(devices[i]) == (statuses[i] == 204) }
   })
 }
 
