@@ -4,6 +4,7 @@ import error
 import json
 import keys { FakeKeys }
 import net
+import sim
 import sql
 import tasks
 import server/access_test { Customer }
@@ -658,6 +659,146 @@ test "when two devices sign each other out at once, the one that's first stays s
     )
     expect statuses.sorted() == [204, 401]
     for i in 0..2 { expect is_signed_in(devices[i]) == (statuses[i] == 204) }
+  })
+}
+
+// ## Races between two copies of the server
+// A simulation of the whole server only has time for a few orders. So these run each race again and
+// again in one scene, with the second request starting at each point of the first.
+
+// Starts `second` this many milliseconds after `first`, or before it if that's negative.
+fn staggered(
+  lag: Int,
+  first: concurrent fn() -> Reply,
+  second: concurrent fn() -> Reply,
+) -> (Reply, Reply) {
+  tasks.all(
+    () => {
+      sim.sleep(1ms * max(-lag, 0))
+      first()
+    },
+    () => {
+      sim.sleep(1ms * max(lag, 0))
+      second()
+    },
+  )
+}
+
+// This is longer than any one request takes.
+const max_lag = 60
+
+fn devices_on_two_copies() -> (TestClient, TestClient) {
+  start_second_copy()
+  (sign_up("ann"), sign_in_on_tablet("ann").with_port(second_port))
+}
+
+test "whenever a waypoint is deleted as it's put in a route, the route keeps it or never had it" {
+  set_time_limit(120s)
+  with_server(() => {
+    (phone, tablet) = devices_on_two_copies()
+    home = add_waypoint(phone, "Home")
+    id = add_route(phone, "Trip", [home])
+    var outcomes = Set<(Int, Int)>()
+    for lag in -max_lag..=max_lag {
+      before = stops(phone.get("/routes/{id}"))
+      waypoint = add_waypoint(phone, "Away")
+      (put, deleted) = staggered(
+        lag,
+        () => phone.put("/routes/{id}", route("Trip", [home, waypoint])),
+        () => tablet.delete("/waypoints/{waypoint}"),
+      )
+      outcomes.add((put.status(), deleted.status()))
+      expect stops(phone.get("/routes/{id}"))
+        == if put.status() == 200 { [home, waypoint] } else { before }
+    }
+
+    expect outcomes == Set.of([(200, 409), (400, 204)])
+  })
+}
+
+test "whenever two devices reorder a route, each is shown its own order, and one is kept whole" {
+  set_time_limit(120s)
+  with_server(() => {
+    (phone, tablet) = devices_on_two_copies()
+    (a, b) = (add_waypoint(phone, "A"), add_waypoint(phone, "B"))
+    id = add_route(phone, "Draft", [])
+    var winners = Set<Text>()
+    for lag in -max_lag..=max_lag {
+      (long, short) = staggered(
+        lag,
+        () => phone.put("/routes/{id}", route("Long", [a, b, a])),
+        () => tablet.put("/routes/{id}", route("Short", [b, a])),
+      )
+      expect stops(long) == [a, b, a] and stops(short) == [b, a]
+      kept = phone.get("/routes/{id}")
+      expect kept.body == long.body or kept.body == short.body
+      winners.add(kept.text_at("name"))
+    }
+
+    expect winners.size == 2
+  })
+}
+
+test "whenever a route is read as it's reordered, it's the old one or the new one" {
+  set_time_limit(120s)
+  with_server(() => {
+    (phone, tablet) = devices_on_two_copies()
+    (a, b) = (add_waypoint(phone, "A"), add_waypoint(phone, "B"))
+    id = add_route(phone, "Draft", [])
+    var saw_new = Set<Bool>()
+    for lag in -max_lag..=max_lag {
+      before = phone.put("/routes/{id}", route("Old", [a, b, a]))
+      (after, seen) = staggered(
+        lag,
+        () => phone.put("/routes/{id}", route("New", [b, a])),
+        () => tablet.get("/routes/{id}"),
+      )
+      expect seen.body == before.body or seen.body == after.body
+      saw_new.add(seen.body == after.body)
+    }
+
+    expect saw_new.size == 2
+  })
+}
+
+test "whenever a tablet is signed out as it saves, nothing is saved after that's answered" {
+  set_time_limit(120s)
+  with_server(() => {
+    (phone, _) = devices_on_two_copies()
+    id = add_route(phone, "Draft", [])
+    var statuses = Set<Int>()
+    for lag in -max_lag..=max_lag {
+      tablet = sign_in_on_tablet("ann").with_port(second_port)
+      session = session_id(tablet)
+      (saved, seen) = staggered(
+        lag,
+        () => tablet.put("/routes/{id}", route("{lag}", [])),
+        () => {
+          expect phone.delete("/sessions/{session}").status() == 204
+          phone.get("/routes/{id}")
+        },
+      )
+
+      expect (seen.text_at("name") == "{lag}") == (saved.status() == 200)
+      expect phone.get("/routes/{id}").body == seen.body
+      statuses.add(saved.status())
+    }
+
+    expect statuses == Set.of([200, 401])
+  })
+}
+
+test "whatever fails as a route is reordered, it's the old one or the new one" {
+  set_time_limit(120s)
+  with_server(() => {
+    ann = sign_up("ann")
+    (a, b) = (add_waypoint(ann, "A"), add_waypoint(ann, "B"))
+    id = add_route(ann, "Old", [a, b, a])
+    reply = simulate(() => ann.put("/routes/{id}", route("New", [b, a])))
+    plan = ann.get("/routes/{id}")
+    is_new = plan.text_at("name") == "New"
+    expect stops(plan) == if is_new { [b, a] } else { [a, b, a] }
+    expect is_new or reply.end is not :status(200)
   })
 }
 
