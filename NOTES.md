@@ -9,6 +9,9 @@
   south along a meridian, whatever longitude the pole was given.
 - **Does a crew share its routes?** The spec only has them share a tablet, so each sailor's waypoints
   and routes are private. Whoever holds a signed-in tablet acts as that sailor.
+- **May ids show how busy the service is?** Waypoints and routes are numbered across all sailors, so
+  the gap between two of my ids counts those that the others added meanwhile. It doesn't say whose
+  they are, or anything in them. Hiding it would change the API's ids, so it's left as it is.
 
 ## Rules that must always hold
 1. My leg never goes the long way round. Its longitude difference, in microdegrees, is above −180°

@@ -9,8 +9,10 @@ import sql
 import tasks
 import server/access_test { Customer }
 import server/db { Schema }
+import server/request_search
 import server/scenarios { Reply, TestClient, anonymous, as_user, day, kill, start, wait }
 import server/test_db
+import server/two_worlds
 
 with scenarios
 
@@ -825,4 +827,59 @@ fn set_up_sailor(name: Str) -> Customer {
 test "each route keeps sailors apart" {
   set_time_limit(5m)
   access_test.run(with_server, set_up_sailor)
+}
+
+// Ids are counted across all sailors, so both worlds have as many rows (see NOTES.md).
+test "no reply to another sailor depends on what I've saved" {
+  set_time_limit(5m)
+  two_worlds.run(with_server, worlds => {
+    (ann, bo) = (sign_up("ann"), sign_up("bo"))
+    _ = add_route(bo, "Home", [add_waypoint(bo, "Plymouth")])
+    _ = worlds.secretly_either(
+      owner: ann,
+      outsiders: [bo, anonymous()],
+      () => {
+        ports = [add_waypoint(ann, "Plymouth"), add_waypoint(ann, "Wreck", "49 40 N", "1 37 W")]
+        ann.post("/routes", route("Home", ports))
+      },
+      () => {
+        for name in ["Reef", "Cove"] { _ = add_waypoint(ann, name, "33 51 S", "151 12 E") }
+        ann.post("/routes", route("Draft", []))
+      },
+    )
+
+    // These would tell Bo whether Ann's route uses her waypoint, if they got that far.
+    _ = bo.delete("/waypoints/2")
+    _ = bo.post("/routes", route("Home", [1, 2]))
+    _ = bo.put("/routes/2", route("Home", [1]))
+    worlds.also_get(["/waypoints?limit=1", "/routes?limit=1"])
+  })
+}
+
+test "another sailor can't tell that I've added a waypoint, a route or a tablet, except by a new id" {
+  set_time_limit(5m)
+  (path, body) = each(
+    ("/waypoints", entry("Wreck")),
+    ("/routes", route("Cruise", [2])),
+    ("/sessions", credentials("ann")),
+  )
+  shows_count: List<Str> = match path {
+    "/waypoints" => ["POST /waypoints"]
+    "/routes" => ["POST /routes"]
+    else => []
+  }
+
+  two_worlds.run(with_server, worlds => {
+    (ann, bo) = (sign_up("ann"), sign_up("bo"))
+    _ = add_route(bo, "Home", [add_waypoint(bo, "Plymouth")])
+    _ = add_waypoint(ann, "Cherbourg")
+    _ = worlds.secretly(owner: ann, outsiders: [bo, anonymous()], () => ann.post(path, body))
+    for id in [2, 3] { _ = bo.delete("/waypoints/{id}") }
+    worlds.also_get(["/waypoints?limit=1", "/routes?limit=1"])
+  }, except: shows_count)
+}
+
+test "no sequence of requests gets a 500" (seed: request_search.Seed) {
+  set_time_limit(5m)
+  request_search.run(with_server, seed, set_up_sailor)
 }
