@@ -8,3 +8,6 @@ limits src/main.stet
   // One file says which rows a statement can reach.
   only src/access may use server/tables
   nobody may use db.unchecked
+
+  // These would let a statement reach every sailor's rows, or save for a session that has ended.
+  nobody may use other opt-outs

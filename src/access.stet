@@ -35,8 +35,12 @@ pub Waypoints is row_ids.Table {
   fn column() -> row_ids.Column { Waypoints.whole().ids_in("id") }
 }
 
-pub fn waypoints(sailor: SignedIn<Text>) -> sql.Writable<Waypoints> {
-  Waypoints.writable(sailor.owner())
+pub fn waypoints(sailor: SignedIn<Text>) -> sql.Rows<Waypoints> {
+  Waypoints.readable(sailor.owner())
+}
+
+pub fn editable_waypoints(editor: Editor) -> sql.Writable<Waypoints> {
+  Waypoints.writable(editor.sailor.owner())
 }
 
 pub type Routes {}
@@ -51,7 +55,11 @@ pub Routes is row_ids.Table {
   fn column() -> row_ids.Column { Routes.whole().ids_in("id") }
 }
 
-pub fn routes(sailor: SignedIn<Text>) -> sql.Writable<Routes> { Routes.writable(sailor.owner()) }
+pub fn routes(sailor: SignedIn<Text>) -> sql.Rows<Routes> { Routes.readable(sailor.owner()) }
+
+pub fn editable_routes(editor: Editor) -> sql.Writable<Routes> {
+  Routes.writable(editor.sailor.owner())
+}
 
 // A stop is one waypoint's place in one route.
 pub type Stops {}
@@ -61,4 +69,8 @@ Stops is tables.OfMember {
   member_column = "sailor_id"
 }
 
-pub fn stops(sailor: SignedIn<Text>) -> sql.Writable<Stops> { Stops.writable(sailor.owner()) }
+pub fn stops(sailor: SignedIn<Text>) -> sql.Rows<Stops> { Stops.readable(sailor.owner()) }
+
+pub fn editable_stops(editor: Editor) -> sql.Writable<Stops> {
+  Stops.writable(editor.sailor.owner())
+}

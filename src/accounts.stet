@@ -65,6 +65,10 @@ fn sign_out(sailor: SignedIn<Text>, request: Request) -> Response {
 }
 
 fn sign_out_remotely(sailor: SignedIn<Text>, request: Request, id: Str) {
+  // A sailor is only told that it worked if that session was ended, and can only end their own.
+  claim if succeeds { members.end_session(session_id: id) returned _ }
+  claim before members.end_session(_, member, ended, _) { member == sailor.id and ended == id }
+
   // The library ignores an id that it doesn't know. A sailor who mistyped one would then believe
   // that the tablet was signed out.
   if not list_sessions(sailor, request).items.any(session => session.id == id) {

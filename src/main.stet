@@ -10,6 +10,7 @@ import server/account
 import server/config
 import server/db { Db }
 import server/http
+import server/members
 import server/session
 import server/session_sql
 import ./accounts
@@ -17,8 +18,28 @@ import ./database
 import ./routes
 import ./sheet
 import ./waypoints
+import ./access
+
+// Only saving or deleting a route writes to routes or their stops.
+claim never uses access.editable_stops except [routes.add, routes.update]
+claim never uses access.editable_routes except [routes.add, routes.update, routes.remove]
+
+// Only saving or deleting a waypoint writes to waypoints.
+claim never uses access.editable_waypoints except [
+  waypoints.add,
+  waypoints.update,
+  waypoints.remove,
+]
+
+// Only signing out remotely ends a session by its id.
+claim never uses members.end_session except [accounts.sign_out_remotely]
 
 fn add_routes(edit router: http.Router<Text>) {
+  // All other requests need a live session.
+  claim before http.Router.adds(_, route, _) {
+    route.entry is :credential or route.text is "POST /accounts" | "POST /sessions" | "GET /healthz"
+  }
+
   accounts.add_routes(edit router)
   waypoints.add_routes(edit router)
   routes.add_routes(edit router)

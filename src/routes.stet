@@ -9,7 +9,7 @@ import server/owned
 import server/row
 import server/row_ids { Id }
 import server/verbs { Verbs }
-import ./access { Editor, Routes }
+import ./access { Editor, Routes, Stops }
 import ./legs { Course, NauticalMiles }
 import ./waypoints { Name, Saved, Waypoint }
 
@@ -104,7 +104,9 @@ type WaypointIds = List<Int> where it.size <= max_stops
 data Entry is Json { name: Name, waypoint_ids: WaypointIds }
 
 fn add(editor: Editor, edit tx: Tx, entry: Entry) -> Created<Plan> {
-  routes = access.routes(editor.sailor)
+  claim if succeeds { add_stops(waypoint_ids: entry.waypoint_ids) returned _ }
+
+  routes = access.editable_routes(editor)
   if row.required(tx.one<Int>("select count(*) from {routes}")) >= max_per_sailor {
     fail error.conflict("a sailor can have {max_per_sailor} routes", code: "too_many_routes")
   }
@@ -112,22 +114,34 @@ fn add(editor: Editor, edit tx: Tx, entry: Entry) -> Created<Plan> {
   id = row.required(
     tx.execute_one<Id<Routes>>("insert into {routes} (name) values ({entry.name}) returning id")
   )
-  add_stops(editor.sailor, edit tx, id, entry.waypoint_ids)
+  add_stops(editor, edit tx, id, entry.waypoint_ids)
   Created(show(editor.sailor, edit tx, id))
 }
 
 fn update(editor: Editor, edit tx: Tx, id: Id<Routes>, entry: Entry) -> Plan {
-  tx.must_change("update {access.routes(editor.sailor)} set name = {entry.name} where id = {id}")
-  tx.execute("delete from {access.stops(editor.sailor)} where route_id = {id}")
-  add_stops(editor.sailor, edit tx, id, entry.waypoint_ids)
+  claim if succeeds {
+    add_stops(route_id: id, waypoint_ids: entry.waypoint_ids) returned _
+  }
+
+  tx.must_change("update {access.editable_routes(editor)} set name = {entry.name} where id = {id}")
+  tx.execute("delete from {access.editable_stops(editor)} where route_id = {id}")
+  add_stops(editor, edit tx, id, entry.waypoint_ids)
   show(editor.sailor, edit tx, id)
 }
 
 data Stop is Row { route_id: Id<Routes>, number: Int, waypoint_id: Int }
 
-fn add_stops(sailor: SignedIn<Text>, edit tx: Tx, route_id: Id<Routes>, waypoint_ids: [Int]) {
+fn add_stops(editor: Editor, edit tx: Tx, route_id: Id<Routes>, waypoint_ids: [Int]) {
+  // What's inserted is a stop of this route for each waypoint, numbered in the order given.
+  claim if succeeds { db.Tx.insert_all.calls.size == 1 }
+  claim before db.Tx.insert_all<Stops, sql.OneOwner, Stop>(_, _, items) {
+    items.size == waypoint_ids.size and every at, stop in items {
+      stop.route_id == route_id and stop.number == at + 1 and stop.waypoint_id == waypoint_ids[at]
+    }
+  }
+
   own = Set.of(
-    tx.all<Int>("select id from {access.waypoints(sailor)} where id = any({waypoint_ids})")
+    tx.all<Int>("select id from {access.waypoints(editor.sailor)} where id = any({waypoint_ids})")
   )
   if waypoint_ids.find_where(id => not own.has(id)) is some(at) {
     unknown = error.bad_request("isn't one of your waypoints", code: "unknown_waypoint")
@@ -140,9 +154,9 @@ fn add_stops(sailor: SignedIn<Text>, edit tx: Tx, route_id: Id<Routes>, waypoint
     waypoint_id: waypoint_ids[at],
   })
 
-  _ = tx.insert_all(access.stops(sailor), stops)
+  _ = tx.insert_all(access.editable_stops(editor), stops)
 }
 
 fn remove(editor: Editor, edit tx: Tx, id: Id<Routes>) {
-  tx.must_change("delete from {access.routes(editor.sailor)} where id = {id}")
+  tx.must_change("delete from {access.editable_routes(editor)} where id = {id}")
 }

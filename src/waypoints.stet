@@ -90,7 +90,7 @@ fn show(sailor: SignedIn<Text>, id: Id<Waypoints>) -> Waypoint {
 
 fn add(editor: Editor, edit tx: Tx, entry: Entry) -> Created<Waypoint> {
   at = entry.position()
-  waypoints = access.waypoints(editor.sailor)
+  waypoints = access.editable_waypoints(editor)
   if row.required(tx.one<Int>("select count(*) from {waypoints}")) >= max_per_sailor {
     fail error.conflict("a sailor can have {max_per_sailor} waypoints", code: "too_many_waypoints")
   }
@@ -105,7 +105,7 @@ fn add(editor: Editor, edit tx: Tx, entry: Entry) -> Created<Waypoint> {
 fn update(editor: Editor, edit tx: Tx, id: Id<Waypoints>, entry: Entry) -> Waypoint {
   at = entry.position()
   saved = error.found(tx.execute_one<Saved>("""
-    update {access.waypoints(editor.sailor)}
+    update {access.editable_waypoints(editor)}
     set name = {entry.name}, latitude = {at.latitude}, longitude = {at.longitude}
     where id = {id} returning *
     """))
@@ -120,5 +120,5 @@ fn remove(editor: Editor, edit tx: Tx, id: Id<Waypoints>) {
     fail error.conflict("take the waypoint out of route {route_id} first", code: "in_use")
   }
 
-  tx.must_change("delete from {access.waypoints(editor.sailor)} where id = {id}")
+  tx.must_change("delete from {access.editable_waypoints(editor)} where id = {id}")
 }
