@@ -13,6 +13,8 @@ import server/request_search
 import server/scenarios { Reply, TestClient, anonymous, as_user, day, kill, start, wait }
 import server/test_db
 import server/two_worlds
+import ./coordinate
+import ./position { Position }
 
 with scenarios
 
@@ -397,6 +399,108 @@ test "when two devices reorder a route at once, it has one's order and not a mix
     plan = devices[0].get("/routes/{id}")
     expect statuses == [200, 200]
     expect stops(plan) == orders[if plan.text_at("name") == "0" { 0 } else { 1 }]
+  })
+}
+
+// There are few of each, so that generated steps often meet.
+type Who = ann | bo
+type Pick = Int where 1 <= it <= 5
+type Picks = List<Pick> where it.size <= 4
+
+type Step =
+  | add_waypoint(Position)
+  | move_waypoint(Pick, Position)
+  | delete_waypoint(Pick)
+  | add_route(Picks)
+  | reorder_route(Pick, Picks)
+  | delete_route(Pick)
+
+type Steps = List<(Who, Step)> where it.size <= 12
+
+// What one sailor has saved, by id: each waypoint's JSON, and each route's stops.
+data Chart { waypoints: Map<Int, Text> = Map(), routes: Map<Int, List<Int>> = Map() }
+
+fn entry_at(place: Position) -> Text {
+  entry(
+    "Mark",
+    coordinate.format_latitude(place.latitude),
+    coordinate.format_longitude(place.longitude),
+  )
+}
+
+// Takes the step on the server and on the chart, and expects the status that the chart calls for.
+fn Chart.take_step(edit self, sailor: TestClient, step: Step) {
+  match step {
+    :add_waypoint(place) => {
+      reply = sailor.post("/waypoints", entry_at(place))
+      @waypoints[reply.int_at("id")] = reply.body
+    }
+    :move_waypoint(id, place) => {
+      reply = sailor.put("/waypoints/{id}", entry_at(place))
+      expect reply.status() == if @waypoints.has(id) { 200 } else { 404 }
+      if @waypoints.has(id) { @waypoints[id] = reply.body }
+    }
+    :delete_waypoint(id) => {
+      is_used = @routes.any((_, ids) => ids.has(id))
+      status = if not @waypoints.has(id) { 404 } else if is_used { 409 } else { 204 }
+      expect sailor.delete("/waypoints/{id}").status() == status
+      if status == 204 { _ = @waypoints.swap_remove(id) }
+    }
+    :add_route(picks) => {
+      ids = picks.map(pick => Int(pick))
+      reply = sailor.post("/routes", route("Trip", ids))
+      expect reply.status() == if ids.all(id => @waypoints.has(id)) { 201 } else { 400 }
+      if reply.status() == 201 { @routes[reply.int_at("id")] = ids }
+    }
+    :reorder_route(id, picks) => {
+      ids = picks.map(pick => Int(pick))
+      status = if not @routes.has(id) {
+        404
+      } else if ids.all(stop => @waypoints.has(stop)) {
+        200
+      } else {
+        400
+      }
+
+      expect sailor.put("/routes/{id}", route("Trip", ids)).status() == status
+      if status == 200 { @routes[id] = ids }
+    }
+    :delete_route(id) => {
+      expect sailor.delete("/routes/{id}").status() == if @routes.has(id) { 204 } else { 404 }
+      _ = @routes.swap_remove(id)
+    }
+  }
+}
+
+fn Chart.expect_shown_to(self, sailor: TestClient) {
+  in_order = @waypoints.keys().sorted().filter_map(id => @waypoints.get(id))
+  expect sailor.get("/waypoints").json_at("items") == "[{in_order.join(",")}]"
+  expect sailor.get("/routes").int_at("items.size") == @routes.size
+  for id, ids in @routes {
+    expected = ids.filter_map(stop => @waypoints.get(stop))
+    expect sailor.get("/routes/{id}").json_at("waypoints") == "[{expected.join(",")}]"
+  }
+}
+
+test "a step only changes the waypoint or the route that it names" (steps: Steps) {
+  set_time_limit(120s)
+  with_server(() => {
+    sailors = [sign_up("ann"), sign_up("bo")]
+    var charts: List<Chart> = [Chart {}, Chart {}]
+    for at, sailor in sailors {
+      for latitude in [10, 20] {
+        charts[at].take_step(sailor, :add_waypoint(Position { latitude, longitude: 0 }))
+      }
+
+      (a, b) = (at * 2 + 1, at * 2 + 2)
+      charts[at].take_step(sailor, :add_route([b, a]))
+      charts[at].take_step(sailor, :add_route([a, a]))
+    }
+
+    for (who, step) in steps {
+      charts[Int(who)].take_step(sailors[Int(who)], step)
+      for at, chart in charts { chart.expect_shown_to(sailors[at]) }
+    }
   })
 }
 
