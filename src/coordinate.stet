@@ -24,8 +24,19 @@ fn format(angle: Longitude, axis: Axis) -> Text {
 // The first field that's wrong.
 pub type Fault = degrees | minutes | hemisphere
 
-pub fn parse_latitude(text: Str) -> Latitude { parse(text, :latitude) }
-pub fn parse_longitude(text: Str) -> Longitude { parse(text, :longitude) }
+pub fn parse_latitude(text: Str) -> Latitude {
+  claim if parse(text, :latitude) returns angle { succeeds and result == angle }
+  claim if parse(text, :latitude) fails fault { fails fault }
+
+  parse(text, :latitude)
+}
+
+pub fn parse_longitude(text: Str) -> Longitude {
+  claim if parse(text, :longitude) returns angle { succeeds and result == angle }
+  claim if parse(text, :longitude) fails fault { fails fault }
+
+  parse(text, :longitude)
+}
 
 // Returns the nearest microdegree. The claims are about every way in which the text could be cut
 // into fields, and not about the way that `split` cuts it.

@@ -54,6 +54,14 @@ pub fn Saved.view(self) -> Waypoint {
 data Entry is Json { name: Name, latitude: Text, longitude: Text }
 
 fn Entry.position(self) -> Position {
+  claim succeeds
+    == (coordinate.parse_latitude(@latitude) succeeds
+      and coordinate.parse_longitude(@longitude) succeeds)
+  claim if succeeds {
+    result.latitude == coordinate.parse_latitude(@latitude)
+      and result.longitude == coordinate.parse_longitude(@longitude)
+  }
+
   Position {
     latitude: coordinate.parse_latitude(@latitude) catch fault { fail refusal(:latitude, fault) },
     longitude: coordinate.parse_longitude(@longitude) catch fault {
