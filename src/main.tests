@@ -482,8 +482,8 @@ fn Chart.expect_shown_to(self, sailor: TestClient) {
   }
 }
 
-test "a step only changes the waypoint or the route that it names" (steps: Steps) {
-  set_time_limit(120s)
+// Ann begins with the waypoints and the routes 1 and 2, and Bo with 3 and 4.
+fn compare_with_charts(steps: [(Who, Step)]) {
   with_server(() => {
     sailors = [sign_up("ann"), sign_up("bo")]
     var charts: List<Chart> = [Chart {}, Chart {}]
@@ -502,6 +502,24 @@ test "a step only changes the waypoint or the route that it names" (steps: Steps
       for at, chart in charts { chart.expect_shown_to(sailors[at]) }
     }
   })
+}
+
+test "a step only changes the waypoint or the route that it names" (steps: Steps) {
+  set_time_limit(120s)
+  compare_with_charts(steps)
+}
+
+test "each kind of step leaves alone the rows before and after its own" {
+  place = Position { latitude: 30, longitude: 40 }
+  compare_with_charts([
+    (:ann, :add_waypoint(place)),
+    (:ann, :add_route([5, 1])),
+    (:ann, :move_waypoint(2, place)),
+    (:ann, :reorder_route(2, [1, 5, 2])),
+    (:ann, :delete_route(2)),
+    (:ann, :reorder_route(1, [1])),
+    (:ann, :delete_waypoint(2)),
+  ])
 }
 
 // ## Spreadsheets
