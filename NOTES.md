@@ -42,5 +42,8 @@
 - If two devices save one waypoint or route, the later save replaces the earlier whole.
 - Any of a sailor's devices can sign out any other. An unknown session's id gets 404, so that a typo
   doesn't look like success.
-- A sailor's 101st session ends the one that was used least recently.
+- A sign-out waits for a change that the device is already saving. One that it's still sending gets
+  401, or 503 if it takes seconds to arrive, and isn't saved.
+- A sailor's 101st session ends the one that was used least recently. Use is recorded to the minute,
+  and a session that has run out doesn't count.
 - In a spreadsheet, a name that would be taken for a formula or a number gets a ' in front.

@@ -49,21 +49,51 @@ waypoints and 1,000 routes of 1,000 stops, with names of up to 100 characters. T
 changes at once, and then 1,000 an hour.
 
 ## What's proved and what's tested
-Proved, for every input:
-- The longitude difference is above −180° and at most 180°, is the raw difference give or take whole
-  turns, and is the shortest way round.
-- A coordinate is accepted just when its degrees are in range, its minutes are below 60 (and zero at
-  90° or 180°) and its hemisphere fits. Otherwise the parser names the first faulty field. What it
-  accepts is read to the nearest microdegree, on the right side. Cutting the text into those fields,
-  and turning a fault into a reply, are only tested.
-- No leg's distance or route's total is negative, and a leg between identical positions has zero
-  distance. Writing them out as JSON or CSV is only tested.
+### Proved, for every input
+- **Longitude.** The difference is above −180° and at most 180°, is the raw difference give or take
+  whole turns, and is the shortest way round.
+- **Coordinates.** A text is accepted just when it spells degrees in range, minutes below 60 (and zero
+  at 90° or 180°) and a hemisphere that fits. It's read to the nearest microdegree, on the right
+  side. Otherwise the parser names the first field that can't be read, and it never panics. These
+  claims use a grammar of their own, so they cover cutting the text into fields. Which field a stray
+  character belongs to is a choice (NOTES.md) that the grammar repeats, so it's tested on typos too.
+  Turning a fault into a reply, saving a position and writing one out are only tested.
+- **Legs.** No distance is negative. A leg has no course just when its ends are one place, and then
+  its distance is zero. Any other course is in the quarter of the compass that leads to its waypoint
+  the short way round. A leg is as long as one between the same latitudes that sails the short way's
+  longitude east from Greenwich. The course within its quarter, and the length itself, are only
+  tested, since the prover can't follow trigonometry.
+- **Routes.** A route shows the stops that were read for it, in that order. Each leg has the ids, the
+  course and the distance of its own two stops, and the total is the sum of the legs. The spreadsheet
+  has a row for each leg, with those waypoints and figures and the total so far. Reading the stops,
+  and encoding JSON or CSV, are only tested.
+- **Writes.** Only the requests that save or delete a route can write to routes or their stops, and
+  only those for a waypoint can write to waypoints. Saving a route inserts a stop for each waypoint
+  that was sent, numbered in that order. The proof doesn't see what SQL does, so it's only tested
+  that a statement changes just the rows that it should.
+- **Sessions.** Every request but sign-up, sign-in and the health check goes through the library's
+  check for a session. A remote sign-out only succeeds once the library has been asked to end that
+  session, as one of the caller's own. What the library then does is only tested.
 
-Checked at run time: that each course and distance is a finite number, and, by the database, that a
-position is in range and that a route's stops are its own sailor's existing waypoints.
+### Checked by the compiler
+A statement reaches waypoints, routes and stops only through src/access.stet, whose functions give it
+one signed-in sailor's rows. The library's ways round that, and round its check of the session at
+each write, are forbidden in package.stet.
 
-Only tested:
+### Checked at run time
+That each distance is finite, and that each course is 0° to 90° off the meridian, which the proof of
+its quarter relies on. The database checks that a position is in range, and that a route's stops are
+its own sailor's existing waypoints.
+
+### Only tested
 - That courses and distances are right. Before rounding, distances match 50-digit references to a
   millimeter, and sailing generated legs in small steps ends within a centimeter of the waypoint.
-- That a route keeps its order, even when two devices act at once, and that its spreadsheet agrees.
-- That sailors can't reach each other's data, that sessions last and end as described, and the limits.
+- That a route keeps its waypoints and their order. Generated steps are compared with a plain model,
+  and a reorder is tried under crashes and lost replies. On two copies of the server, it's raced with
+  another reorder, a read and a waypoint's deletion, at each millisecond's offset. That isn't every
+  order in which they could interleave.
+- That sailors can't change each other's data, and that no reply or refusal depends on it. The
+  exception is a new row's id, which counts everyone's rows (NOTES.md).
+- That a tablet that's signed out on one copy of the server is refused on another at once. A change
+  that's under way is either refused, or saved before the sign-out is answered.
+- That sessions last and end as described, including a sailor's 101st, and the limits.
