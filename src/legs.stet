@@ -67,6 +67,9 @@ fn rounded_course(degrees: F64) -> Course {
 pub fn along(stops: [Position]) -> List<Leg> {
   claim result.size == max(stops.size - 1, 0)
   claim every at, leg in result { leg == between(stops[at], stops[at + 1]) }
+  claim every at, leg in result {
+    if leg.course is some(course) { heads_toward(course, stops[at], stops[at + 1]) }
+  }
 
   var legs = List<Leg>()
   for at in 1..stops.size { legs.push(between(stops[at - 1], stops[at])) }
