@@ -51,6 +51,7 @@ proof fn no_cut_is_better(text: [u8], greedy: Fields, axis: Axis) {
     }
   }
 
+  // A cut that reads a field has it where the greedy cut does.
   prove every cut: Fields {
     if reads_degrees(text, cut, axis) { reads_degrees(text, greedy, axis) }
   } by {
@@ -63,6 +64,7 @@ proof fn no_cut_is_better(text: [u8], greedy: Fields, axis: Axis) {
     same_minutes(text, greedy, cut, axis)
   }
 
+  // A whole coordinate's fields can all be read, so the same goes for it.
   prove every cut: Fields {
     if is_coordinate(text, cut, axis) {
       reads_minutes(text, greedy, axis) and has_same_fields(cut, greedy)
@@ -83,9 +85,6 @@ spec fn has_same_fields(a: Fields, b: Fields) -> Bool {
 proof fn same_degrees(text: [u8], greedy: Fields, cut: Fields, axis: Axis) {
   require is_greedy(text, greedy), reads_degrees(text, cut, axis)
   claim cut.degrees == greedy.degrees and reads_degrees(text, greedy, axis)
-
-  prove cut.degrees.start == greedy.degrees.start
-  prove cut.degrees.end == greedy.degrees.end
 }
 
 proof fn same_minutes(text: [u8], greedy: Fields, cut: Fields, axis: Axis) {
@@ -93,36 +92,14 @@ proof fn same_minutes(text: [u8], greedy: Fields, cut: Fields, axis: Axis) {
   claim has_same_fields(cut, greedy) and reads_minutes(text, greedy, axis)
 
   same_degrees(text, greedy, cut, axis)
-  prove cut.minutes.start == greedy.minutes.start by {
-    cases cut.degree_sign.start == cut.degree_sign.end
-  }
+  prove cut.minutes.start == greedy.minutes.start
 
   prove not is_digit(byte(text, cut.decimals.end)) and byte(text, cut.decimals.end) != '.'
   prove cut.minutes.end == greedy.minutes.end
   prove cut.decimals.start == greedy.decimals.start
-  prove cut.decimals.end == greedy.decimals.end
-  prove cut.hemisphere_at == greedy.hemisphere_at by {
-    cases cut.minute_sign.start == cut.minute_sign.end
-  }
-
-  prove is_written_out(text, greedy)
-  prove ends_minutes(text, greedy)
 }
 
 proof fn coordinate_reads(text: [u8], cut: Fields, axis: Axis) {
   require is_coordinate(text, cut, axis)
   claim reads_minutes(text, cut, axis)
-
-  prove ends_minutes(text, cut)
-  prove not has_degree_sign(text, cut.minutes.end)
-  prove every more: Span {
-    if is_blank(text, cut.degrees.end, more.start) and is_number(text, more) {
-      not has_degree_sign(text, more.end)
-    }
-  } by {
-    prove more.start == cut.minutes.start
-    prove more.end <= cut.minutes.end
-  }
-
-  prove ends_degrees(text, cut.degrees.end)
 }
