@@ -641,6 +641,25 @@ test "a sailor who makes thousands of changes at once has to wait, but can still
   })
 }
 
+// Returns the bytes of all the replies that the database is keeping for retries.
+fn kept_for_retries() -> Int {
+  sizes = test_db.rows("select coalesce(sum(octet_length(response)), 0) from acted_once")
+  sizes[0][0]?.to_int() else panic("a sum is a number")
+}
+
+// With the limit on changes, this comes to about 200 MB a day for one sailor.
+const max_kept_per_change = 8_500
+
+test "saving a long route doesn't leave its whole plan in the database" {
+  with_server(() => {
+    ann = sign_up("ann")
+    ids = List.filled(1_000, add_waypoint(ann, "🧭".repeat(100)))
+    expect ann.with_header("idempotency-key", "k").post("/routes", route("Long", ids)).status()
+      == 201
+    expect kept_for_retries() <= max_kept_per_change
+  })
+}
+
 // ## Signing out, on two copies of the server and in the middle of a change
 
 const second_port: net.Port = 9000
