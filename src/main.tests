@@ -660,6 +660,39 @@ test "saving a long route doesn't leave its whole plan in the database" {
   })
 }
 
+type StopCount = Int where 0 <= it <= 1_000
+type NameLength = Int where 1 <= it <= 100
+
+test "a change of any size keeps little for its retry, and the retry saves nothing more" (
+  stop_count: StopCount,
+  name_length: NameLength,
+) {
+  set_time_limit(120s)
+  name = "🧭".repeat(name_length)
+  with_server(() => {
+    ann = sign_up("ann")
+    set_up_changes(ann)
+    for change in Change.all {
+      device = ann.with_header("idempotency-key", change.name)
+      kept = kept_for_retries()
+      first = change.send_from(device, name, List.filled(stop_count, 1))
+      expect first.status() == change.success
+      expect kept_for_retries() - kept <= max_kept_per_change
+
+      saved = saved_rows()
+      retry = change.send_from(device, name, List.filled(stop_count, 1))
+      expect saved_rows() == saved
+
+      // Only the reply has a new row's id, so that's always given again.
+      if change.method == "POST" or first.body.size <= 8_000 {
+        expect (retry.status(), retry.body) == (first.status(), first.body)
+      } else {
+        expect retry.body == first.body or retry.text_at("code") == "already_done"
+      }
+    }
+  })
+}
+
 // ## Signing out, on two copies of the server and in the middle of a change
 
 const second_port: net.Port = 9000
@@ -694,9 +727,9 @@ table Change      | method: Str | path: Str      | success: Int {
   delete_route    | "DELETE"    | "/routes/1"    | 204
 }
 
-fn Change.send_from(self, device: TestClient) -> Reply {
+fn Change.send_from(self, device: TestClient, name: Str = "New", ids: [Int] = [2, 1]) -> Reply {
   if @method == "DELETE" { return device.delete(@path) }
-  body = if @path.starts_with("/routes") { route("New", [2, 1]) } else { entry("New") }
+  body = if @path.starts_with("/routes") { route(name, ids) } else { entry(name) }
   device.call(@method, @path, body)
 }
 
