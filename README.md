@@ -42,7 +42,10 @@ That route's one leg is `{"from_id":1,"to_id":2,"true_course":112.96,"distance_n
 
 A mistyped coordinate gets 400, with `latitude` or `longitude` as its `field`, and `bad_degrees`,
 `bad_minutes` or `bad_hemisphere` as its `code`. Send an `Idempotency-Key` header with a change to a
-waypoint or a route, and it's safe to send again after a lost reply.
+waypoint or a route, and for a day it's safe to send again after a lost reply. A retry gets the first
+reply, except that a new route is shown as it now is. It gets 409 `already_done` if something in that
+reply has been deleted, or if it's a `PUT` whose reply was over 8 KB. The change was saved, so fetch
+the route instead.
 
 A device stays signed in for a year, or until it's unused for 90 days. A sailor can have 10,000
 waypoints and 1,000 routes of 1,000 stops, with names of up to 100 characters. They can make 2,000

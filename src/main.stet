@@ -52,7 +52,9 @@ fn main() {
   system.private_file_modes()
   host = settings.host("HOST") else "127.0.0.1"
   port = settings.port("PORT") else 8080
-  http_config = http.Config { max_body: 65_536 }
+
+  // A reply can be hundreds of times the size of its request, and is kept for a day of retries.
+  http_config = http.Config { max_body: 65_536, max_kept_response: 8_192 }
   session.bearer_only()
   account.reserve_hash_memory()
 

@@ -660,6 +660,23 @@ test "saving a long route doesn't leave its whole plan in the database" {
   })
 }
 
+test "a retry of a new route shows it as it now is, and doesn't bring it back once it's deleted" {
+  with_server(() => {
+    ann = sign_up("ann")
+    retry = ann.with_header("idempotency-key", "k")
+    body = route("Draft", [add_waypoint(ann, "A")])
+    _ = simulate(only: [:lost_reply], () => retry.post("/routes", body))
+    id = retry.post("/routes", body).int_at("id")
+    expect ann.get("/routes").int_at("items.size") == 1
+
+    renamed = ann.put("/routes/{id}", route("Final", []))
+    expect retry.post("/routes", body).body == renamed.body
+    expect ann.delete("/routes/{id}").status() == 204
+    expect retry.post("/routes", body).text_at("code") == "already_done"
+    expect ann.get("/routes").int_at("items.size") == 0
+  })
+}
+
 type StopCount = Int where 0 <= it <= 1_000
 type NameLength = Int where 1 <= it <= 100
 

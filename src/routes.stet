@@ -4,7 +4,7 @@ import error
 import json { Json }
 import sql { Row }
 import server/db { Page, Tx }
-import server/http { Created, SignedIn }
+import server/http { Created, Noted, SignedIn }
 import server/owned
 import server/row
 import server/row_ids { Id }
@@ -18,7 +18,7 @@ const max_stops = 1_000
 
 pub fn add_routes(edit router: http.Router<Text>) {
   router.read("GET /routes", list)
-  router.change("POST /routes", add)
+  router.change_then("POST /routes", add, show_added)
   router.query("GET /routes/:id", show)
   router.change("PUT /routes/:id", update)
   router.change("DELETE /routes/:id", remove)
@@ -103,7 +103,8 @@ fn plan_of(route: Route, stops: [Saved]) -> Plan {
 type WaypointIds = List<Int> where it.size <= max_stops
 data Entry is Json { name: Name, waypoint_ids: WaypointIds }
 
-fn add(editor: Editor, edit tx: Tx, entry: Entry) -> Created<Plan> {
+// A retry has to learn the id, and the plan may be too long to keep. So the id is all that's kept.
+fn add(editor: Editor, edit tx: Tx, entry: Entry) -> Noted<(), Id<Routes>> {
   claim if succeeds { add_stops(waypoint_ids: entry.waypoint_ids) returned _ }
 
   routes = access.editable_routes(editor)
@@ -115,7 +116,12 @@ fn add(editor: Editor, edit tx: Tx, entry: Entry) -> Created<Plan> {
     tx.execute_one<Id<Routes>>("insert into {routes} (name) values ({entry.name}) returning id")
   )
   add_stops(editor, edit tx, id, entry.waypoint_ids)
-  Created(show(editor.sailor, edit tx, id))
+  Noted { note: (), reply: id }
+}
+
+// Returns none if the route has been deleted since.
+fn show_added(editor: Editor, edit tx: Tx, id: Id<Routes>) -> Created<Plan>? {
+  Created(show(editor.sailor, edit tx, id) catch error.Error { status: 404, .. } { return none })
 }
 
 fn update(editor: Editor, edit tx: Tx, id: Id<Routes>, entry: Entry) -> Plan {
