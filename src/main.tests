@@ -855,6 +855,40 @@ test "when two devices sign each other out at once, the one that's first stays s
   })
 }
 
+// The tablet sends far more requests than the server can answer. Meanwhile the sailor has to be
+// able to find it in their sessions and sign it out, without waiting behind them.
+fn sign_out_under_flood(request: concurrent fn(TestClient) -> Reply) {
+  with_server(() => {
+    (phone, tablet) = (sign_up("ann"), sign_in_on_tablet("ann"))
+    set_up_changes(phone)
+    id = session_id(tablet)
+    scenarios.set_peer("sql", :slow(100ms))
+    _ = tasks.all(
+      () => tasks.map_index(1_200, at => {
+        sim.sleep(2ms * at)
+        request(tablet)
+      }),
+      () => {
+        wait(2500ms)
+        began = Clock.now()
+        expect phone.get("/sessions").contains(id)
+        expect phone.delete("/sessions/{id}").status() == 204
+
+        // Under this load any sailor may wait some seconds, but the tablet's own queue is far
+        // longer.
+        expect Clock.now() - began < 15s
+      },
+    )
+
+    expect not is_signed_in(tablet)
+  })
+}
+
+test "a tablet can't stay signed in by downloading a route over and over" {
+  set_time_limit(120s)
+  sign_out_under_flood(tablet => tablet.get("/routes/1/legs.csv"))
+}
+
 // ## Races between two copies of the server
 // A simulation of the whole server only has time for a few orders. So these run each race again and
 // again in one scene, with the second request starting at each point of the first.
