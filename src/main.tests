@@ -889,6 +889,19 @@ test "a tablet can't stay signed in by downloading a route over and over" {
   sign_out_under_flood(tablet => tablet.get("/routes/1/legs.csv"))
 }
 
+test "nor by a flood of other reads, changes or sign-outs" {
+  set_time_limit(5m)
+  (method, path, body) = each(
+    ("GET", "/sessions", ""),
+    ("DELETE", "/sessions/mistyped", ""),
+    ("GET", "/waypoints", ""),
+    ("POST", "/waypoints", entry("A")),
+    ("POST", "/routes", route("A", [1])),
+    ("PUT", "/routes/1", route("A", [1])),
+  )
+  sign_out_under_flood(tablet => tablet.call(method, path, body))
+}
+
 // ## Races between two copies of the server
 // A simulation of the whole server only has time for a few orders. So these run each race again and
 // again in one scene, with the second request starting at each point of the first.
