@@ -44,6 +44,8 @@
   doesn't look like success.
 - A sign-out waits for a change that the device is already saving. One that it's still sending gets
   401, or 503 if it takes seconds to arrive, and isn't saved.
+- An overloaded server takes turns among devices, so a sign-out doesn't wait behind the other
+  requests of the tablet that it's ending.
 - A sailor's 101st session ends the one that was used least recently. Use is recorded to the minute,
   and a session that has run out doesn't count.
 - In a spreadsheet, a name that would be taken for a formula or a number gets a ' in front.

@@ -1,4 +1,5 @@
 // Sailors' accounts, and the sessions that keep their devices signed in.
+import codec
 import error
 import json { Json }
 import server/account { Password }
@@ -21,7 +22,12 @@ const accounts = members_sql.Accounts {
 }
 
 pub fn identify_caller(request: http.SignInRequest) -> auth.SignIn<Text> {
-  members_sql.identify_caller(request, accounts)
+  caller = members_sql.identify_caller(request, accounts)
+  token = request.bearer() else return caller
+
+  // A busy server takes turns among tenants. Each device is one, so that a sailor's phone doesn't
+  // wait behind the tablet that it's signing out. The name is logged, and can't be used to sign in.
+  caller.limit_by_tenant(sailor_id => "{sailor_id}/{codec.hex(token.hash()[..4])}")
 }
 
 pub fn add_routes(edit router: http.Router<Text>) {
