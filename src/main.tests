@@ -323,6 +323,13 @@ test "moving a waypoint changes its legs, here to the short way across the antim
   })
 }
 
+test "a name with a NUL in it is refused by its field" {
+  with_server(() => {
+    ann = sign_up("ann")
+    expect ann.post("/waypoints", entry("Fastnet\u{0}")).text_at("field") == "name"
+  })
+}
+
 test "a route can begin empty, and be reordered, renamed and deleted" {
   with_server(() => {
     ann = sign_up("ann")
