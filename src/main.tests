@@ -330,6 +330,23 @@ test "a name with a NUL in it is refused by its field" {
   })
 }
 
+test "any name is saved as it was typed, or is refused by its field" (name: Text, ascii: u8) {
+  with_server(() => {
+    ann = sign_up("ann")
+    set_up_changes(ann)
+    for typed in [name, "A{Char(ascii % 128)}"] {
+      for change in Change.all.filter(change => change.method != "DELETE") {
+        reply = change.send_from(ann, typed)
+        if reply.status() == change.success {
+          expect reply.text_at("name") == typed
+        } else {
+          expect (reply.status(), reply.text_at("field")) == (400, "name")
+        }
+      }
+    }
+  })
+}
+
 test "a route can begin empty, and be reordered, renamed and deleted" {
   with_server(() => {
     ann = sign_up("ann")
