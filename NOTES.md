@@ -39,6 +39,7 @@
   about 130 m at the equator. It then uses the parallel at its middle latitude.
 - A course that rounds to 360.00° is shown as 0.00°. A total is the sum of the rounded legs.
 - A route may have no waypoints yet, or the same one several times. Names needn't be unique.
+- A name can have any character but NUL, and can't be all white space.
 - If two devices save one waypoint or route, the later save replaces the earlier whole.
 - Any of a sailor's devices can sign out any other. An unknown session's id gets 404, so that a typo
   doesn't look like success.

@@ -23,9 +23,10 @@ pub fn add_routes(edit router: http.Router<Text>) {
   router.change("DELETE /waypoints/:id", remove)
 }
 
+// Postgres can't store a NUL in a text.
 pub type Name = Text
-  where it.char_count() <= 100 and not unicode.trim(it).is_empty(),
-    "must have 1 to 100 characters, and not be blank"
+  where it.char_count() <= 100 and not unicode.trim(it).is_empty() and not it.has('\u{0}'),
+    "must have 1 to 100 characters, none of them NUL, and not be blank"
 
 // A waypoint as it's stored.
 pub data Saved { id: Id<Waypoints>, name: Text, latitude: Latitude, longitude: Longitude }
