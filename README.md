@@ -12,7 +12,9 @@ database:
     kit/bin/with-database tmp/main
 
 For real use, build with `stet release`, and put it behind HTTPS. DATABASE_URL names the database,
-HOST and PORT say where to listen, and HOSTS lists the names that it answers to.
+HOST and PORT say where to listen, and HOSTS lists the names that it answers to. Behind a proxy, set
+STET_BEHIND_PROXY=https. Otherwise all callers seem to have one address, and a stranger who keeps
+guessing a sailor's password stops that sailor from signing in.
 
     url=http://127.0.0.1:8080
     token=$(curl -s $url/accounts --json '{"name": "ann", "password": "fair winds, following seas"}' |

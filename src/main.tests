@@ -80,6 +80,26 @@ test "signing in takes the right password" {
   })
 }
 
+test "behind a proxy, a stranger's guesses at a sailor's password don't keep the sailor out" {
+  test_db.run(main, database.Migrations.steps, settings: ["STET_BEHIND_PROXY=https"], () => {
+    _ = sign_up("ann")
+    stranger = anonymous().with_header("x-forwarded-for", "203.0.113.7")
+    ann = anonymous().with_header("x-forwarded-for", "198.51.100.9")
+    (guesses, signed_in) = tasks.all(
+      () => tasks.map_index(300, at => {
+        sim.sleep(10ms * at)
+        stranger.post("/sessions", credentials("ann", "a wrong guess")).status()
+      }),
+      () => {
+        wait(1s)
+        ann.post("/sessions", credentials("ann")).status()
+      },
+    )
+
+    expect guesses.has(429) and signed_in == 201
+  })
+}
+
 test "a sailor finds the tablet in their sessions, and signs it out from their phone" {
   with_server(() => {
     phone = sign_up("ann")
