@@ -13,6 +13,7 @@ import server/http
 import server/members
 import server/session
 import server/session_sql
+import server/tables
 import ./accounts
 import ./database
 import ./routes
@@ -29,6 +30,13 @@ claim never uses access.editable_waypoints except [
   waypoints.add,
   waypoints.update,
   waypoints.remove,
+]
+
+// There's no other way to write to any of them.
+claim never uses tables.OfMember.writable except [
+  access.editable_waypoints,
+  access.editable_routes,
+  access.editable_stops,
 ]
 
 // Only signing out remotely ends a session by its id.

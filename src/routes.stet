@@ -46,6 +46,10 @@ fn list(sailor: SignedIn<Text>, paging: owned.Wanted<500>) -> Page<Route> {
 }
 
 pub fn show(sailor: SignedIn<Text>, edit tx: Tx, id: Id<Routes>) -> Plan {
+  // The plan is of the stops just as they were read, and nothing changes it afterward.
+  claim before plan_of(_, planned) { last db.Tx.all<Saved> returned found and planned == found }
+  claim if succeeds { last plan_of returned plan and plan == result }
+
   route = error.found(tx.find<Route>(access.routes(sailor), id))
   stops = tx.all<Saved>("""
     select waypoint.id, waypoint.name, waypoint.latitude, waypoint.longitude
@@ -105,7 +109,11 @@ data Entry is Json { name: Name, waypoint_ids: WaypointIds }
 
 // A retry has to learn the id, and the plan may be too long to keep. So the id is all that's kept.
 fn add(editor: Editor, edit tx: Tx, entry: Entry) -> Noted<(), Id<Routes>> {
-  claim if succeeds { add_stops(waypoint_ids: entry.waypoint_ids) returned _ }
+  claim if succeeds {
+    add_stops(route_id: result.reply, waypoint_ids: entry.waypoint_ids) returned _
+  }
+
+  claim add_stops.calls.size <= 1
 
   routes = access.editable_routes(editor)
   if row.required(tx.one<Int>("select count(*) from {routes}")) >= max_per_sailor {
@@ -128,6 +136,8 @@ fn update(editor: Editor, edit tx: Tx, id: Id<Routes>, entry: Entry) -> Plan {
   claim if succeeds {
     add_stops(route_id: id, waypoint_ids: entry.waypoint_ids) returned _
   }
+
+  claim add_stops.calls.size <= 1
 
   tx.must_change("update {access.editable_routes(editor)} set name = {entry.name} where id = {id}")
   tx.execute("delete from {access.editable_stops(editor)} where route_id = {id}")

@@ -15,6 +15,10 @@ pub fn add_routes(edit router: http.Router<Text>) {
 }
 
 fn download(sailor: SignedIn<Text>, edit tx: Tx, id: Id<Routes>) -> Response {
+  // The sheet is written from the plan of the route that was asked for.
+  claim if succeeds { write called }
+  claim before write(written) { last routes.show(id: id) returned shown and written == shown }
+
   plan = routes.show(sailor, edit tx, id)
   sheets.download("{plan.name}.csv", write(plan))
 }
