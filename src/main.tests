@@ -899,6 +899,29 @@ test "when two devices sign each other out at once, the one that's first stays s
   })
 }
 
+test "whatever fails in a sign-out, the sailor isn't told that a tablet is gone when it isn't" {
+  set_time_limit(120s)
+  with_server(() => {
+    (phone, tablet) = (sign_up("ann"), sign_in_on_tablet("ann"))
+    id = session_id(tablet)
+    reply = simulate(() => phone.delete("/sessions/{id}"))
+    if reply.end is :status(204) | :status(404) { expect tablet.get("/sessions").status() == 401 }
+    expect is_signed_in(phone)
+  })
+}
+
+test "an outage of the database doesn't sign a tablet out, or tell it that it is" {
+  with_server(() => {
+    tablet = sign_up("ann")
+    scenarios.set_peer("sql", :down)
+    expect tablet.get("/routes").status() == 503
+    expect anonymous().get("/healthz").status() == 200
+    scenarios.set_peer("sql", :ok)
+    wait(15s)
+    expect is_signed_in(tablet)
+  })
+}
+
 // The tablet sends far more requests than the server can answer. Meanwhile the sailor has to be
 // able to find it in their sessions and sign it out, without waiting behind them.
 fn sign_out_under_flood(request: concurrent fn(TestClient) -> Reply) {
