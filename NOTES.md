@@ -12,6 +12,15 @@
 - **May ids show how busy the service is?** Waypoints and routes are numbered across all sailors, so
   the gap between two of my ids counts those that the others added meanwhile. It doesn't say whose
   they are, or anything in them. Hiding it would change the API's ids, so it's left as it is.
+- **Should a tablet that's in use stay signed in for more than a year?** A session ends a year after
+  its sign-in, even in mid-passage. It could last up to ten, and so could one on a forgotten tablet.
+- **Should signing out another device take the password?** It doesn't, so whoever keeps the tablet
+  can sign the sailor's phone out first. A password also can't be changed or reset, so a crew that
+  knows it can sign in again.
+- **Should a save from an out-of-date device be refused?** It replaces the whole route, so it drops a
+  stop that another device has added since. Refusing it would need a version in each `PUT`.
+- **How much may strangers store?** Anyone can sign up, at 600 accounts an hour from one address, and
+  each account's full quota takes a few hundred MB. Nothing limits the number of accounts.
 
 ## Rules that must always hold
 1. My leg never goes the long way round. Its longitude difference, in microdegrees, is above −180°
@@ -20,10 +29,12 @@
    minutes are below 60, and otherwise I'm told which field is wrong.
 3. No distance is negative, and a leg between identical waypoints has zero distance.
 4. If I hold a leg's course for its distance, I arrive at its waypoint, even on a leg that runs due
-   east or west. The spreadsheet shows the same figures.
+   east or west. A course is rounded to 0.01°, which can put me about 0.1 NM off in 1,000. The
+   spreadsheet shows the same figures.
 5. My route never loses a waypoint, or changes its order, unless I change that route.
 6. No other sailor can see or change my waypoints, routes or sessions.
-7. The tablet stays signed in while I use it, and once I sign it out it can do nothing as me.
+7. The tablet stays signed in for a year if I keep using it. It can't stop me from signing it out by
+   keeping the server busy, and once I have, it can do nothing as me.
 
 ## Other rules
 - A leg between opposite meridians goes east.
@@ -45,8 +56,7 @@
   doesn't look like success.
 - A sign-out waits for a change that the device is already saving. One that it's still sending gets
   401, or 503 if it takes seconds to arrive, and isn't saved.
-- An overloaded server takes turns among devices, so a sign-out doesn't wait behind the other
-  requests of the tablet that it's ending.
+- An overloaded server takes turns among devices, and not among accounts.
 - A sailor's 101st session ends the one that was used least recently. Use is recorded to the minute,
   and a session that has run out doesn't count.
 - In a spreadsheet, a name that would be taken for a formula or a number gets a ' in front.

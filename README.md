@@ -40,7 +40,7 @@ That route's one leg is `{"from_id":1,"to_id":2,"true_course":112.96,"distance_n
 | `GET /waypoints/:id`, `GET /routes/:id` | Shows one. A route has its `waypoints`, `legs` and `distance_nm`. A leg that goes nowhere has a null course |
 | `GET /routes/:id/legs.csv` | Downloads the legs as a spreadsheet |
 | `DELETE /waypoints/:id`, `DELETE /routes/:id` | Deletes one. A waypoint that a route uses gets 409 |
-| `GET /healthz` | Says whether the server is ready. It needs no token |
+| `GET /healthz` | Says whether this copy of the server is up, even if the database isn't. It needs no token |
 
 A mistyped coordinate gets 400, with `latitude` or `longitude` as its `field`, and `bad_degrees`,
 `bad_minutes` or `bad_hemisphere` as its `code`. Send an `Idempotency-Key` header with a change to a
@@ -51,7 +51,8 @@ the route instead.
 
 A device stays signed in for a year, or until it's unused for 90 days. A sailor can have 10,000
 waypoints and 1,000 routes of 1,000 stops, with names of up to 100 characters. They can make 2,000
-changes at once, and then 1,000 an hour.
+changes at once, and then 1,000 an hour. Each copy of the server counts those for itself, and starts
+afresh when it's restarted.
 
 ## What's proved and what's tested
 ### Proved, for every input
@@ -71,7 +72,7 @@ changes at once, and then 1,000 an hour.
 - **Routes.** A route shows the stops that were read for it, in that order. Each leg has the ids, the
   course and the distance of its own two stops, and the total is the sum of the legs. The spreadsheet
   has a row for each leg, with those waypoints and figures and the total so far. Reading the stops,
-  and encoding JSON or CSV, are only tested.
+  writing out a waypoint, and sending the result as JSON or CSV, are only tested.
 - **Writes.** Only the requests that save or delete a route can write to routes or their stops, and
   only those for a waypoint can write to waypoints. Saving a route inserts a stop for each waypoint
   that was sent, numbered in that order. The proof doesn't see what SQL does, so it's only tested
@@ -101,4 +102,7 @@ its own sailor's existing waypoints.
   exception is a new row's id, which counts everyone's rows (NOTES.md).
 - That a tablet that's signed out on one copy of the server is refused on another at once. A change
   that's under way is either refused, or saved before the sign-out is answered.
+- That a tablet can't prevent its sign-out by flooding the server, which is tried with seven kinds of
+  request.
+- That a retry saves nothing twice, and that little is kept for it.
 - That sessions last and end as described, including a sailor's 101st, and the limits.
