@@ -566,6 +566,72 @@ test "each kind of step leaves alone the rows before and after its own" {
   ])
 }
 
+// ## Versions
+
+// Adds a `version` to the JSON of a waypoint or a route.
+fn based_on(version: Int?, body: Str) -> Text {
+  number = version else return body
+  "{body.trim_suffix("}")},\"version\":{number}}"
+}
+
+fn version_shown(reply: Reply) -> Int? { json.parse(reply.body).at("version").opt_int() }
+
+// These are the ids that `set_up_west` gives its waypoints. The route's is 1.
+const plymouth_id = 1
+const lizard_id = 2
+const newlyn_id = 3
+
+// Returns Ann's phone and her tablet.
+fn set_up_west() -> (TestClient, TestClient) {
+  (phone, tablet) = (sign_up("ann"), sign_in_on_tablet("ann"))
+  expect add_waypoint(phone, "Plymouth", "50 20.0 N", "4 09.5 W") == plymouth_id
+  expect add_waypoint(phone, "Lizard", "49 54.0 N", "5 12.0 W") == lizard_id
+  expect add_waypoint(phone, "Newlyn", "50 06.0 N", "5 32.0 W") == newlyn_id
+  expect add_route(phone, "West", [plymouth_id, newlyn_id]) == 1
+  (phone, tablet)
+}
+
+test "renaming a route on an out-of-date tablet doesn't drop the stop that the phone added" {
+  with_server(() => {
+    (phone, tablet) = set_up_west()
+    opened = version_shown(tablet.get("/routes/1"))
+    round_the_lizard = [plymouth_id, lizard_id, newlyn_id]
+    expect phone.put("/routes/1", based_on(opened, route("West", round_the_lizard))).status() == 200
+
+    renamed = route("West, Friday", [plymouth_id, newlyn_id])
+    refusal = tablet.put("/routes/1", based_on(opened, renamed))
+    plan = phone.get("/routes/1")
+    expect stops(plan) == round_the_lizard
+    expect (refusal.status(), refusal.text_at("code")) == (409, "out_of_date")
+    expect (plan.text_at("name"), plan.int_at("version")) == ("West", 2)
+    expect plan.json_at("distance_nm") == "65.543"
+
+    forced = tablet.put("/routes/1", renamed)
+    expect (forced.status(), forced.int_at("version")) == (200, 3)
+    expect forced.json_at("distance_nm") == "54.812"
+  })
+}
+
+test "renaming a waypoint on an out-of-date tablet doesn't undo the phone's move" {
+  with_server(() => {
+    (phone, tablet) = set_up_west()
+    path = "/waypoints/{newlyn_id}"
+    opened = version_shown(tablet.get(path))
+    moved = phone.put(path, based_on(opened, entry("Newlyn", "50 06.2 N", "5 32.0 W")))
+    renamed = entry("Newlyn harbour", "50 06.0 N", "5 32.0 W")
+    stale = tablet.put(path, based_on(opened, renamed))
+    expect phone.get(path).text_at("latitude") == "50°06.2000'N"
+    for refusal in [stale, tablet.put(path, based_on(3, renamed))] {
+      expect (refusal.status(), refusal.text_at("code")) == (409, "out_of_date")
+    }
+
+    expect (moved.status(), moved.int_at("version")) == (200, 2)
+    expect phone.get(path).body == moved.body
+    plan = phone.get("/routes/1")
+    expect (plan.int_at("version"), plan.int_at("waypoints.1.version")) == (1, 2)
+  })
+}
+
 // ## Spreadsheets
 
 // Returns each row's cells, with a | between them.
