@@ -450,19 +450,30 @@ test "when two devices reorder a route at once, it has one's order and not a mix
 type Who = ann | bo
 type Pick = Int where 1 <= it <= 5
 type Picks = List<Pick> where it.size <= 4
+type BasedOn = Int where 0 <= it <= 3
 
 type Step =
   | add_waypoint(Position)
-  | move_waypoint(Pick, Position)
+  | move_waypoint(Pick, Position, BasedOn?)
   | delete_waypoint(Pick)
   | add_route(Picks)
-  | reorder_route(Pick, Picks)
+  | reorder_route(Pick, Picks, BasedOn?)
   | delete_route(Pick)
 
 type Steps = List<(Who, Step)> where it.size <= 12
 
 // What one sailor has saved, by id: each waypoint's JSON, and each route's stops.
-data Chart { waypoints: Map<Int, Text> = Map(), routes: Map<Int, List<Int>> = Map() }
+data Chart {
+  waypoints: Map<Int, Text> = Map(),
+  routes: Map<Int, List<Int>> = Map(),
+  saved_puts: List<Text> = [],  // the path of each
+}
+
+fn Chart.version_of(self, path: Str) -> Int { 1 + @saved_puts.count(saved => saved == path) }
+
+fn Chart.is_out_of_date(self, path: Str, version: BasedOn?) -> Bool {
+  version is some(sent) and sent != @version_of(path)
+}
 
 fn entry_at(place: Position) -> Text {
   entry(
@@ -479,10 +490,16 @@ fn Chart.take_step(edit self, sailor: TestClient, step: Step) {
       reply = sailor.post("/waypoints", entry_at(place))
       @waypoints[reply.int_at("id")] = reply.body
     }
-    :move_waypoint(id, place) => {
-      reply = sailor.put("/waypoints/{id}", entry_at(place))
-      expect reply.status() == if @waypoints.has(id) { 200 } else { 404 }
-      if @waypoints.has(id) { @waypoints[id] = reply.body }
+    :move_waypoint(id, place, version) => {
+      path = "/waypoints/{id}"
+      is_stale = @is_out_of_date(path, version)
+      status = if not @waypoints.has(id) { 404 } else if is_stale { 409 } else { 200 }
+      reply = sailor.put(path, based_on(version, entry_at(place)))
+      expect reply.status() == status
+      if status == 200 {
+        @waypoints[id] = reply.body
+        @saved_puts.push(path)
+      }
     }
     :delete_waypoint(id) => {
       is_used = @routes.any((_, ids) => ids.has(id))
@@ -496,18 +513,23 @@ fn Chart.take_step(edit self, sailor: TestClient, step: Step) {
       expect reply.status() == if ids.all(id => @waypoints.has(id)) { 201 } else { 400 }
       if reply.status() == 201 { @routes[reply.int_at("id")] = ids }
     }
-    :reorder_route(id, picks) => {
-      ids = picks.map(pick => Int(pick))
+    :reorder_route(id, picks, version) => {
+      (path, ids) = ("/routes/{id}", picks.map(pick => Int(pick)))
       status = if not @routes.has(id) {
         404
+      } else if @is_out_of_date(path, version) {
+        409
       } else if ids.all(stop => @waypoints.has(stop)) {
         200
       } else {
         400
       }
 
-      expect sailor.put("/routes/{id}", route("Trip", ids)).status() == status
-      if status == 200 { @routes[id] = ids }
+      expect sailor.put(path, based_on(version, route("Trip", ids))).status() == status
+      if status == 200 {
+        @routes[id] = ids
+        @saved_puts.push(path)
+      }
     }
     :delete_route(id) => {
       expect sailor.delete("/routes/{id}").status() == if @routes.has(id) { 204 } else { 404 }
@@ -518,11 +540,23 @@ fn Chart.take_step(edit self, sailor: TestClient, step: Step) {
 
 fn Chart.expect_shown_to(self, sailor: TestClient) {
   in_order = @waypoints.keys().sorted().filter_map(id => @waypoints.get(id))
-  expect sailor.get("/waypoints").json_at("items") == "[{in_order.join(",")}]"
-  expect sailor.get("/routes").int_at("items.size") == @routes.size
+  listed = sailor.get("/waypoints")
+  expect listed.json_at("items") == "[{in_order.join(",")}]"
+  for at, id in @waypoints.keys().sorted() {
+    expect listed.int_at("items.{at}.version") == @version_of("/waypoints/{id}")
+  }
+
+  routes_listed = sailor.get("/routes")
+  expect routes_listed.int_at("items.size") == @routes.size
+  for at, id in @routes.keys().sorted() {
+    expect routes_listed.int_at("items.{at}.version") == @version_of("/routes/{id}")
+  }
+
   for id, ids in @routes {
     expected = ids.filter_map(stop => @waypoints.get(stop))
-    expect sailor.get("/routes/{id}").json_at("waypoints") == "[{expected.join(",")}]"
+    plan = sailor.get("/routes/{id}")
+    expect plan.json_at("waypoints") == "[{expected.join(",")}]"
+    expect plan.int_at("version") == @version_of("/routes/{id}")
   }
 }
 
@@ -558,10 +592,10 @@ test "each kind of step leaves alone the rows before and after its own" {
   compare_with_charts([
     (:ann, :add_waypoint(place)),
     (:ann, :add_route([5, 1])),
-    (:ann, :move_waypoint(2, place)),
-    (:ann, :reorder_route(2, [1, 5, 2])),
+    (:ann, :move_waypoint(2, place, none)),
+    (:ann, :reorder_route(2, [1, 5, 2], none)),
     (:ann, :delete_route(2)),
-    (:ann, :reorder_route(1, [1])),
+    (:ann, :reorder_route(1, [1], 1)),
     (:ann, :delete_waypoint(2)),
   ])
 }
@@ -630,6 +664,18 @@ test "renaming a waypoint on an out-of-date tablet doesn't undo the phone's move
     plan = phone.get("/routes/1")
     expect (plan.int_at("version"), plan.int_at("waypoints.1.version")) == (1, 2)
   })
+}
+
+test "a save is tried with an earlier, the current and a later version, and with none" {
+  place = Position { latitude: 30, longitude: 40 }
+  versions: List<BasedOn?> = [0, 2, 1, 1, none, 2, 3]
+  compare_with_charts(versions.flat_map(version => [
+    (:ann, :move_waypoint(1, place, version)),
+    (:ann, :reorder_route(1, [3], version)),
+    (:ann, :reorder_route(1, [1, 2], version)),
+    (:bo, :move_waypoint(1, place, version)),
+    (:bo, :reorder_route(1, [], version)),
+  ]))
 }
 
 // ## Spreadsheets
@@ -1106,6 +1152,34 @@ test "whenever two devices reorder a route, each is shown its own order, and one
       kept = phone.get("/routes/{id}")
       expect kept.body == long.body or kept.body == short.body
       winners.add(kept.text_at("name"))
+    }
+
+    expect winners.size == 2
+  })
+}
+
+test "whenever two devices save on the same version, one is saved and the other is told" {
+  set_time_limit(120s)
+  (path, from_phone, from_tablet) = each(
+    ("/routes/1", route("Phone", [1, 2, 1]), route("Tablet", [2, 1])),
+    ("/waypoints/1", entry("Phone", "10 00 N"), entry("Tablet", "20 00 N")),
+  )
+  with_server(() => {
+    (phone, tablet) = devices_on_two_copies()
+    set_up_changes(phone)
+    var winners = Set<Text>()
+    for lag in -max_lag..=max_lag {
+      opened = version_shown(phone.get(path))
+      (first, second) = staggered(
+        lag,
+        () => phone.put(path, based_on(opened, from_phone)),
+        () => tablet.put(path, based_on(opened, from_tablet)),
+      )
+      (saved, refused) = if first.status() == 200 { (first, second) } else { (second, first) }
+      expect (saved.status(), refused.status()) == (200, 409)
+      expect refused.text_at("code") == "out_of_date"
+      expect phone.get(path).body == saved.body and saved.int_at("version") - 1 == opened
+      winners.add(saved.text_at("name"))
     }
 
     expect winners.size == 2
