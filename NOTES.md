@@ -17,8 +17,6 @@
 - **Should signing out another device take the password?** It doesn't, so whoever keeps the tablet
   can sign the sailor's phone out first. A password also can't be changed or reset, so a crew that
   knows it can sign in again.
-- **Should a save from an out-of-date device be refused?** It replaces the whole route, so it drops a
-  stop that another device has added since. Refusing it would need a version in each `PUT`.
 - **How much may strangers store?** Anyone can sign up, at 600 accounts an hour from one address, and
   each account's full quota takes a few hundred MB. Nothing limits the number of accounts.
 
@@ -35,6 +33,8 @@
 6. No other sailor can see or change my waypoints, routes or sessions.
 7. The tablet stays signed in for a year if I keep using it. It can't stop me from signing it out by
    keeping the server busy, and once I have, it can do nothing as me.
+8. A save that names a version never replaces a later one, even if two devices save at the same
+   moment.
 
 ## Other rules
 - A leg between opposite meridians goes east.
@@ -51,7 +51,9 @@
 - A course that rounds to 360.00° is shown as 0.00°. A total is the sum of the rounded legs.
 - A route may have no waypoints yet, or the same one several times. Names needn't be unique.
 - A name can have any character but NUL, and can't be all white space.
-- If two devices save one waypoint or route, the later save replaces the earlier whole.
+- A `version` of null gets 400, as does one in a `POST`, or one that doesn't fit in 64 bits. Zero or a
+  negative one is out of date. A faulty name or position is refused before the version is compared.
+- A `PUT` that's saved raises the version even if it changes nothing else.
 - Any of a sailor's devices can sign out any other. An unknown session's id gets 404, so that a typo
   doesn't look like success.
 - A sign-out waits for a change that the device is already saving. One that it's still sending gets

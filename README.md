@@ -14,7 +14,8 @@ database:
 For real use, build with `stet release`, and put it behind HTTPS. DATABASE_URL names the database,
 HOST and PORT say where to listen, and HOSTS lists the names that it answers to. Behind a proxy, set
 STET_BEHIND_PROXY=https. Otherwise all callers seem to have one address, and a stranger who keeps
-guessing a sailor's password stops that sailor from signing in.
+guessing a sailor's password stops that sailor from signing in. Don't leave a copy running from before
+waypoints and routes had versions, since its saves don't raise them.
 
     url=http://127.0.0.1:8080
     token=$(curl -s $url/accounts --json '{"name": "ann", "password": "fair winds, following seas"}' |
@@ -48,6 +49,12 @@ waypoint or a route, and for a day it's safe to send again after a lost reply. A
 reply, except that a new route is shown as it now is. It gets 409 `already_done` if something in that
 reply has been deleted, or if it's a `PUT` whose reply was over 8 KB. The change was saved, so fetch
 the route instead.
+
+Each waypoint and route has a `version`, which starts at 1 and goes up by one with each `PUT` of it
+that's saved. Moving a waypoint doesn't change a route's. Send the `version` that a `PUT` is based on,
+and if that isn't the current one it gets 409 `out_of_date`, and nothing is saved. That comes after a
+404, and before `unknown_waypoint`. A retry's own first try never makes it out of date. A `PUT` with
+no `version` replaces whatever is there.
 
 A device stays signed in for a year, or until it's unused for 90 days. A sailor can have 10,000
 waypoints and 1,000 routes of 1,000 stops, with names of up to 100 characters. They can make 2,000

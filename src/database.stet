@@ -47,5 +47,10 @@ pub Migrations is db.Schema {
         create index stop_by_waypoint on stop (sailor_id, waypoint_id)
         """,
     ),
+    db.step(
+      "add_waypoint_version",
+      "alter table waypoint add column version bigint not null default 1",
+    ),
+    db.step("add_route_version", "alter table route add column version bigint not null default 1"),
   ]
 }

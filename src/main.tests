@@ -228,11 +228,11 @@ test "a waypoint is saved, outlasts a restart, and can be moved and deleted" {
     id = add_waypoint(ann, "Plymouth")
     restart_after(0)
     expect ann.get("/waypoints/{id}").body
-      == `{"id":1,"name":"Plymouth","latitude":"50°21.5000'N","longitude":"004°09.0000'W"}`
+      == `{"id":1,"name":"Plymouth","version":1,"latitude":"50°21.5000'N","longitude":"004°09.0000'W"}`
 
     expect ann.put("/waypoints/{id}", entry("Sydney", "33°51'S", "151°12.6'E")).status() == 200
     expect ann.get("/waypoints").json_at("items")
-      == `[{"id":1,"name":"Sydney","latitude":"33°51.0000'S","longitude":"151°12.6000'E"}]`
+      == `[{"id":1,"name":"Sydney","version":2,"latitude":"33°51.0000'S","longitude":"151°12.6000'E"}]`
 
     expect ann.delete("/waypoints/{id}").status() == 204
     expect ann.get("/waypoints/{id}").status() == 404
@@ -328,7 +328,7 @@ test "a route has a leg from each waypoint to the next" {
 
     restart_after(0)
     expect ann.get("/routes/{plan.int_at("id")}").body == plan.body
-    expect ann.get("/routes").json_at("items") == `[{"id":1,"name":"There and back"}]`
+    expect ann.get("/routes").json_at("items") == `[{"id":1,"name":"There and back","version":1}]`
   })
 }
 
@@ -608,8 +608,6 @@ fn based_on(version: Int?, body: Str) -> Text {
   "{body.trim_suffix("}")},\"version\":{number}}"
 }
 
-fn version_shown(reply: Reply) -> Int? { json.parse(reply.body).at("version").opt_int() }
-
 // These are the ids that `set_up_west` gives its waypoints. The route's is 1.
 const plymouth_id = 1
 const lizard_id = 2
@@ -628,12 +626,14 @@ fn set_up_west() -> (TestClient, TestClient) {
 test "renaming a route on an out-of-date tablet doesn't drop the stop that the phone added" {
   with_server(() => {
     (phone, tablet) = set_up_west()
-    opened = version_shown(tablet.get("/routes/1"))
+    opened = tablet.get("/routes/1")
+    expect (opened.int_at("version"), opened.json_at("distance_nm")) == (1, "54.812")
     round_the_lizard = [plymouth_id, lizard_id, newlyn_id]
-    expect phone.put("/routes/1", based_on(opened, route("West", round_the_lizard))).status() == 200
+    added = phone.put("/routes/1", based_on(1, route("West", round_the_lizard)))
+    expect (added.status(), added.int_at("version")) == (200, 2)
 
     renamed = route("West, Friday", [plymouth_id, newlyn_id])
-    refusal = tablet.put("/routes/1", based_on(opened, renamed))
+    refusal = tablet.put("/routes/1", based_on(1, renamed))
     plan = phone.get("/routes/1")
     expect stops(plan) == round_the_lizard
     expect (refusal.status(), refusal.text_at("code")) == (409, "out_of_date")
@@ -650,7 +650,8 @@ test "renaming a waypoint on an out-of-date tablet doesn't undo the phone's move
   with_server(() => {
     (phone, tablet) = set_up_west()
     path = "/waypoints/{newlyn_id}"
-    opened = version_shown(tablet.get(path))
+    opened = tablet.get(path).int_at("version")
+    expect opened == 1
     moved = phone.put(path, based_on(opened, entry("Newlyn", "50 06.2 N", "5 32.0 W")))
     renamed = entry("Newlyn harbour", "50 06.0 N", "5 32.0 W")
     stale = tablet.put(path, based_on(opened, renamed))
@@ -1169,7 +1170,7 @@ test "whenever two devices save on the same version, one is saved and the other 
     set_up_changes(phone)
     var winners = Set<Text>()
     for lag in -max_lag..=max_lag {
-      opened = version_shown(phone.get(path))
+      opened = phone.get(path).int_at("version")
       (first, second) = staggered(
         lag,
         () => phone.put(path, based_on(opened, from_phone)),
@@ -1178,7 +1179,7 @@ test "whenever two devices save on the same version, one is saved and the other 
       (saved, refused) = if first.status() == 200 { (first, second) } else { (second, first) }
       expect (saved.status(), refused.status()) == (200, 409)
       expect refused.text_at("code") == "out_of_date"
-      expect phone.get(path).body == saved.body and saved.int_at("version") - 1 == opened
+      expect phone.get(path).body == saved.body and saved.int_at("version") == opened + 1
       winners.add(saved.text_at("name"))
     }
 
@@ -1259,7 +1260,9 @@ fn set_up_sailor(name: Str) -> Customer {
   _ = phone.get("/waypoints?after={phone.get("/waypoints?limit=1").text_at("next")}")
   ports = [add_waypoint(phone, "{name}'s start"), add_waypoint(phone, "{name}'s end", "49 40 N")]
   _ = add_route(phone, "{name}'s cruise", ports)
-  _ = phone.put("/routes/{add_route(phone, name, [])}", route("{name}'s race", ports))
+  race = add_route(phone, name, [])
+  _ = phone.put("/routes/{race}", route("{name}'s race", ports))
+  _ = phone.put("/routes/{race}", based_on(2, route("{name}'s race", ports)))
   _ = phone.get("/routes?after={phone.get("/routes?limit=1").text_at("next")}")
   Customer {
     people: [phone, tablet],

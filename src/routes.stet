@@ -1,6 +1,7 @@
 // A sailor's routes, each a chain of their waypoints. Legs are worked out as a route is read, so
 // they follow a waypoint that has been moved.
 import error
+import format { Flat }
 import json { Json }
 import sql { Row }
 import server/db { Page, Tx }
@@ -11,6 +12,7 @@ import server/row_ids { Id }
 import server/verbs { Verbs }
 import ./access { Editor, Routes, Stops }
 import ./legs { Course, NauticalMiles }
+import ./versions
 import ./waypoints { Name, Saved, Waypoint }
 
 const max_per_sailor = 1_000
@@ -26,11 +28,12 @@ pub fn add_routes(edit router: http.Router<Text>) {
 
 // ## Reading
 
-data Route is Json, Row { id: Id<Routes>, name: Text }
+data Route is Json, Row { id: Id<Routes>, name: Text, version: Int }
 
 pub data Plan {
   id: Id<Routes>,
   name: Text,
+  version: Int,
   waypoints: List<Waypoint>,
   legs: List<PlannedLeg>,
   distance_nm: NauticalMiles,
@@ -52,7 +55,7 @@ pub fn show(sailor: SignedIn<Text>, edit tx: Tx, id: Id<Routes>) -> Plan {
 
   route = error.found(tx.find<Route>(access.routes(sailor), id))
   stops = tx.all<Saved>("""
-    select waypoint.id, waypoint.name, waypoint.latitude, waypoint.longitude
+    select waypoint.id, waypoint.name, waypoint.version, waypoint.latitude, waypoint.longitude
     from {access.stops(sailor)} join {access.waypoints(sailor)} on waypoint.id = stop.waypoint_id
     where stop.route_id = {id} order by stop.number
     """)
@@ -91,6 +94,7 @@ fn plan_of(route: Route, stops: [Saved]) -> Plan {
   Plan {
     id: route.id,
     name: route.name,
+    version: route.version,
     waypoints: stops.map(stop => stop.view()),
     legs: List.filled_by(sailed.size, at => PlannedLeg {
       from_id: stops[at].id.value,
@@ -132,14 +136,28 @@ fn show_added(editor: Editor, edit tx: Tx, id: Id<Routes>) -> Created<Plan>? {
   Created(show(editor.sailor, edit tx, id) catch error.Error { status: 404, .. } { return none })
 }
 
-fn update(editor: Editor, edit tx: Tx, id: Id<Routes>, entry: Entry) -> Plan {
+data Revision { entry: Flat<Entry>, version: Int? }
+Revision is Json { null_is_none = false }
+
+fn update(editor: Editor, edit tx: Tx, id: Id<Routes>, revision: Revision) -> Plan {
   claim if succeeds {
-    add_stops(route_id: id, waypoint_ids: entry.waypoint_ids) returned _
+    add_stops(route_id: id, waypoint_ids: revision.entry.value.waypoint_ids) returned _
   }
 
   claim add_stops.calls.size <= 1
 
-  tx.must_change("update {access.editable_routes(editor)} set name = {entry.name} where id = {id}")
+  // The stops aren't looked at, or replaced, unless this save follows the version that it names.
+  claim before add_stops(_, _, _, _) {
+    last db.Tx.execute_one<Int> returned some(saved_as)
+      and if revision.version is some(seen) { saved_as == seen + 1 }
+  }
+
+  entry = revision.entry.value
+  version = error.found(tx.execute_one<Int>("""
+    update {access.editable_routes(editor)} set name = {entry.name}, version = version + 1
+    where id = {id} returning version
+    """))
+  versions.check_follows(revision.version, version)
   tx.execute("delete from {access.editable_stops(editor)} where route_id = {id}")
   add_stops(editor, edit tx, id, entry.waypoint_ids)
   show(editor.sailor, edit tx, id)

@@ -1,5 +1,6 @@
 // A sailor's saved waypoints.
 import error
+import format { Flat }
 import json { Json }
 import sql { Row }
 import unicode
@@ -12,6 +13,7 @@ import server/verbs { Verbs }
 import ./access { Editor, Waypoints }
 import ./coordinate { Axis, Fault }
 import ./position { Latitude, Longitude, Position }
+import ./versions
 
 const max_per_sailor = 10_000
 
@@ -29,7 +31,14 @@ pub type Name = Text
     "must have 1 to 100 characters, none of them NUL, and not be blank"
 
 // A waypoint as it's stored.
-pub data Saved { id: Id<Waypoints>, name: Text, latitude: Latitude, longitude: Longitude }
+pub data Saved {
+  id: Id<Waypoints>,
+  name: Text,
+  version: Int,
+  latitude: Latitude,
+  longitude: Longitude,
+}
+
 pub Saved is Row
 
 pub fn Saved.position(self) -> Position {
@@ -39,13 +48,14 @@ pub fn Saved.position(self) -> Position {
 }
 
 // A waypoint as a sailor reads it.
-pub data Waypoint { id: Id<Waypoints>, name: Text, latitude: Text, longitude: Text }
+pub data Waypoint { id: Id<Waypoints>, name: Text, version: Int, latitude: Text, longitude: Text }
 pub Waypoint is Json
 
 pub fn Saved.view(self) -> Waypoint {
   Waypoint {
     id: @id,
     name: @name,
+    version: @version,
     latitude: coordinate.format_latitude(@latitude),
     longitude: coordinate.format_longitude(@longitude),
   }
@@ -111,13 +121,21 @@ fn add(editor: Editor, edit tx: Tx, entry: Entry) -> Created<Waypoint> {
   Created(saved.view())
 }
 
-fn update(editor: Editor, edit tx: Tx, id: Id<Waypoints>, entry: Entry) -> Waypoint {
+data Revision { entry: Flat<Entry>, version: Int? }
+Revision is Json { null_is_none = false }
+
+fn update(editor: Editor, edit tx: Tx, id: Id<Waypoints>, revision: Revision) -> Waypoint {
+  claim if succeeds and revision.version is some(seen) { result.version == seen + 1 }
+
+  entry = revision.entry.value
   at = entry.position()
   saved = error.found(tx.execute_one<Saved>("""
     update {access.editable_waypoints(editor)}
-    set name = {entry.name}, latitude = {at.latitude}, longitude = {at.longitude}
+    set name = {entry.name}, latitude = {at.latitude}, longitude = {at.longitude},
+      version = version + 1
     where id = {id} returning *
     """))
+  versions.check_follows(revision.version, saved.version)
   saved.view()
 }
 
