@@ -679,6 +679,79 @@ test "a save is tried with an earlier, the current and a later version, and with
   ]))
 }
 
+test "a version that isn't a whole number is refused by its field, and nothing is saved" {
+  with_server(() => {
+    (phone, _) = set_up_west()
+    before = saved_rows()
+    for (path, body) in [("/waypoints/1", entry("New")), ("/routes/1", route("New", []))] {
+      for version in [`"two"`, `"1"`, "1.5", "true", "null", "[1]"] {
+        reply = phone.put(path, body.trim_suffix("}") + `,"version":` + version + "}")
+        expect (reply.status(), reply.text_at("field")) == (400, "version")
+      }
+
+      for version in [Int.min_value(), -1, Int.max_value()] {
+        expect phone.put(path, based_on(version, body)).text_at("code") == "out_of_date"
+      }
+    }
+
+    expect saved_rows() == before
+  })
+}
+
+test "being out of date comes after another sailor's id, and before an unknown waypoint" {
+  with_server(() => {
+    ((phone, tablet), bo) = (set_up_west(), sign_up("bo"))
+    saved = phone.put("/routes/1", based_on(1, route("West", [plymouth_id, lizard_id])))
+    expect phone.delete("/waypoints/{newlyn_id}").status() == 204
+    for (version, status, code) in [(1, 409, "out_of_date"), (2, 400, "unknown_waypoint")] {
+      reply = tablet.put("/routes/1", based_on(version, route("West", [plymouth_id, newlyn_id])))
+      expect (reply.status(), reply.text_at("code")) == (status, code)
+      expect bo.put("/routes/1", based_on(version, route("West", []))).status() == 404
+    }
+
+    expect phone.get("/routes/1").body == saved.body and saved.int_at("version") == 2
+  })
+}
+
+test "a retry isn't made out of date by its first try, even if that one's reply was lost" {
+  (path, body) = each(
+    ("/routes/1", based_on(1, route("West", [plymouth_id, lizard_id, newlyn_id]))),
+    ("/waypoints/1", based_on(1, entry("Plymouth"))),
+  )
+  with_server(() => {
+    retry = set_up_west().0.with_header("idempotency-key", "k")
+    _ = simulate(only: [:lost_reply], () => retry.put(path, body))
+    for _ in 0..2 {
+      reply = retry.put(path, body)
+      expect (reply.status(), reply.int_at("version")) == (200, 2)
+    }
+
+    expect retry.get(path).int_at("version") == 2
+  })
+}
+
+test "a retry of a route that's too long to keep is already done, and not out of date" {
+  with_server(() => {
+    retry = set_up_west().0.with_header("idempotency-key", "k")
+    body = based_on(1, route("West", List.filled(1_000, plymouth_id)))
+    expect retry.put("/routes/1", body).status() == 200
+    expect retry.put("/routes/1", body).text_at("code") == "already_done"
+    expect retry.get("/routes/1").int_at("version") == 2
+  })
+}
+
+test "what was saved before there were versions has version 1" {
+  inserts: List<Sql> = [
+    "insert into st_member (id, name, login_name, stamp) values ('m1', 'old', 'old', 'none')",
+    "insert into waypoint (sailor_id, name, latitude, longitude) values ('m1', 'A', 0, 0)",
+    "insert into route (sailor_id, name) values ('m1', 'Home')",
+  ]
+  test_db.run(main, database.Migrations.steps[..6], inserts: inserts, () => {
+    expect test_db.rows("select waypoint.version, route.version from waypoint, route")
+      == [[some("1"), some("1")]]
+  })
+}
+
 // ## Spreadsheets
 
 // Returns each row's cells, with a | between them.
@@ -1184,6 +1257,25 @@ test "whenever two devices save on the same version, one is saved and the other 
     }
 
     expect winners.size == 2
+  })
+}
+
+test "whenever a retry overlaps its first try on another copy, both get the one save's reply" {
+  set_time_limit(120s)
+  with_server(() => {
+    (phone, _) = devices_on_two_copies()
+    set_up_changes(phone)
+    for lag in 0..=max_lag {
+      retry = phone.with_header("idempotency-key", "k{lag}")
+      body = based_on(lag + 1, route("{lag}", [2, 1]))
+      (first, second) = staggered(
+        lag,
+        () => retry.put("/routes/1", body),
+        () => retry.with_port(second_port).put("/routes/1", body),
+      )
+      expect (first.status(), second.status()) == (200, 200)
+      expect second.body == first.body and first.int_at("version") == lag + 2
+    }
   })
 }
 
