@@ -51,6 +51,10 @@ fn sign_up(name: Str) -> TestClient {
   as_user(name).with_login(anonymous().post("/accounts", credentials(name)))
 }
 
+fn sign_in(name: Str) -> TestClient {
+  as_user(name).with_login(anonymous().post("/sessions", credentials(name)))
+}
+
 const ipad =
   "Mozilla/5.0 (iPad; CPU OS 17_0 like Mac OS X) AppleWebKit/605.1.15 Version/17.0 Safari/604.1"
 
@@ -204,6 +208,34 @@ test "two sign-ins at once for the last session leave 100" {
     for _ in 1..99 { _ = sign_in_on_tablet("ann") }
     newest = tasks.map_index(2, _ => sign_in_on_tablet("ann"))
     for device in newest { expect device.get("/sessions").int_at("items.size") == 100 }
+  })
+}
+
+// ## A session's first ten minutes
+
+test "a tablet that keeps signing out every other device can't stop a new one from signing it out" {
+  with_server(() => {
+    tablet = sign_up("ann")
+    _ = tasks.all(
+      () => for _ in 0..50 {
+        listed = tablet.get("/sessions")
+        if listed.status() == 401 { break }
+        for at in 1..listed.int_at("items.size") {
+          _ = tablet.delete("/sessions/{listed.text_at("items.{at}.id")}")
+        }
+
+        wait(100ms)
+      },
+      () => {
+        phone = sign_in("ann")
+        wait(2s)
+        listed = phone.get("/sessions")
+        expect listed.status() == 200
+        expect phone.delete("/sessions/{listed.text_at("items.0.id")}").status() == 204
+      },
+    )
+
+    expect not is_signed_in(tablet)
   })
 }
 
