@@ -239,6 +239,64 @@ test "a tablet that keeps signing out every other device can't stop a new one fr
   })
 }
 
+type Minutes = Int where 1 <= it <= 10
+type DeviceNumber = Int where 0 <= it <= 3
+type SessionStep = sign_in | wait(Minutes) | end(by: DeviceNumber, ended: DeviceNumber)
+type SessionSteps = List<SessionStep> where it.size <= 12
+
+data Device { client: TestClient, id: Text, age_in_minutes: Int = 0, is_live: Bool = true }
+
+fn Device.new(client: TestClient) -> Device { Device { client, id: session_id(client) } }
+
+// Ann begins with three new devices. They're numbered back from the one that signed in last.
+fn compare_with_devices(steps: [SessionStep]) {
+  with_server(() => {
+    var devices = List<Device>()
+    for client in [sign_up("ann"), sign_in("ann"), sign_in("ann")] {
+      devices.insert(0, Device(client))
+    }
+
+    for step in steps {
+      match step {
+        :sign_in => devices.insert(0, Device(sign_in("ann")))
+        :wait(minutes) => {
+          scenarios.move_clock(1m * minutes)
+          for edit device in devices { device.age_in_minutes += minutes }
+        }
+        :end(by, ended) if max(by, ended) < devices.size => {
+          status = if not devices[by].is_live {
+            401
+          } else if not devices[ended].is_live {
+            404
+          } else if by > ended and devices[ended].age_in_minutes < 10 {
+            403
+          } else {
+            204
+          }
+
+          expect devices[by].client.delete("/sessions/{devices[ended].id}").status() == status
+          if status == 204 { devices[ended].is_live = false }
+        }
+        :end(_, _) => {}
+      }
+
+      for device in devices { expect is_signed_in(device.client) == device.is_live }
+    }
+  })
+}
+
+test "a session ends just when it's ten minutes old, or the device that asks is no older" (
+  steps: SessionSteps,
+) {
+  set_time_limit(120s)
+  compare_with_devices(steps + [:end(3, 0), :end(2, 1), :end(1, 0), :end(0, 2)])
+}
+
+test "each device tries to end each, with sessions on both sides of ten minutes" {
+  (by, ended) = (each(0, 1, 2, 3), each(0, 1, 2, 3))
+  compare_with_devices([:wait(1), :sign_in, :wait(9), :sign_in, :end(by, ended)])
+}
+
 // ## Waypoints
 
 fn entry(name: Str, latitude: Str = "50 21.5 N", longitude: Str = "4 09 W") -> Text {
