@@ -14,9 +14,8 @@
   they are, or anything in them. Hiding it would change the API's ids, so it's left as it is.
 - **Should a tablet that's in use stay signed in for more than a year?** A session ends a year after
   its sign-in, even in mid-passage. It could last up to ten, and so could one on a forgotten tablet.
-- **Should signing out another device take the password?** It doesn't, so whoever keeps the tablet
-  can sign the sailor's phone out first. A password also can't be changed or reset, so a crew that
-  knows it can sign in again.
+- **Should a sailor be able to change their password?** They can't, so a crew that knows it can sign
+  in again.
 - **How much may strangers store?** Anyone can sign up, at 600 accounts an hour from one address, and
   each account's full quota takes a few hundred MB. Nothing limits the number of accounts.
 
@@ -35,6 +34,8 @@
    keeping the server busy, and once I have, it can do nothing as me.
 8. A save that names a version never replaces a later one, even if two devices save at the same
    moment.
+9. For ten minutes after I sign in, no device that was already signed in can end that session without
+   my password.
 
 ## Other rules
 - A leg between opposite meridians goes east.
@@ -54,8 +55,8 @@
 - A `version` of null gets 400, as does one in a `POST`, or one that doesn't fit in 64 bits. Zero or a
   negative one is out of date. A faulty name or position is refused before the version is compared.
 - A `PUT` that's saved raises the version even if it changes nothing else.
-- Any of a sailor's devices can sign out any other. An unknown session's id gets 404, so that a typo
-  doesn't look like success.
+- An unknown session's id gets 404, so that a typo doesn't look like success.
+- A session's ten minutes run from its `started_at`, by the database's clock.
 - A sign-out waits for a change that the device is already saving. One that it's still sending gets
   401, or 503 if it takes seconds to arrive, and isn't saved.
 - An overloaded server takes turns among devices, and not among accounts.

@@ -56,6 +56,10 @@ and if that isn't the current one it gets 409 `out_of_date`, and nothing is save
 404, and before `unknown_waypoint`. A retry's own first try never makes it out of date. A `PUT` with
 no `version` replaces whatever is there.
 
+For its first ten minutes, a session can only be signed out by itself, or by one that comes after it
+in `GET /sessions`, which lists the oldest first. An earlier one gets 403 `sign_in_again`, so sign in
+again and then end it. After that, any of your devices can. Signing out takes no password.
+
 A device stays signed in for a year, or until it's unused for 90 days. A sailor can have 10,000
 waypoints and 1,000 routes of 1,000 stops, with names of up to 100 characters. They can make 2,000
 changes at once, and then 1,000 an hour. Each copy of the server counts those for itself, and starts

@@ -8,6 +8,7 @@ import server/db
 import server/http { Anyone, NoLimit, Request, Response, SignedIn }
 import server/members { SessionInfo }
 import server/members_sql
+import server/row
 import server/rules
 import server/verbs { Verbs }
 
@@ -75,11 +76,57 @@ fn sign_out_remotely(sailor: SignedIn<Text>, request: Request, id: Str) {
   claim if succeeds { members.end_session(session_id: id) returned _ }
   claim before members.end_session(_, member, ended, _) { member == sailor.id and ended == id }
 
-  // The library ignores an id that it doesn't know. A sailor who mistyped one would then believe
-  // that the tablet was signed out.
-  if not list_sessions(sailor, request).items.any(session => session.id == id) {
-    fail error.not_found()
+  // It's only ended if the rule allows that, for the sessions and the time that were just read.
+  claim before members.end_session(_, _, _, _) {
+    last members_sql.list_sessions returned listed
+      and last db.Tx.one<Moment> returned some(time)
+      and any place, session in listed { session.id == id and may_end(listed, place, time) }
   }
 
-  db.transaction(tx => members.end_session(edit tx, sailor.id, id, accounts))
+  // The library ignores an id that it doesn't know. A sailor who mistyped one would then believe
+  // that the tablet was signed out.
+  sessions = list_sessions(sailor, request).items
+  at = error.found(sessions.find_where(session => session.id == id))
+
+  db.transaction(tx => {
+    // A session's start is by the database's clock, which this machine's may not match.
+    now = row.required(tx.one<Moment>("select now()"))
+    if not may_end(sessions, at, now) {
+      fail error.forbidden("sign in again to end a session that's this new", code: "sign_in_again")
+    }
+
+    members.end_session(edit tx, sailor.id, id, accounts)
+  })
+}
+
+// This gives a sailor who has just signed in time to sign out a tablet that would end their
+// session.
+const protected_for = 10m
+
+// Returns whether the current session may end the one at `at`. They're listed oldest first.
+fn may_end(sessions: [SessionInfo], at: Size, now: Moment) -> Bool {
+  require at < sessions.size
+  claim result
+    == (now - sessions[at].started_at >= 600s
+      or any by, caller in sessions { caller.is_current and by >= at })
+
+  // No device that was already signed in can end a session in its first ten minutes.
+  claim if is_oldest_first(sessions)
+      and now - sessions[at].started_at < 600s
+      and sessions.all(
+        caller => not caller.is_current or caller.started_at < sessions[at].started_at
+      ) {
+    not result
+  }
+
+  now - sessions[at].started_at >= protected_for
+    or sessions[at..].any(session => session.is_current)
+}
+
+spec fn is_oldest_first(sessions: [SessionInfo]) -> Bool {
+  every a, first in sessions {
+    every b, second in sessions {
+      if a < b { first.started_at <= second.started_at }
+    }
+  }
 }

@@ -74,6 +74,9 @@ fn session_id(device: TestClient) -> Text {
   panic("a device that's signed in has a session")
 }
 
+// After this, any of a sailor's devices can sign out any other.
+fn let_ten_minutes_pass() { scenarios.move_clock(10m) }
+
 test "signing in takes the right password" {
   with_server(() => {
     _ = sign_up("ann")
@@ -109,6 +112,7 @@ test "a sailor finds the tablet in their sessions, and signs it out from their p
     phone = sign_up("ann")
     wait(1s)
     tablet = sign_in_on_tablet("ann")
+    let_ten_minutes_pass()
     sessions = phone.get("/sessions")
     expect sessions.text_at("items.1.device") == "Safari on iPad"
     expect phone.delete("/sessions/{sessions.text_at("items.1.id")}").status() == 204
@@ -236,6 +240,66 @@ test "a tablet that keeps signing out every other device can't stop a new one fr
     )
 
     expect not is_signed_in(tablet)
+  })
+}
+
+test "an earlier device can't end a session until that's ten minutes old" {
+  with_server(() => {
+    tablet = sign_up("ann")
+    restart_after(1)
+    phone = sign_in("ann")
+    (signed_in_at, path) = (Clock.now(), "/sessions/{session_id(phone)}")
+    for age in [1s, 599s] {
+      scenarios.move_clock(signed_in_at + age - Clock.now())
+      reply = tablet.delete(path)
+      expect (reply.status(), reply.text_at("code")) == (403, "sign_in_again")
+      expect is_signed_in(phone)
+    }
+
+    scenarios.move_clock(signed_in_at + 10m - Clock.now())
+    expect tablet.delete(path).status() == 204 and not is_signed_in(phone)
+  })
+}
+
+test "a new session can be ended by a later one, or by itself" {
+  with_server(() => {
+    tablet = sign_up("ann")
+    wait(1m)
+    phone = sign_in("ann")
+    expect phone.delete("/sessions/{session_id(tablet)}").status() == 204
+    expect tablet.get("/sessions").status() == 401
+    expect phone.delete("/sessions/{session_id(phone)}").status() == 204
+    expect phone.get("/sessions").status() == 401
+  })
+}
+
+test "of sessions that began at one moment, the one that's listed last is the later" {
+  with_server(() => {
+    devices = [sign_up("ann"), sign_in("ann")]
+    _ = send("update st_session set born = (select max(born) from st_session)")
+    is_first = devices[0].get("/sessions").text_at("items.0.id") == session_id(devices[0])
+    (earlier, later) = if is_first { (devices[0], devices[1]) } else { (devices[1], devices[0]) }
+    expect earlier.delete("/sessions/{session_id(later)}").status() == 403
+    expect later.delete("/sessions/{session_id(earlier)}").status() == 204
+  })
+}
+
+test "a copy of the server whose clock is wrong gives a session the same ten minutes" {
+  skew = each(1h, -1h)
+  with_server(() => {
+    (machine, database_at) = (scenarios.host("skewed"), scenarios.main_host().address())
+    machine.move_clock(skew)
+    _ = machine.start_command(
+      "HOST=0.0.0.0 PORT={scenarios.port} DATABASE_URL={test_db.url.replace("127.0.0.1", database_at)}"
+    )
+    tablet = sign_up("ann").with_host(machine.address())
+    expect scenarios.becomes_true(10s, () => tablet.get("/healthz").end is :status(200))
+
+    guest = anonymous().with_host(machine.address())
+    path = "/sessions/{session_id(guest.with_login(guest.post("/sessions", credentials("ann"))))}"
+    expect tablet.delete(path).status() == 403
+    let_ten_minutes_pass()
+    expect tablet.delete(path).status() == 204
   })
 }
 
@@ -380,6 +444,7 @@ test "a tablet that's been signed out can't read or change a waypoint" {
   with_server(() => {
     (phone, tablet) = (sign_up("ann"), sign_in_on_tablet("ann"))
     id = add_waypoint(tablet, "Plymouth")
+    let_ten_minutes_pass()
     expect phone.delete("/sessions/{session_id(tablet)}").status() == 204
     expect tablet.get("/waypoints/{id}").status() == 401
     expect tablet.delete("/waypoints/{id}").status() == 401
@@ -1076,6 +1141,7 @@ test "a tablet that's signed out on one copy of the server can do nothing on ano
     phone = sign_up("ann")
     tablet = sign_in_on_tablet("ann").with_port(second_port)
     set_up_changes(tablet)
+    let_ten_minutes_pass()
     reads = [
       "/sessions", "/waypoints", "/waypoints/1", "/routes", "/routes/1", "/routes/1/legs.csv",
     ]
@@ -1105,6 +1171,7 @@ test "a change that's still being sent when the tablet is signed out isn't saved
     phone = sign_up("ann")
     tablet = sign_in_on_tablet("ann").with_port(second_port)
     set_up_changes(phone)
+    let_ten_minutes_pass()
     (id, before) = (session_id(tablet), saved_rows())
     (sent, signed_out) = tasks.all(
       () => change.send_from(tablet.with_slow_body(time)),
@@ -1142,6 +1209,7 @@ test "nothing is saved for a tablet after its sign-out is answered, even if its 
     phone = sign_up("ann")
     tablet = sign_in_on_tablet("ann").with_port(second_port)
     set_up_changes(phone)
+    let_ten_minutes_pass()
     (id, before) = (session_id(tablet), saved_rows())
     (_, sent, at_sign_out) = tasks.all(
       () => hold_up_writes(600ms),
@@ -1166,6 +1234,7 @@ test "when two devices sign each other out at once, the one that's first stays s
   with_server(() => {
     devices = [sign_up("ann"), sign_in_on_tablet("ann")]
     ids = devices.map(session_id)
+    let_ten_minutes_pass()
     statuses = simulate(
       only: [],
       () => tasks.map_index(2, i => devices[i].delete("/sessions/{ids[1 - i]}").status()),
@@ -1180,6 +1249,7 @@ test "whatever fails in a sign-out, the sailor isn't told that a tablet is gone 
   with_server(() => {
     (phone, tablet) = (sign_up("ann"), sign_in_on_tablet("ann"))
     id = session_id(tablet)
+    let_ten_minutes_pass()
     reply = simulate(() => phone.delete("/sessions/{id}"))
     if reply.end is :status(204) | :status(404) { expect tablet.get("/sessions").status() == 401 }
     expect is_signed_in(phone)
@@ -1202,7 +1272,7 @@ test "an outage of the database doesn't sign a tablet out, or tell it that it is
 // able to find it in their sessions and sign it out, without waiting behind them.
 fn sign_out_under_flood(request: concurrent fn(TestClient) -> Reply) {
   with_server(() => {
-    (phone, tablet) = (sign_up("ann"), sign_in_on_tablet("ann"))
+    (tablet, phone) = (sign_up("ann"), sign_in("ann"))
     set_up_changes(phone)
     id = session_id(tablet)
     scenarios.set_peer("sql", :slow(100ms))
@@ -1400,6 +1470,7 @@ test "whenever a tablet is signed out as it saves, nothing is saved after that's
     for lag in -max_lag..=max_lag {
       tablet = sign_in_on_tablet("ann").with_port(second_port)
       session = session_id(tablet)
+      let_ten_minutes_pass()
       (saved, seen) = staggered(
         lag,
         () => tablet.put("/routes/{id}", route("{lag}", [])),
@@ -1435,8 +1506,9 @@ test "whatever fails as a route is reordered, it's the old one or the new one" {
 // ## Access
 
 fn set_up_sailor(name: Str) -> Customer {
-  (phone, tablet, old_tablet) = (sign_up(name), sign_in_on_tablet(name), sign_in_on_tablet(name))
-  _ = phone.delete("/sessions/{session_id(sign_in_on_tablet(name))}")
+  (old_tablet, lost_tablet) = (sign_up(name), sign_in_on_tablet(name))
+  (tablet, phone) = (sign_in_on_tablet(name), sign_in(name))
+  expect phone.delete("/sessions/{session_id(lost_tablet)}").status() == 204
   for port in ["home", "away"] { _ = add_waypoint(phone, "{name}'s {port}") }
   _ = phone.put("/waypoints/{add_waypoint(phone, name)}", entry("{name}'s anchorage"))
   _ = phone.get("/waypoints?after={phone.get("/waypoints?limit=1").text_at("next")}")
