@@ -25,7 +25,9 @@ fn with_server(scene: fn()) { test_db.run(main, database.Migrations.steps, scene
 
 // ## Accounts
 
-fn credentials(name: Str, password: Str = "fair winds, following seas") -> Text {
+const first_password = "fair winds, following seas"
+
+fn credentials(name: Str, password: Str = first_password) -> Text {
   json.object().put("name", name).put("password", password).finish()
 }
 
@@ -1500,6 +1502,42 @@ test "whatever fails as a route is reordered, it's the old one or the new one" {
     is_new = plan.text_at("name") == "New"
     expect stops(plan) == if is_new { [b, a] } else { [a, b, a] }
     expect is_new or reply.end is not :status(200)
+  })
+}
+
+// ## Changing a password
+
+const second_password = "red sky at night, sailor"
+
+fn passwords(password: Str = first_password, new_password: Str = second_password) -> Text {
+  json.object().put("password", password).put("new_password", new_password).finish()
+}
+
+fn signs_in_with(password: Str) -> Bool {
+  status = anonymous().post("/sessions", credentials("ann", password)).status()
+  expect status is 201 | 401
+  status == 201
+}
+
+test "a new password shuts out a crew that knew the old one, and the routes stay" {
+  with_server(() => {
+    ((phone, tablet), bo) = (set_up_west(), sign_up("bo"))
+    west = phone.get("/routes/1").body
+    sign_in_reply = anonymous().post("/sessions", credentials("ann"))
+    wait(1m)
+    reply = phone.with_header("user-agent", ipad).put("/password", passwords())
+    expect not signs_in_with(first_password)
+    expect reply.status() == 200
+    expect reply.body.replace(reply.text_at("token"), "")
+      == sign_in_reply.body.replace(sign_in_reply.text_at("token"), "")
+    for device in [phone, tablet] { expect device.get("/sessions").status() == 401 }
+
+    renewed = as_user("ann").with_login(reply)
+    sessions = renewed.get("/sessions")
+    expect (sessions.int_at("items.size"), sessions.text_at("items.0.device"))
+      == (1, "Safari on iPad")
+    expect renewed.get("/routes/1").body == west
+    expect signs_in_with(second_password) and is_signed_in(bo)
   })
 }
 
