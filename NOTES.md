@@ -14,8 +14,9 @@
   they are, or anything in them. Hiding it would change the API's ids, so it's left as it is.
 - **Should a tablet that's in use stay signed in for more than a year?** A session ends a year after
   its sign-in, even in mid-passage. It could last up to ten, and so could one on a forgotten tablet.
-- **Should a sailor be able to change their password?** They can't, so a crew that knows it can sign
-  in again.
+- **What if the crew changes my password first?** Whoever knows it can, and that ends all my sessions.
+  There's no reset, so I then lose the account for good. Getting it back would need a second proof of
+  who I am, such as a recovery code, which the spec doesn't give.
 - **How much may strangers store?** Anyone can sign up, at 600 accounts an hour from one address, and
   each account's full quota takes a few hundred MB. Nothing limits the number of accounts.
 
@@ -36,6 +37,7 @@
    moment.
 9. For ten minutes after I sign in, no device that was already signed in can end that session without
    my password.
+10. Once my password has changed, neither the old one nor any earlier token can do anything as me.
 
 ## Other rules
 - A leg between opposite meridians goes east.
@@ -59,6 +61,8 @@
 - A session's ten minutes run from its `started_at`, by the database's clock.
 - A sign-out waits for a change that the device is already saving. One that it's still sending gets
   401, or 503 if it takes seconds to arrive, and isn't saved.
+- A `new_password` that's refused gets its 400 whether or not `password` is right. One that's the same
+  as the old is accepted, and still ends every session.
 - An overloaded server takes turns among devices, and not among accounts.
 - A sailor's 101st session ends the one that was used least recently. Use is recorded to the minute,
   and a session that has run out doesn't count.

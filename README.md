@@ -35,6 +35,7 @@ That route's one leg is `{"from_id":1,"to_id":2,"true_course":112.96,"distance_n
 | `POST /accounts`, `POST /sessions` | Sign up, or sign in, with `name` and `password`. The reply has the `token` that the requests below need |
 | `GET /sessions` | Lists your signed-in devices, with each one's `id`, `device` and times |
 | `DELETE /sessions/:id`, `DELETE /sessions/current` | Signs out that device, or this one |
+| `PUT /password` | Changes your `password` to `new_password`, and signs out all your devices, even this one. The reply is like a sign-in's, with a new `token` |
 | `POST /waypoints`, `PUT /waypoints/:id` | Saves a `name`, a `latitude` and a `longitude`. Routes follow a waypoint that's moved |
 | `POST /routes`, `PUT /routes/:id` | Saves a `name`, and `waypoint_ids` in sailing order |
 | `GET /waypoints`, `GET /routes` | Lists up to 500 (or `?limit=`). Pass the reply's `next` as `?after=` for more |
@@ -59,6 +60,11 @@ no `version` replaces whatever is there.
 For its first ten minutes, a session can only be signed out by itself, or by one that comes after it
 in `GET /sessions`, which lists the oldest first. An earlier one gets 403 `sign_in_again`, so sign in
 again and then end it. After that, any of your devices can. Signing out takes no password.
+
+**A forgotten password can't be reset.** When you change one, a wrong `password` gets 403
+`bad_password`. Your devices get ten wrong tries between them and then one every 30 s, on each copy of
+the server, and a try that comes too soon gets 429. If a tablet is using those up, sign it out first.
+If the reply to a change is lost, sign in with the new password.
 
 A device stays signed in for a year, or until it's unused for 90 days. A sailor can have 10,000
 waypoints and 1,000 routes of 1,000 stops, with names of up to 100 characters. They can make 2,000

@@ -36,6 +36,7 @@ pub fn add_routes(edit router: http.Router<Text>) {
   router.with(members.slow, group => {
     group.write("POST /accounts", sign_up)
     group.write("POST /sessions", sign_in)
+    group.write("PUT /password", change_password)
   })
 
   router.read("GET /sessions", list_sessions)
@@ -47,8 +48,8 @@ data Credentials is Json { name: Text, password: Password }
 data Sailor is Json { id: Text, name: Text }
 
 // The library adds the session's token to this reply.
-fn welcome(sailor: members.Member) -> Response {
-  http.json(201, json.encode(Sailor { id: sailor.id, name: sailor.name }))
+fn welcome(sailor: members.Member, status: u16 = 201) -> Response {
+  http.json(status, json.encode(Sailor { id: sailor.id, name: sailor.name }))
 }
 
 fn sign_up(_: Anyone<NoLimit>, request: Request, given: Credentials) -> Response {
@@ -59,6 +60,20 @@ fn sign_up(_: Anyone<NoLimit>, request: Request, given: Credentials) -> Response
 fn sign_in(_: Anyone<NoLimit>, request: Request, given: Credentials) -> Response {
   login = members.Login(given.name, given.password)
   members.log_in(request, login, accounts, (_, sailor) => welcome(sailor))
+}
+
+data PasswordChange is Json { password: Password, new_password: Password }
+
+// The library ends all of the sailor's sessions, including this one, and begins another.
+fn change_password(sailor: SignedIn<Text>, request: Request, given: PasswordChange) -> Response {
+  members.new_password(
+    request,
+    sailor,
+    given.password,
+    given.new_password,
+    accounts,
+    (_, member) => welcome(member, status: 200),
+  )
 }
 
 data Sessions is Json { items: List<SessionInfo> }

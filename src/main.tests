@@ -1541,6 +1541,44 @@ test "a new password shuts out a crew that knew the old one, and the routes stay
   })
 }
 
+test "a change of password that's refused changes nothing" {
+  with_server(() => {
+    (phone, tablet) = (sign_up("ann"), sign_in_on_tablet("ann"))
+    wrong = phone.put("/password", passwords("a wrong guess"))
+    expect (wrong.status(), wrong.text_at("code")) == (403, "bad_password")
+    for weak in ["short", "", "password", "x".repeat(4_097)] {
+      at_sign_up = anonymous().post("/accounts", credentials("bo", weak))
+      reply = phone.put("/password", passwords(new_password: weak))
+      expect (at_sign_up.status(), reply.status()) == (400, 400)
+      expect reply.body == at_sign_up.body
+
+      // This isn't counted as a guess, so it mustn't show whether one was right.
+      expect phone.put("/password", passwords("a wrong guess", weak)).body == reply.body
+    }
+
+    without_old = json.object().put("new_password", second_password).finish()
+    expect phone.put("/password", without_old).text_at("field") == "password"
+    expect anonymous().put("/password", passwords()).status() == 401
+    expect is_signed_in(phone) and is_signed_in(tablet)
+    expect signs_in_with(first_password) and not signs_in_with(second_password)
+  })
+}
+
+test "a tablet gets ten guesses at the password, and then one every 30 seconds" {
+  with_server(() => {
+    tablet = sign_up("ann")
+    began = Clock.now()
+    var guesses = 0
+    while Clock.now() - began < 100s {
+      status = tablet.put("/password", passwords("guess {guesses}")).status()
+      expect status is 403 | 429
+      if status == 403 { guesses += 1 } else { wait(1s) }
+    }
+
+    expect 10 <= guesses <= 10 + (Clock.now() - began).seconds() / 30
+  })
+}
+
 // ## Access
 
 fn set_up_sailor(name: Str) -> Customer {
