@@ -63,6 +63,8 @@
   401, or 503 if it takes seconds to arrive, and isn't saved.
 - A `new_password` that's refused gets its 400 whether or not `password` is right. One that's the same
   as the old is accepted, and still ends every session.
+- A change of password whose own session ends while it's under way gets 401, or rarely 403
+  `bad_password`, and changes nothing.
 - An overloaded server takes turns among devices, and not among accounts.
 - A sailor's 101st session ends the one that was used least recently. Use is recorded to the minute,
   and a session that has run out doesn't count.

@@ -53,8 +53,8 @@ fn sign_up(name: Str) -> TestClient {
   as_user(name).with_login(anonymous().post("/accounts", credentials(name)))
 }
 
-fn sign_in(name: Str) -> TestClient {
-  as_user(name).with_login(anonymous().post("/sessions", credentials(name)))
+fn sign_in(name: Str, password: Str = first_password) -> TestClient {
+  as_user(name).with_login(anonymous().post("/sessions", credentials(name, password)))
 }
 
 const ipad =
@@ -1137,6 +1137,10 @@ fn Change.send_from(self, device: TestClient, name: Str = "New", ids: [Int] = [2
   device.call(@method, @path, body)
 }
 
+const reads: List<Text> = [
+  "/sessions", "/waypoints", "/waypoints/1", "/routes", "/routes/1", "/routes/1/legs.csv",
+]
+
 test "a tablet that's signed out on one copy of the server can do nothing on another" {
   with_server(() => {
     start_second_copy()
@@ -1144,9 +1148,6 @@ test "a tablet that's signed out on one copy of the server can do nothing on ano
     tablet = sign_in_on_tablet("ann").with_port(second_port)
     set_up_changes(tablet)
     let_ten_minutes_pass()
-    reads = [
-      "/sessions", "/waypoints", "/waypoints/1", "/routes", "/routes/1", "/routes/1/legs.csv",
-    ]
     for path in reads { expect tablet.get(path).status() == 200 }
     repeater = tablet.with_header("idempotency-key", "k")
     expect Change.move_waypoint.send_from(repeater).status() == 200
@@ -1204,8 +1205,9 @@ fn hold_up_writes(time: Duration) {
   }
 }
 
-test "nothing is saved for a tablet after its sign-out is answered, even if its change had begun" {
-  change = each(Change.all)
+// While the tablet's change is held up, `shut_out` is given the phone and the tablet's session's
+// id.
+fn nothing_is_saved_after(change: Change, shut_out: concurrent fn(TestClient, Str)) {
   with_server(() => {
     start_second_copy()
     phone = sign_up("ann")
@@ -1222,13 +1224,19 @@ test "nothing is saved for a tablet after its sign-out is answered, even if its 
       () => {
         wait(300ms)
         expect saved_rows() == before
-        expect phone.delete("/sessions/{id}").status() == 204
+        shut_out(phone, id)
         saved_rows()
       },
     )
 
     expect saved_rows() == at_sign_out
     expect sent.status() == if at_sign_out == before { 401 } else { change.success }
+  })
+}
+
+test "nothing is saved for a tablet after its sign-out is answered, even if its change had begun" {
+  nothing_is_saved_after(each(Change.all), (phone, id) => {
+    expect phone.delete("/sessions/{id}").status() == 204
   })
 }
 
@@ -1576,6 +1584,154 @@ test "a tablet gets ten guesses at the password, and then one every 30 seconds" 
     }
 
     expect 10 <= guesses <= 10 + (Clock.now() - began).seconds() / 30
+  })
+}
+
+fn password_number(number: Int) -> Text { "{second_password} {number}" }
+
+// The loser of a race may be counted as a guesser, which would hold it up in the next one.
+fn wait_out_guess(reply: Reply) {
+  if reply.contains("bad_password") { wait(30s) }
+}
+
+test "once the password has changed, an earlier token can do nothing on any copy of the server" {
+  with_server(() => {
+    (phone, tablet) = devices_on_two_copies()
+    set_up_changes(tablet)
+    repeater = tablet.with_header("idempotency-key", "k")
+    expect Change.move_waypoint.send_from(repeater).status() == 200
+    before = saved_rows()
+
+    renewed = as_user("ann").with_login(phone.put("/password", passwords()))
+    for device in [phone, tablet, repeater] {
+      for path in reads { expect device.get(path).status() == 401 }
+      for change in Change.all { expect change.send_from(device).status() == 401 }
+      expect device.delete("/sessions/{session_id(renewed)}").status() == 401
+      expect device.put("/password", passwords(second_password, first_password)).status() == 401
+    }
+
+    expect saved_rows() == before
+
+    // Going back to the old password doesn't bring its sessions back.
+    expect renewed.put("/password", passwords(second_password, first_password)).status() == 200
+    expect not is_signed_in(tablet)
+  })
+}
+
+test "nothing is saved for a tablet after a new password is answered, even if its change had begun" {
+  nothing_is_saved_after(each(Change.all), (phone, _) => {
+    expect phone.put("/password", passwords()).status() == 200
+  })
+}
+
+test "whenever the crew signs in as the password changes, they aren't signed in afterward" {
+  set_time_limit(120s)
+  with_server(() => {
+    start_second_copy()
+    var phone = sign_up("ann"), password: Text = first_password, statuses = Set<Int>()
+    for lag in -max_lag..=max_lag * 2 {
+      (changed, crew) = staggered(
+        lag,
+        () => phone.put("/password", passwords(password, password_number(lag))),
+        () => anonymous().with_port(second_port).post("/sessions", credentials("ann", password)),
+      )
+      (phone, password) = (as_user("ann").with_login(changed), password_number(lag))
+      expect phone.get("/sessions").int_at("items.size") == 1
+      if crew.status() == 201 { expect not is_signed_in(as_user("crew").with_login(crew)) }
+      statuses.add(crew.status())
+      wait_out_guess(crew)
+    }
+
+    expect statuses == Set.of([201, 401])
+  })
+}
+
+test "whenever two devices change the password, one does, and the other is shut out" {
+  set_time_limit(120s)
+  with_server(() => {
+    start_second_copy()
+    var phone = sign_up("ann"), password: Text = first_password, phone_won = Set<Bool>()
+    for lag in -max_lag..=max_lag {
+      tablet = sign_in("ann", password).with_port(second_port)
+      (from_phone, from_tablet) = ("phone {password_number(lag)}", "tablet {password_number(lag)}")
+      (first, second) = staggered(
+        lag,
+        () => phone.put("/password", passwords(password, from_phone)),
+        () => tablet.put("/password", passwords(password, from_tablet)),
+      )
+      won = first.status() == 200
+      (saved, refused) = if won { (first, second) } else { (second, first) }
+      expect saved.status() == 200 and refused.status() is 401 | 403
+      expect not is_signed_in(phone) and not is_signed_in(tablet)
+      phone = as_user("ann").with_login(saved)
+      password = if won { from_phone } else { from_tablet }
+      expect phone.get("/sessions").int_at("items.size") == 1
+      phone_won.add(won)
+      wait_out_guess(refused)
+    }
+
+    expect phone_won.size == 2
+  })
+}
+
+test "whenever a tablet is signed out as it changes the password, only one of the two happens" {
+  set_time_limit(120s)
+  with_server(() => {
+    start_second_copy()
+    _ = sign_up("ann")
+    var password: Text = first_password, outcomes = Set<(Int, Int)>()
+    for lag in -max_lag..=max_lag * 2 {
+      tablet = sign_in("ann", password).with_port(second_port)
+      (id, phone) = (session_id(tablet), sign_in("ann", password))
+      (changed, signed_out) = staggered(
+        lag,
+        () => tablet.put("/password", passwords(password, password_number(lag))),
+        () => phone.delete("/sessions/{id}"),
+      )
+      outcomes.add((changed.status(), signed_out.status()))
+      expect is_signed_in(phone) == (signed_out.status() == 204)
+      if changed.status() == 200 { password = password_number(lag) }
+      wait_out_guess(changed)
+    }
+
+    // For a few milliseconds, the library refuses the ended session as it would a wrong password.
+    expect outcomes == Set.of([(200, 401), (401, 204), (403, 204)])
+  })
+}
+
+test "whatever fails as the password changes, just one works, and the tablet goes with the old one" {
+  set_time_limit(120s)
+  with_server(() => {
+    (phone, tablet) = (sign_up("ann"), sign_in_on_tablet("ann"))
+    reply = simulate(() => phone.put("/password", passwords()))
+    has_changed = signs_in_with(second_password)
+    expect signs_in_with(first_password) != has_changed and is_signed_in(tablet) != has_changed
+    expect has_changed or reply.end is not :status(200)
+  })
+}
+
+test "a tablet that floods the server with guesses can't keep a phone at its address from shutting it out" {
+  set_time_limit(120s)
+  with_server(() => {
+    tablet = sign_up("ann")
+    id = session_id(tablet)
+    (_, phone) = tasks.all(
+      () => tasks.map_index(1_200, at => {
+        sim.sleep(2ms * at)
+        tablet.put("/password", passwords("guess {at}"))
+      }),
+      () => {
+        wait(1s)
+        began = Clock.now()
+        device = sign_in("ann")
+        expect device.delete("/sessions/{id}").status() == 204
+        expect Clock.now() - began < 15s
+        device
+      },
+    )
+
+    wait(30s)
+    expect phone.put("/password", passwords()).status() == 200
   })
 }
 
