@@ -1,6 +1,7 @@
 #!/usr/bin/env python3
-"""Plans the longest allowed route on the built server, and then signs the tablet out."""
+"""Plans the longest allowed route on the built server, and then shuts the tablet out."""
 import csv, io, json, os, random, subprocess, time, urllib.error, urllib.request
+from concurrent.futures import ThreadPoolExecutor
 
 
 def call(method, path, token=None, body=None):
@@ -36,8 +37,8 @@ def wait_until_ready(server):
 
 def plan_passage():
     login = {"name": "ann", "password": "fair winds, following seas"}
-    phone = json.loads(expect(201, "POST", "/accounts", None, login))["token"]
-    tablet = json.loads(expect(201, "POST", "/sessions", None, login))["token"]
+    tablet = json.loads(expect(201, "POST", "/accounts", None, login))["token"]
+    phone = json.loads(expect(201, "POST", "/sessions", None, login))["token"]
 
     # The names are as many bytes as a name can be.
     rng, name, saved = random.Random(1), "🧭" * 100, []
@@ -48,20 +49,22 @@ def plan_passage():
             "longitude": f"{rng.randrange(180):03}°{rng.randrange(600000) / 1e4:07.4f}'{rng.choice('EW')}",
         }
         waypoint = json.loads(expect(201, "POST", "/waypoints", tablet, entry))
-        assert waypoint == {"id": waypoint["id"], **entry}, waypoint
+        assert waypoint == {"id": waypoint["id"], "version": 1, **entry}, waypoint
         saved.append(waypoint)
     assert json.loads(expect(200, "GET", "/waypoints", tablet))["items"] == saved[:500]
 
     route = {"name": name, "waypoint_ids": [waypoint["id"] for waypoint in saved]}
     path = "/routes/%d" % json.loads(expect(201, "POST", "/routes", tablet, route))["id"]
     route["waypoint_ids"].reverse()
-    expect(200, "PUT", path, tablet, route)
+    with ThreadPoolExecutor(8) as pool:
+        saves = pool.map(lambda _: call("PUT", path, tablet, {**route, "version": 1})[0], range(8))
+    assert sorted(saves) == [200] + [409] * 7
 
     began = time.monotonic()
     plan = json.loads(expect(200, "GET", path, tablet), parse_float=str)
     rows = list(csv.reader(io.StringIO(expect(200, "GET", path + "/legs.csv", tablet))))[1:]
     print(f"999 legs, as JSON and then as a spreadsheet: {time.monotonic() - began:.2f} s")
-    assert plan["waypoints"] == saved[::-1] and len(rows) == 999
+    assert plan["waypoints"] == saved[::-1] and plan["version"] == 2 and len(rows) == 999
     assert [row[7:9] for row in rows] == [[leg["true_course"], leg["distance_nm"]] for leg in plan["legs"]]
     assert rows[-1][9] == plan["distance_nm"]
 
@@ -73,6 +76,15 @@ def plan_passage():
     [other] = [session["id"] for session in sessions if not session["is_current"]]
     expect(204, "DELETE", f"/sessions/{other}", phone)
     expect(401, "GET", path + "/legs.csv", tablet)
+
+    # The crew signs in again, so Ann changes her password to the longest that's allowed.
+    tablet = json.loads(expect(201, "POST", "/sessions", None, login))["token"]
+    longest = "".join(rng.choices("abcdefgh", k=4096))
+    change = {"password": login["password"], "new_password": longest}
+    phone = json.loads(expect(200, "PUT", "/password", phone, change))["token"]
+    expect(401, "GET", path, tablet)
+    expect(401, "POST", "/sessions", None, login)
+    expect(201, "POST", "/sessions", None, {**login, "password": longest})
     expect(204, "DELETE", path, phone)
 
 
