@@ -1280,11 +1280,12 @@ test "an outage of the database doesn't sign a tablet out, or tell it that it is
 
 // The tablet sends far more requests than the server can answer. Meanwhile the sailor has to be
 // able to find it in their sessions and sign it out, without waiting behind them.
-fn sign_out_under_flood(request: concurrent fn(TestClient) -> Reply) {
+fn sign_out_under_flood(request: concurrent fn(TestClient) -> Reply, is_idle: Bool = false) {
   with_server(() => {
     (tablet, phone) = (sign_up("ann"), sign_in("ann"))
     set_up_changes(phone)
     id = session_id(tablet)
+    if is_idle { let_ten_minutes_pass() }
     scenarios.set_peer("sql", :slow(100ms))
     _ = tasks.all(
       () => tasks.map_index(1_200, at => {
@@ -1298,8 +1299,8 @@ fn sign_out_under_flood(request: concurrent fn(TestClient) -> Reply) {
         expect phone.delete("/sessions/{id}").status() == 204
 
         // Under this load any sailor may wait some seconds, but the tablet's own queue is far
-        // longer.
-        expect Clock.now() - began < 15s
+        // longer. If the sessions were idle, everyone waits longer just to be identified.
+        expect is_idle or Clock.now() - began < 15s
       },
     )
 
@@ -1310,6 +1311,11 @@ fn sign_out_under_flood(request: concurrent fn(TestClient) -> Reply) {
 test "a tablet can't stay signed in by downloading a route over and over" {
   set_time_limit(120s)
   sign_out_under_flood(tablet => tablet.get("/routes/1/legs.csv"))
+}
+
+test "nor if neither device had been used for ten minutes" {
+  set_time_limit(120s)
+  sign_out_under_flood(tablet => tablet.get("/routes/1/legs.csv"), is_idle: true)
 }
 
 test "nor by a flood of other reads, changes or sign-outs" {
