@@ -125,7 +125,11 @@ data Revision { entry: Flat<Entry>, version: Int? }
 Revision is Json { null_is_none = false }
 
 fn update(editor: Editor, edit tx: Tx, id: Id<Waypoints>, revision: Revision) -> Waypoint {
-  claim if succeeds and revision.version is some(seen) { result.version == seen + 1 }
+  claim if succeeds and revision.version is some(seen) {
+    last db.Tx.execute_one<Saved> returned some(updated)
+      and updated.version == seen + 1
+      and result.version == seen + 1
+  }
 
   entry = revision.entry.value
   at = entry.position()
