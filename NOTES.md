@@ -1,24 +1,9 @@
 # Notes
 
 ## Open questions about the spec
-- **Is a "compass course" true or magnetic?** The spec gives no source of variation or deviation, so
-  every course is true, and is labeled so. A sailor has to correct it before steering by a magnetic
-  compass.
-- **Which ellipsoid?** WGS 84, which GPS and today's charts use.
-- **May a waypoint be at a pole?** 90° counts as in range. A leg to or from a pole runs due north or
-  south along a meridian, whatever longitude the pole was given.
-- **Does a crew share its routes?** The spec only has them share a tablet, so each sailor's waypoints
-  and routes are private. Whoever holds a signed-in tablet acts as that sailor.
-- **May ids show how busy the service is?** Waypoints and routes are numbered across all sailors, so
-  the gap between two of my ids counts those that the others added meanwhile. It doesn't say whose
-  they are, or anything in them. Hiding it would change the API's ids, so it's left as it is.
-- **Should a tablet that's in use stay signed in for more than a year?** A session ends a year after
-  its sign-in, even in mid-passage. It could last up to ten, and so could one on a forgotten tablet.
 - **What if the crew changes my password first?** Whoever knows it can, and that ends all my sessions.
   There's no reset, so I then lose the account for good. Getting it back would need a second proof of
   who I am, such as a recovery code, which the spec doesn't give.
-- **How much may strangers store?** Anyone can sign up, at 600 accounts an hour from one address, and
-  each account's full quota takes a few hundred MB. Nothing limits the number of accounts.
 
 ## Rules that must always hold
 1. My leg never goes the long way round. Its longitude difference, in microdegrees, is above −180°
@@ -41,6 +26,8 @@
 
 ## Other rules
 - A leg between opposite meridians goes east.
+- A waypoint may be at a pole. A leg to or from one runs due north or south along a meridian, whatever
+  longitude the pole was given.
 - 180°E and 180°W are one meridian, and each is shown as it was typed. Zero is shown as N or E.
 - At 90° of latitude or 180° of longitude, any minutes but zero are the faulty field.
 - If several fields are wrong, the first is named: latitude before longitude, and degrees, then
@@ -53,6 +40,9 @@
   about 130 m at the equator. It then uses the parallel at its middle latitude.
 - A course that rounds to 360.00° is shown as 0.00°. A total is the sum of the rounded legs.
 - A route may have no waypoints yet, or the same one several times. Names needn't be unique.
+- Waypoints and routes are numbered across all sailors, so the gap between two of my ids counts those
+  that the others added meanwhile.
+- A crew shares no routes. Whoever holds a signed-in tablet acts as that sailor.
 - A name can have any character but NUL, and can't be all white space.
 - A `version` of null gets 400, as does one in a `POST`, or one that doesn't fit in 64 bits. Zero or a
   negative one is out of date. A faulty name or position is refused before the version is compared.

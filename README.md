@@ -17,6 +17,12 @@ STET_BEHIND_PROXY=https. Otherwise all callers seem to have one address, and a s
 guessing a sailor's password stops that sailor from signing in. Don't leave a copy running from before
 waypoints and routes had versions, since its saves don't raise them.
 
+**Nothing limits the number of accounts.** Anyone who can reach the service can sign up, at 600
+accounts an hour from one address, and each account's full quota takes a few hundred MB. So limit who
+can reach it, or watch the database's disk.
+
+To try it:
+
     url=http://127.0.0.1:8080
     token=$(curl -s $url/accounts --json '{"name": "ann", "password": "fair winds, following seas"}' |
       sed 's/.*"token":"\([^"]*\)".*/\1/')
@@ -59,7 +65,8 @@ no `version` replaces whatever is there.
 
 For its first ten minutes, a session can only be signed out by itself, or by one that comes after it
 in `GET /sessions`, which lists the oldest first. An earlier one gets 403 `sign_in_again`, so sign in
-again and then end it. After that, any of your devices can. Signing out takes no password.
+again and then end it. After that, any of your devices can. Signing out takes no password. A tablet
+that keeps guessing your password can hold up sign-ins from its own address, so use another network.
 
 **A forgotten password can't be reset.** When you change one, a wrong `password` gets 403
 `bad_password`. Your devices get ten wrong tries between them and then one every 30 s, on each copy of
@@ -94,9 +101,14 @@ afresh when it's restarted.
   only those for a waypoint can write to waypoints. Saving a route inserts a stop for each waypoint
   that was sent, numbered in that order. The proof doesn't see what SQL does, so it's only tested
   that a statement changes just the rows that it should.
+- **Versions.** A `PUT` that names a version only succeeds if the database's update answered with the
+  next one, and a route's new stops aren't checked or inserted otherwise. The comparison refuses no
+  other save. That the update adds one, and that a refusal undoes it, are only tested.
 - **Sessions.** Every request but sign-up, sign-in and the health check goes through the library's
   check for a session. A remote sign-out only succeeds once the library has been asked to end that
-  session, as one of the caller's own. What the library then does is only tested.
+  session, as one of the caller's own. It's only asked if that session is ten minutes old, or is listed
+  no later than the caller's own. What the library then does, the list's order, reading the time and
+  changing a password are only tested.
 
 ### Checked by the compiler
 A statement reaches waypoints, routes and stops only through src/access.stet, whose functions give it
@@ -115,11 +127,16 @@ its own sailor's existing waypoints.
   and a reorder is tried under crashes and lost replies. On two copies of the server, it's raced with
   another reorder, a read and a waypoint's deletion, at each millisecond's offset. That isn't every
   order in which they could interleave.
+- That versions count the saved `PUT`s, over generated steps, and that of two saves on one version
+  just one is kept. Those are raced in the same way, as is a retry with its first try.
 - That sailors can't change each other's data, and that no reply or refusal depends on it. The
   exception is a new row's id, which counts everyone's rows (NOTES.md).
 - That a tablet that's signed out on one copy of the server is refused on another at once. A change
   that's under way is either refused, or saved before the sign-out is answered.
-- That a tablet can't prevent its sign-out by flooding the server, which is tried with seven kinds of
-  request.
+- That a tablet can't prevent its sign-out by flooding the server, which is tried with eight kinds of
+  request, or by signing out the other devices. Who may end which session is compared with a plain
+  model, and tried on a tie and on a server whose clock is wrong.
+- That a new password shuts out the old one and every earlier token, on each copy of the server. It's
+  tried under faults, and raced with a sign-in, a sign-out, a save and another change of password.
 - That a retry saves nothing twice, and that little is kept for it.
 - That sessions last and end as described, including a sailor's 101st, and the limits.
