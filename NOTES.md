@@ -1,9 +1,7 @@
 # Notes
 
 ## Open questions about the spec
-- **What if the crew changes my password first?** Whoever knows it can, and that ends all my sessions.
-  There's no reset, so I then lose the account for good. Getting it back would need a second proof of
-  who I am, such as a recovery code, which the spec doesn't give.
+None.
 
 ## Rules that must always hold
 1. My leg never goes the long way round. Its longitude difference, in microdegrees, is above −180°
@@ -15,7 +13,7 @@
    east or west. A course is rounded to 0.01°, which can put me about 0.1 NM off in 1,000. The
    spreadsheet shows the same figures.
 5. My route never loses a waypoint, or changes its order, unless I change that route.
-6. No other sailor can see or change my waypoints, routes or sessions.
+6. No other sailor can see or change my waypoints, routes, passages or sessions.
 7. The tablet stays signed in for a year if I keep using it. It can't stop me from signing it out by
    keeping the server busy, and once I have, it can do nothing as me.
 8. A save that names a version never replaces a later one, even if two devices save at the same
@@ -23,6 +21,10 @@
 9. For ten minutes after I sign in, no device that was already signed in can end that session without
    my password.
 10. Once my password has changed, neither the old one nor any earlier token can do anything as me.
+11. If I hold a leg's true heading and speed through its stream, from `depart` to `arrive`, I reach
+    its waypoint, give or take rounding.
+12. What I gave for one leg is never applied to another, even if two devices save at once.
+13. A passage's times never run backward, and its spreadsheet shows the same figures.
 
 ## Other rules
 - A leg between opposite meridians goes east.
@@ -47,6 +49,17 @@
 - A `version` of null gets 400, as does one in a `POST`, or one that doesn't fit in 64 bits. Zero or a
   negative one is out of date. A faulty name or position is refused before the version is compared.
 - A `PUT` that's saved raises the version even if it changes nothing else.
+- A passage's figures come from the ones that are shown: the true heading from the rounded course, and
+  the magnetic heading from the rounded true heading.
+- The 0.1 knots is tested before rounding, so a leg that makes good 0.097 has `stream_too_strong`.
+- A leg goes nowhere only if it has no course. One that's shown as 0.000 NM and has a course is
+  steered like any other.
+- The year 9999 ends in the offset of `depart`. That may have a space for its T, or a leap second,
+  which counts as the next second. Its offset has to be Z, or hours and minutes with a colon.
+- An override is shown with just the fields that were given, and a null counts as left out. One that
+  gives only its `leg` is kept. A `leg` below 1 is a faulty field, and not an `unknown_leg`.
+- An override that was deleted with its leg doesn't come back if the leg does.
+- A passage's download is named after its route, as in `West passage.csv`.
 - An unknown session's id gets 404, so that a typo doesn't look like success.
 - A session's ten minutes run from its `started_at`, by the database's clock.
 - A sign-out waits for a change that the device is already saving. One that it's still sending gets

@@ -68,10 +68,14 @@ in `GET /sessions`, which lists the oldest first. An earlier one gets 403 `sign_
 again and then end it. After that, any of your devices can. Signing out takes no password. A tablet
 that keeps guessing your password can hold up sign-ins from its own address, so use another network.
 
-**A forgotten password can't be reset.** When you change one, a wrong `password` gets 403
-`bad_password`. Your devices get ten wrong tries between them and then one every 30 s, on each copy of
-the server, and a try that comes too soon gets 429. If a tablet is using those up, sign it out first.
-If the reply to a change is lost, sign in with the new password.
+**Whoever knows your password counts as you, and there's no recovery.** A crew that knows it can
+change it first, and you then lose the account for good. A forgotten one can't be reset either. So
+keep it to yourself, and sign the tablet in for them.
+
+When you change your password, a wrong `password` gets 403 `bad_password`. Your devices get ten wrong
+tries between them and then one every 30 s, on each copy of the server, and a try that comes too soon
+gets 429. If a tablet is using those up, sign it out first. If the reply to a change is lost, sign in
+with the new password.
 
 A device stays signed in for a year, or until it's unused for 90 days. A sailor can have 10,000
 waypoints and 1,000 routes of 1,000 stops, with names of up to 100 characters. They can make 2,000
