@@ -56,6 +56,7 @@ None.
   steered like any other.
 - The year 9999 ends in the offset of `depart`. That may have a space for its T, or a leap second,
   which counts as the next second. Its offset has to be Z, or hours and minutes with a colon.
+- A speed or a drift may be sent in quotes, or with zeros after its two decimals.
 - An override is shown with just the fields that were given, and a null counts as left out. One that
   gives only its `leg` is kept. A `leg` below 1 is a faulty field, and not an `unknown_leg`.
 - An override that was deleted with its leg doesn't come back if the leg does.

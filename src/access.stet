@@ -7,8 +7,9 @@ import server/row_ids
 import server/tables
 import server/verbs
 
-// The caller of a route that changes waypoints or routes. A change's reply is kept for retries, so
-// without a limit on changes one sailor could fill the database and stay within every quota.
+// The caller of a route that changes waypoints, routes or passages. A change's reply is kept for
+// retries, so without a limit on changes one sailor could fill the database and stay within every
+// quota.
 pub check Editor { pub readonly sailor: SignedIn<Text> }
 
 const changes = rate.Rate { name: "changes", n: 1_000, per: 1h, burst: 2_000 }
@@ -73,4 +74,23 @@ pub fn stops(sailor: SignedIn<Text>) -> sql.Rows<Stops> { Stops.readable(sailor.
 
 pub fn editable_stops(editor: Editor) -> sql.Writable<Stops> {
   Stops.writable(editor.sailor.owner())
+}
+
+// A route has at most one passage.
+pub type Passages {}
+
+Passages is tables.OfMember {
+  name = "passage"
+  member_column = "sailor_id"
+}
+
+pub Passages is row_ids.Table {
+  Key = Int
+  fn column() -> row_ids.Column { Passages.whole().ids_in("id") }
+}
+
+pub fn passages(sailor: SignedIn<Text>) -> sql.Rows<Passages> { Passages.readable(sailor.owner()) }
+
+pub fn editable_passages(editor: Editor) -> sql.Writable<Passages> {
+  Passages.writable(editor.sailor.owner())
 }

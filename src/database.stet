@@ -52,5 +52,21 @@ pub Migrations is db.Schema {
       "alter table waypoint add column version bigint not null default 1",
     ),
     db.step("add_route_version", "alter table route add column version bigint not null default 1"),
+    // The departure is RFC 3339 text, since a timestamptz would lose its offset. The variation is
+    // in microdegrees.
+    db.step(
+      "create_passage",
+      """
+        create table passage (
+          id bigserial primary key,
+          sailor_id text not null,
+          route_id bigint not null,
+          depart text not null,
+          speed_kn numeric(4, 2) not null check (speed_kn between 0.1 and 60),
+          variation integer not null check (variation between -180000000 and 180000000),
+          unique (sailor_id, route_id),
+          foreign key (sailor_id, route_id) references route (sailor_id, id) on delete cascade)
+        """,
+    ),
   ]
 }

@@ -1,5 +1,6 @@
 // Rhumb Voyage Planner: an HTTP service where sailors order their waypoints into routes, and get
-// each leg's course and distance. Any number of copies can share the database.
+// each leg's course and distance, what to steer and when they'll arrive. Any number of copies can
+// share the database.
 //
 // NOTES.md lists the rules that must always hold, and README.md says what checks each.
 
@@ -16,14 +17,27 @@ import server/session_sql
 import server/tables
 import ./accounts
 import ./database
+import ./passages
 import ./routes
 import ./sheet
 import ./waypoints
 import ./access
 
-// Only saving or deleting a route writes to routes or their stops.
+// Only saving or deleting a route writes to routes or their stops, except that saving or deleting
+// its passage raises its version.
 claim never uses access.editable_stops except [routes.add, routes.update]
-claim never uses access.editable_routes except [routes.add, routes.update, routes.remove]
+
+claim never uses access.editable_routes except [
+  routes.add,
+  routes.update,
+  routes.remove,
+  routes.raise_version,
+]
+
+claim never uses routes.raise_version except [passages.save, passages.remove]
+
+// Only saving or deleting a passage writes to passages.
+claim never uses access.editable_passages except [passages.save, passages.remove]
 
 // Only saving or deleting a waypoint writes to waypoints.
 claim never uses access.editable_waypoints except [
@@ -37,6 +51,7 @@ claim never uses tables.OfMember.writable except [
   access.editable_waypoints,
   access.editable_routes,
   access.editable_stops,
+  access.editable_passages,
 ]
 
 // Only signing out remotely ends a session by its id.
@@ -51,6 +66,7 @@ fn add_routes(edit router: http.Router<Text>) {
   accounts.add_routes(edit router)
   waypoints.add_routes(edit router)
   routes.add_routes(edit router)
+  passages.add_routes(edit router)
   sheet.add_routes(edit router)
   router.health("/healthz", () => true)
 }

@@ -770,12 +770,16 @@ const plymouth_id = 1
 const lizard_id = 2
 const newlyn_id = 3
 
+fn add_west_country(sailor: TestClient) {
+  expect add_waypoint(sailor, "Plymouth", "50 20.0 N", "4 09.5 W") == plymouth_id
+  expect add_waypoint(sailor, "Lizard", "49 54.0 N", "5 12.0 W") == lizard_id
+  expect add_waypoint(sailor, "Newlyn", "50 06.0 N", "5 32.0 W") == newlyn_id
+}
+
 // Returns Ann's phone and her tablet.
 fn set_up_west() -> (TestClient, TestClient) {
   (phone, tablet) = (sign_up("ann"), sign_in_on_tablet("ann"))
-  expect add_waypoint(phone, "Plymouth", "50 20.0 N", "4 09.5 W") == plymouth_id
-  expect add_waypoint(phone, "Lizard", "49 54.0 N", "5 12.0 W") == lizard_id
-  expect add_waypoint(phone, "Newlyn", "50 06.0 N", "5 32.0 W") == newlyn_id
+  add_west_country(phone)
   expect add_route(phone, "West", [plymouth_id, newlyn_id]) == 1
   (phone, tablet)
 }
@@ -906,6 +910,161 @@ test "what was saved before there were versions has version 1" {
   test_db.run(main, database.Migrations.steps[..6], inserts: inserts, () => {
     expect test_db.rows("select waypoint.version, route.version from waypoint, route")
       == [[some("1"), some("1")]]
+  })
+}
+
+// ## Passages
+
+const passage_path = "/routes/1/passage"
+
+// Returns Ann, whose route West is 1, has all three waypoints and has version 1.
+fn set_up_passage() -> TestClient {
+  ann = sign_up("ann")
+  add_west_country(ann)
+  expect add_route(ann, "West", [plymouth_id, lizard_id, newlyn_id]) == 1
+  ann
+}
+
+// The arguments are JSON, or the insides of its strings and lists, so that they can be faulty.
+fn passage(
+  version: Int?,
+  overrides: Str? = none,
+  depart: Str = "2027-06-12T06:00:00+01:00",
+  speed: Str = "5",
+  variation: Str = "2 30 W",
+) -> Text {
+  listed = if overrides is some(items) { ",\"overrides\":[{items}]" } else { "" }
+  based_on(
+    version,
+    "\{\"depart\":\"{depart}\",\"speed_kn\":{speed},\"variation\":\"{variation}\"{listed}}",
+  )
+}
+
+fn version_of_west(ann: TestClient) -> Int { ann.get("/routes/1").int_at("version") }
+fn refusal_of(reply: Reply) -> (Int, Text) { (reply.status(), reply.text_at("code")) }
+
+// Returns what the passage adds to each leg. A time on 2027-06-12 at +01:00 is cut to its clock.
+fn sailings(reply: Reply) -> List<Text> {
+  fields = ["true_heading", "magnetic_heading", "ground_speed_kn", "depart", "arrive", "warning"]
+  List.filled_by(reply.int_at("legs.size"), at => {
+    line = fields.map(field => reply.json_at("legs.{at}.{field}")).join(" ")
+    line.replace("\"", "").replace("2027-06-12T", "").replace("+01:00", "")
+  })
+}
+
+test "a passage is saved, outlasts a restart and is deleted, and each raises the route's version" {
+  with_server(() => {
+    ann = set_up_passage()
+    sheet = ann.get("/routes/1/legs.csv").body
+    expect refusal_of(ann.get(passage_path)) == (404, "no_passage")
+
+    saved = ann.put(passage_path, passage(1))
+    expect saved.status() == 200
+    expect saved.body
+      == [
+        `{"version":2,"depart":"2027-06-12T06:00:00+01:00","speed_kn":5.00,`,
+        `"variation":"002°30.0000'W","legs":[`,
+        `{"from_id":1,"to_id":2,"true_course":237.10,"distance_nm":47.913,`,
+        `"true_heading":237.10,"magnetic_heading":239.60,"ground_speed_kn":5.00,`,
+        `"depart":"2027-06-12T06:00:00+01:00","arrive":"2027-06-12T15:34:57+01:00","warning":null},`,
+        `{"from_id":2,"to_id":3,"true_course":312.95,"distance_nm":17.630,`,
+        `"true_heading":312.95,"magnetic_heading":315.45,"ground_speed_kn":5.00,`,
+        `"depart":"2027-06-12T15:34:57+01:00","arrive":"2027-06-12T19:06:31+01:00","warning":null}],`,
+        `"arrive":"2027-06-12T19:06:31+01:00"}`,
+      ].join("")
+
+    restart_after(0)
+    expect ann.get(passage_path).body == saved.body
+    expect version_of_west(ann) == 2 and ann.get("/routes/1/legs.csv").body == sheet
+
+    expect ann.delete(passage_path).status() == 204 and version_of_west(ann) == 3
+    expect refusal_of(ann.delete(passage_path)) == (404, "no_passage")
+    expect refusal_of(ann.get(passage_path)) == (404, "no_passage")
+    expect version_of_west(ann) == 3
+  })
+}
+
+test "a passage with no legs arrives as it departs, and no time is past the year 9999" {
+  with_server(() => {
+    ann = set_up_passage()
+    empty = ann.put("/routes/{add_route(ann, "Draft", [])}/passage", passage(1))
+    expect (empty.status(), empty.json_at("legs")) == (200, "[]")
+    expect empty.text_at("arrive") == "2027-06-12T06:00:00+01:00"
+
+    for at, offset in ["Z", "-11:00", "+11:00"] {
+      late = ann.put(passage_path, passage(at + 1, depart: "9999-12-31T12:00:00{offset}"))
+      expect sailings(late) == [
+        "237.10 239.60 5.00 9999-12-31T12:00:00{offset} 9999-12-31T21:34:57{offset} null",
+        "312.95 315.45 5.00 9999-12-31T21:34:57{offset} null null",
+      ]
+      expect late.json_at("arrive") == "null"
+    }
+  })
+}
+
+test "a faulty passage is refused by its field, whatever its route and version, and isn't saved" {
+  with_server(() => {
+    ann = set_up_passage()
+    for (body, field) in [
+      (passage(none), "version"),
+      (passage(1).replace(`"version":1`, `"version":null`), "version"),
+      (passage(1, depart: "2027-06-12T06:00:00"), "depart"),
+      (passage(1, speed: "0"), "speed_kn"),
+      (passage(1, speed: "0.09"), "speed_kn"),
+      (passage(1, speed: "60.01"), "speed_kn"),
+      (passage(1, speed: "5.125"), "speed_kn"),
+      (passage(1, speed: `"fast"`), "speed_kn"),
+      (passage(7, variation: ""), "variation"),
+    ] {
+      for path in [passage_path, "/routes/9/passage"] {
+        reply = ann.put(path, body)
+        expect (reply.status(), reply.text_at("field")) == (400, field)
+      }
+    }
+
+    for (variation, code) in [
+      ("181 00 W", "bad_degrees"),
+      ("2 60 W", "bad_minutes"),
+      ("2 30 N", "bad_hemisphere"),
+    ] {
+      reply = ann.put(passage_path, passage(1, variation: variation))
+      expect refusal_of(reply) == (400, code) and reply.text_at("field") == "variation"
+    }
+
+    expect refusal_of(ann.put(passage_path, passage(2))) == (409, "out_of_date")
+    expect version_of_west(ann) == 1 and refusal_of(ann.get(passage_path)) == (404, "no_passage")
+  })
+}
+
+test "a speed can be at either end of its range, in quotes, or padded with zeros" {
+  with_server(() => {
+    ann = set_up_passage()
+    for (typed, shown) in [
+      ("0.1", "0.10"),
+      ("60", "60.00"),
+      (`"5.25"`, "5.25"),
+      ("5.100", "5.10"),
+    ] {
+      saved = ann.put(passage_path, passage(version_of_west(ann), speed: typed))
+      expect saved.json_at("speed_kn") == shown
+    }
+  })
+}
+
+test "a retry of a passage gets the first reply, until the passage or its route is deleted" {
+  deleted = each(passage_path, "/routes/1")
+  with_server(() => {
+    ann = set_up_passage()
+    retry = ann.with_header("idempotency-key", "k")
+    _ = simulate(only: [:lost_reply], () => retry.put(passage_path, passage(1)))
+    first = retry.put(passage_path, passage(1))
+    expect (first.status(), first.int_at("version"), version_of_west(ann)) == (200, 2, 2)
+
+    expect ann.put(passage_path, passage(2, speed: "6")).status() == 200
+    expect retry.put(passage_path, passage(1)).body == first.body
+    expect ann.delete(deleted).status() == 204
+    expect refusal_of(retry.put(passage_path, passage(1))) == (409, "already_done")
+    expect test_db.rows("select * from passage").is_empty()
   })
 }
 
@@ -1751,7 +1910,7 @@ fn set_up_sailor(name: Str) -> Customer {
   _ = phone.put("/waypoints/{add_waypoint(phone, name)}", entry("{name}'s anchorage"))
   _ = phone.get("/waypoints?after={phone.get("/waypoints?limit=1").text_at("next")}")
   ports = [add_waypoint(phone, "{name}'s start"), add_waypoint(phone, "{name}'s end", "49 40 N")]
-  _ = add_route(phone, "{name}'s cruise", ports)
+  _ = phone.put("/routes/{add_route(phone, "{name}'s cruise", ports)}/passage", passage(1))
   race = add_route(phone, name, [])
   _ = phone.put("/routes/{race}", route("{name}'s race", ports))
   _ = phone.put("/routes/{race}", based_on(2, route("{name}'s race", ports)))

@@ -163,6 +163,14 @@ fn update(editor: Editor, edit tx: Tx, id: Id<Routes>, revision: Revision) -> Pl
   show(editor.sailor, edit tx, id)
 }
 
+// A route's passage shares its version. This locks the route, so that saves of either take turns.
+pub fn raise_version(editor: Editor, edit tx: Tx, id: Id<Routes>) -> Int {
+  error.found(tx.execute_one<Int>("""
+    update {access.editable_routes(editor)} set version = version + 1
+    where id = {id} returning version
+    """))
+}
+
 data Stop is Row { route_id: Id<Routes>, number: Int, waypoint_id: Int }
 
 fn add_stops(editor: Editor, edit tx: Tx, route_id: Id<Routes>, waypoint_ids: [Int]) {

@@ -74,14 +74,16 @@ fn Entry.position(self) -> Position {
   }
 
   Position {
-    latitude: coordinate.parse_latitude(@latitude) catch fault { fail refusal(:latitude, fault) },
+    latitude: coordinate.parse_latitude(@latitude) catch fault {
+      fail refusal("latitude", :latitude, fault)
+    },
     longitude: coordinate.parse_longitude(@longitude) catch fault {
-      fail refusal(:longitude, fault)
+      fail refusal("longitude", :longitude, fault)
     },
   }
 }
 
-fn refusal(axis: Axis, fault: Fault) -> error.Error {
+pub fn refusal(field: Str, axis: Axis, fault: Fault) -> error.Error {
   most = axis.max_degrees
   reason = match fault {
     :degrees =>
@@ -95,7 +97,7 @@ fn refusal(axis: Axis, fault: Fault) -> error.Error {
     :hemisphere => error.bad_request("the hemisphere must be E or W", code: "bad_hemisphere")
   }
 
-  error.with_field(reason, axis.name)
+  error.with_field(reason, field)
 }
 
 fn list(sailor: SignedIn<Text>, paging: owned.Wanted<500>) -> Page<Waypoint> {

@@ -1,0 +1,110 @@
+// A route's one saved passage. Headings and times are worked out as it's read, so they follow the
+// route and its waypoints.
+import error
+import format { Flat }
+import json { Json }
+import sql { Row }
+import server/db { Tx }
+import server/http { SignedIn }
+import server/row
+import server/row_ids { Id }
+import server/verbs { Verbs }
+import ./access { Editor, Passages, Routes }
+import ./coordinate
+import ./legs { Leg }
+import ./position { Longitude }
+import ./routes { Plan, PlannedLeg }
+import ./steering { Speed }
+import ./timetable { Conditions, Sailing }
+import ./versions
+import ./waypoints
+import ./zoned { Time }
+
+pub fn add_routes(edit router: http.Router<Text>) {
+  router.query("GET /routes/:id/passage", show)
+  router.change("PUT /routes/:id/passage", save)
+  router.change("DELETE /routes/:id/passage", remove)
+}
+
+// ## Reading
+
+data Saved is Row { depart: Time, speed_kn: Speed, variation: Longitude }
+
+pub data Passage {
+  version: Int,
+  depart: Time,
+  speed_kn: Speed,
+  variation: Text,
+  legs: List<PassageLeg>,
+  arrive: Time?,
+}
+
+pub Passage is Json { writes_null = true }
+
+pub data PassageLeg { planned: Flat<PlannedLeg>, sailing: Flat<Sailing> }
+pub PassageLeg is Json { writes_null = true }
+
+fn show(sailor: SignedIn<Text>, edit tx: Tx, id: Id<Routes>) -> Passage {
+  plan = routes.show(sailor, edit tx, id)
+  saved = tx.one<Saved>("""
+    select depart, speed_kn, variation from {access.passages(sailor)} where route_id = {id}
+    """)
+    else fail no_passage()
+  passage_of(plan, saved)
+}
+
+fn no_passage() -> error.Error {
+  error.new(404, "the route has no passage", code: "no_passage")
+}
+
+fn passage_of(plan: Plan, saved: Saved) -> Passage {
+  route = plan.legs.map(leg => Leg { course: leg.true_course, distance: leg.distance_nm })
+  usual = Conditions { speed: saved.speed_kn, variation: saved.variation }
+  times = timetable.along(saved.depart, route, List.filled(route.size, usual))
+  Passage {
+    version: plan.version,
+    depart: saved.depart,
+    speed_kn: saved.speed_kn,
+    variation: coordinate.format_longitude(saved.variation),
+    legs: List.filled_by(route.size, at => PassageLeg {
+      planned: Flat(plan.legs[at]),
+      sailing: Flat(times.sailings[at]),
+    }),
+    arrive: times.arrive,
+  }
+}
+
+// ## Writing
+
+data Entry is Json { version: Int, depart: Time, speed_kn: Speed, variation: Text }
+
+// Only the passage is sent. Its row's id keeps a retry from showing it once it has been deleted.
+data Receipt { id: Id<Passages>, passage: Passage }
+Receipt is row_ids.Searchable { skip passage }
+
+Receipt is http.Reply {
+  fn respond(take self) -> http.Response { http.json(200, json.encode(@passage)) }
+}
+
+fn save(editor: Editor, edit tx: Tx, id: Id<Routes>, entry: Entry) -> Receipt {
+  variation = coordinate.parse_longitude(entry.variation) catch fault {
+    fail waypoints.refusal("variation", :longitude, fault)
+  }
+
+  versions.check_follows(entry.version, routes.raise_version(editor, edit tx, id))
+  passage_id = row.required(tx.execute_one<Id<Passages>>("""
+    insert into {access.editable_passages(editor)} (route_id, depart, speed_kn, variation)
+    values ({id}, {entry.depart}, {entry.speed_kn}, {variation})
+    on conflict (sailor_id, route_id) do update
+    set depart = excluded.depart, speed_kn = excluded.speed_kn, variation = excluded.variation
+    returning id
+    """))
+  Receipt { id: passage_id, passage: show(editor.sailor, edit tx, id) }
+}
+
+fn remove(editor: Editor, edit tx: Tx, id: Id<Routes>) {
+  _ = routes.raise_version(editor, edit tx, id)
+  _ = tx.execute_one<Int>(
+    "delete from {access.editable_passages(editor)} where route_id = {id} returning id"
+  ) else fail no_passage()
+}
