@@ -94,3 +94,19 @@ pub fn passages(sailor: SignedIn<Text>) -> sql.Rows<Passages> { Passages.readabl
 pub fn editable_passages(editor: Editor) -> sql.Writable<Passages> {
   Passages.writable(editor.sailor.owner())
 }
+
+// An override is what a passage has for one leg alone.
+pub type Overrides {}
+
+Overrides is tables.OfMember {
+  name = "leg_override"
+  member_column = "sailor_id"
+}
+
+pub fn overrides(sailor: SignedIn<Text>) -> sql.Rows<Overrides> {
+  Overrides.readable(sailor.owner())
+}
+
+pub fn editable_overrides(editor: Editor) -> sql.Writable<Overrides> {
+  Overrides.writable(editor.sailor.owner())
+}

@@ -68,5 +68,25 @@ pub Migrations is db.Schema {
           foreign key (sailor_id, route_id) references route (sailor_id, id) on delete cascade)
         """,
     ),
+    db.step(
+      "create_leg_override",
+      """
+        create table leg_override (
+          sailor_id text not null,
+          route_id bigint not null,
+          from_id bigint not null,
+          to_id bigint not null,
+          repeat integer not null,
+          speed_kn numeric(4, 2) check (speed_kn between 0.1 and 60),
+          variation integer check (variation between -180000000 and 180000000),
+          wait_minutes integer check (wait_minutes between 0 and 43200),
+          stream_set integer check (stream_set between 0 and 359),
+          drift_kn numeric(4, 2) check (drift_kn between 0 and 20),
+          check ((stream_set is null) = (drift_kn is null)),
+          primary key (sailor_id, route_id, from_id, to_id, repeat),
+          foreign key (sailor_id, route_id) references passage (sailor_id, route_id)
+            on delete cascade)
+        """,
+    ),
   ]
 }

@@ -36,8 +36,9 @@ claim never uses access.editable_routes except [
 
 claim never uses routes.raise_version except [passages.save, passages.remove]
 
-// Only saving or deleting a passage writes to passages.
+// Only saving or deleting a passage writes to passages or their overrides.
 claim never uses access.editable_passages except [passages.save, passages.remove]
+claim never uses access.editable_overrides except [passages.save]
 
 // Only saving or deleting a waypoint writes to waypoints.
 claim never uses access.editable_waypoints except [
@@ -52,6 +53,7 @@ claim never uses tables.OfMember.writable except [
   access.editable_routes,
   access.editable_stops,
   access.editable_passages,
+  access.editable_overrides,
 ]
 
 // Only signing out remotely ends a session by its id.

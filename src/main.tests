@@ -963,7 +963,7 @@ test "a passage is saved, outlasts a restart and is deleted, and each raises the
     expect saved.body
       == [
         `{"version":2,"depart":"2027-06-12T06:00:00+01:00","speed_kn":5.00,`,
-        `"variation":"002°30.0000'W","legs":[`,
+        `"variation":"002°30.0000'W","overrides":[],"legs":[`,
         `{"from_id":1,"to_id":2,"true_course":237.10,"distance_nm":47.913,`,
         `"true_heading":237.10,"magnetic_heading":239.60,"ground_speed_kn":5.00,`,
         `"depart":"2027-06-12T06:00:00+01:00","arrive":"2027-06-12T15:34:57+01:00","warning":null},`,
@@ -981,6 +981,119 @@ test "a passage is saved, outlasts a restart and is deleted, and each raises the
     expect refusal_of(ann.delete(passage_path)) == (404, "no_passage")
     expect refusal_of(ann.get(passage_path)) == (404, "no_passage")
     expect version_of_west(ann) == 3
+  })
+}
+
+const tide = `{"leg":2,"speed_kn":6,"variation":"1 15 E","set":45,"drift_kn":1.5,"wait_minutes":30}`
+
+test "an override changes its own leg alone, and follows a waypoint that's moved" {
+  with_server(() => {
+    ann = set_up_passage()
+    saved = ann.put(passage_path, passage(1, tide))
+    expect sailings(saved)
+      == ["237.10 239.60 5.00 06:00:00 15:34:57 null", "298.48 297.23 5.76 16:04:57 19:08:36 null"]
+    expect saved.json_at("overrides")
+      == `[{"leg":2,"speed_kn":6.00,"variation":"001°15.0000'E","wait_minutes":30,"set":45,"drift_kn":1.50}]`
+
+    _ = ann.put("/waypoints/{newlyn_id}", entry("Newlyn", "50 06.0 N", "5 12.0 W"))
+    moved = ann.get(passage_path)
+    expect moved.int_at("version") == 2
+    expect (moved.json_at("legs.1.true_course"), moved.json_at("legs.1.distance_nm"))
+      == ("0.00", "12.012")
+    expect sailings(moved)[1] == "349.82 348.57 6.97 16:04:57 17:48:21 null"
+  })
+}
+
+test "a save replaces every override, and they're shown in leg order with what was given" {
+  with_server(() => {
+    ann = set_up_passage()
+    _ = ann.put(passage_path, passage(1, tide))
+    saved =
+      ann.put(passage_path, passage(2, `{"leg":2,"wait_minutes":0},{"leg":1,"speed_kn":null}`))
+    expect saved.json_at("overrides") == `[{"leg":1},{"leg":2,"wait_minutes":0}]`
+    expect ann.put(passage_path, passage(3)).json_at("overrides") == "[]"
+
+    _ = ann.put(passage_path, passage(4, tide))
+    expect ann.delete(passage_path).status() == 204
+    expect test_db.rows("select * from leg_override").is_empty()
+  })
+}
+
+test "a stream that's too strong is saved and warned of, and a strong fair one is used" {
+  with_server(() => {
+    ann = set_up_passage()
+    for at, stream in [`{"leg":1,"set":57,"drift_kn":5}`, `{"leg":1,"set":147,"drift_kn":6}`] {
+      stopped = ann.put(passage_path, passage(at + 1, stream))
+      expect (stopped.status(), stopped.json_at("arrive")) == (200, "null")
+      expect sailings(stopped)
+        == ["null null null 06:00:00 null stream_too_strong", "312.95 315.45 5.00 null null null"]
+    }
+
+    expect sailings(ann.put(passage_path, passage(3, `{"leg":1,"set":250,"drift_kn":6}`)))
+      == ["221.56 224.06 10.67 06:00:00 10:29:26 null", "312.95 315.45 5.00 10:29:26 14:01:00 null"]
+  })
+}
+
+test "a passage waits at anchor, and then crosses the antimeridian and the new year" {
+  with_server(() => {
+    ann = sign_up("ann")
+    anchorage = add_waypoint(ann, "A", "17 00 S", "179 30 E")
+    onward = [
+      add_waypoint(ann, "B", "17 00 S", "179 30 W"),
+      add_waypoint(ann, "C", "16 00 S", "179 30 W"),
+    ]
+    _ = add_route(ann, "Fiji", [anchorage, anchorage, onward[0], onward[1]])
+    saved = ann.put(
+      passage_path,
+      passage(1, `{"leg":1,"wait_minutes":60}`, "2027-12-31T22:00:00.750Z", "6", "12 30 E"),
+    )
+    expect saved.text_at("depart") == "2027-12-31T22:00:00Z"
+    expect [1, 2].map(at => saved.json_at("legs.{at}.distance_nm")) == ["57.498", "59.754"]
+    expect sailings(saved) == [
+      "null null null 2027-12-31T23:00:00Z 2027-12-31T23:00:00Z null",
+      "90.00 77.50 6.00 2027-12-31T23:00:00Z 2028-01-01T08:34:59Z null",
+      "0.00 347.50 6.00 2028-01-01T08:34:59Z 2028-01-01T18:32:31Z null",
+    ]
+  })
+}
+
+test "an out-of-date tablet can't put its tide on another leg, and nor can another sailor" {
+  with_server(() => {
+    (phone, tablet, bo) = (set_up_passage(), sign_in_on_tablet("ann"), sign_up("bo"))
+    direct = route("West", [plymouth_id, newlyn_id])
+    expect phone.put("/routes/1", based_on(1, direct)).status() == 200
+    expect refusal_of(tablet.put(passage_path, passage(1, tide))) == (409, "out_of_date")
+    for (listed, field) in [
+      (tide, "overrides[0].leg"),
+      (`{"leg":1},{"leg":1000}`, "overrides[1].leg"),
+    ] {
+      unknown = tablet.put(passage_path, passage(2, listed))
+      expect refusal_of(unknown) == (400, "unknown_leg") and unknown.text_at("field") == field
+    }
+
+    expect version_of_west(phone) == 2
+      and refusal_of(phone.get(passage_path)) == (404, "no_passage")
+
+    for _ in 0..2 {
+      saved = tablet.with_header("idempotency-key", "k").put(passage_path, passage(2))
+      expect (saved.status(), saved.int_at("version")) == (200, 3)
+    }
+
+    expect refusal_of(phone.put("/routes/1", based_on(2, direct))) == (409, "out_of_date")
+    for (method, ending, body) in [
+      ("PUT", "passage", passage(3)),
+      ("PUT", "passage", passage(1, tide)),
+      ("GET", "passage", ""),
+      ("DELETE", "passage", ""),
+    ] {
+      (hers, missing) =
+        (bo.call(method, "/routes/1/{ending}", body), bo.call(method, "/routes/9/{ending}", body))
+      expect (hers.status(), missing.status()) == (404, 404) and hers.body == missing.body
+    }
+
+    expect phone.get(passage_path).int_at("version") == 3
+    expect phone.delete("/routes/1").status() == 204
+    expect phone.delete("/waypoints/{newlyn_id}").status() == 204
   })
 }
 
@@ -1015,6 +1128,20 @@ test "a faulty passage is refused by its field, whatever its route and version, 
       (passage(1, speed: "5.125"), "speed_kn"),
       (passage(1, speed: `"fast"`), "speed_kn"),
       (passage(7, variation: ""), "variation"),
+      (passage(1, `{"wait_minutes":1}`), "overrides[0].leg"),
+      (passage(1, `{"leg":0}`), "overrides[0].leg"),
+      (passage(1, `{"leg":1},{"leg":1}`), "overrides[1].leg"),
+      (passage(7, `{"leg":9},{"leg":2},{"leg":9}`), "overrides[2].leg"),
+      (passage(1, `{"leg":1,"set":360,"drift_kn":1}`), "overrides[0].set"),
+      (passage(1, `{"leg":1,"set":45.5,"drift_kn":1}`), "overrides[0].set"),
+      (passage(1, `{"leg":1,"drift_kn":1}`), "overrides[0].set"),
+      (passage(1, `{"leg":1,"set":45}`), "overrides[0].drift_kn"),
+      (passage(1, `{"leg":1,"set":45,"drift_kn":20.01}`), "overrides[0].drift_kn"),
+      (passage(1, `{"leg":1,"set":45,"drift_kn":0.125}`), "overrides[0].drift_kn"),
+      (passage(1, `{"leg":1,"wait_minutes":-1}`), "overrides[0].wait_minutes"),
+      (passage(1, `{"leg":1,"wait_minutes":43201}`), "overrides[0].wait_minutes"),
+      (passage(1, `{"leg":1,"speed_kn":0}`), "overrides[0].speed_kn"),
+      (passage(1, `{"leg":1},{"leg":2,"variation":"2 30 N"}`), "overrides[1].variation"),
     ] {
       for path in [passage_path, "/routes/9/passage"] {
         reply = ann.put(path, body)
@@ -1910,7 +2037,8 @@ fn set_up_sailor(name: Str) -> Customer {
   _ = phone.put("/waypoints/{add_waypoint(phone, name)}", entry("{name}'s anchorage"))
   _ = phone.get("/waypoints?after={phone.get("/waypoints?limit=1").text_at("next")}")
   ports = [add_waypoint(phone, "{name}'s start"), add_waypoint(phone, "{name}'s end", "49 40 N")]
-  _ = phone.put("/routes/{add_route(phone, "{name}'s cruise", ports)}/passage", passage(1))
+  cruise = add_route(phone, "{name}'s cruise", ports + [ports[0]])
+  _ = phone.put("/routes/{cruise}/passage", passage(1, tide))
   race = add_route(phone, name, [])
   _ = phone.put("/routes/{race}", route("{name}'s race", ports))
   _ = phone.put("/routes/{race}", based_on(2, route("{name}'s race", ports)))

@@ -11,19 +11,24 @@ import server/row_ids { Id }
 import server/verbs { Verbs }
 import ./access { Editor, Passages, Routes }
 import ./coordinate
+import ./leg_keys { LegKey }
 import ./legs { Leg }
+import ./overrides { Override }
 import ./position { Longitude }
 import ./routes { Plan, PlannedLeg }
 import ./steering { Speed }
 import ./timetable { Conditions, Sailing }
 import ./versions
-import ./waypoints
 import ./zoned { Time }
 
 pub fn add_routes(edit router: http.Router<Text>) {
   router.query("GET /routes/:id/passage", show)
-  router.change("PUT /routes/:id/passage", save)
   router.change("DELETE /routes/:id/passage", remove)
+
+  // The longest route, with a full override on each leg, takes over 100 KB.
+  router.with(http.Options { max_body: 262_144 }, group => {
+    group.change("PUT /routes/:id/passage", save)
+  })
 }
 
 // ## Reading
@@ -35,6 +40,7 @@ pub data Passage {
   depart: Time,
   speed_kn: Speed,
   variation: Text,
+  overrides: List<overrides.Entry>,
   legs: List<PassageLeg>,
   arrive: Time?,
 }
@@ -45,27 +51,43 @@ pub data PassageLeg { planned: Flat<PlannedLeg>, sailing: Flat<Sailing> }
 pub PassageLeg is Json { writes_null = true }
 
 fn show(sailor: SignedIn<Text>, edit tx: Tx, id: Id<Routes>) -> Passage {
-  plan = routes.show(sailor, edit tx, id)
+  load(sailor, edit tx, routes.show(sailor, edit tx, id))
+}
+
+fn load(sailor: SignedIn<Text>, edit tx: Tx, plan: Plan) -> Passage {
   saved = tx.one<Saved>("""
-    select depart, speed_kn, variation from {access.passages(sailor)} where route_id = {id}
+    select depart, speed_kn, variation from {access.passages(sailor)} where route_id = {plan.id}
     """)
     else fail no_passage()
-  passage_of(plan, saved)
+  passage_of(plan, saved, overrides.load(sailor, edit tx, plan.id, keys_of(plan)))
+}
+
+fn keys_of(plan: Plan) -> List<LegKey> {
+  leg_keys.along(plan.waypoints.map(waypoint => waypoint.id.value))
 }
 
 fn no_passage() -> error.Error {
   error.new(404, "the route has no passage", code: "no_passage")
 }
 
-fn passage_of(plan: Plan, saved: Saved) -> Passage {
+// `given` has each leg's override.
+fn passage_of(plan: Plan, saved: Saved, given: [Override?]) -> Passage {
   route = plan.legs.map(leg => Leg { course: leg.true_course, distance: leg.distance_nm })
   usual = Conditions { speed: saved.speed_kn, variation: saved.variation }
-  times = timetable.along(saved.depart, route, List.filled(route.size, usual))
+  conditions = given.map(override => override?.applied_to(usual) else usual)
+  times = timetable.along(saved.depart, route, conditions)
+
+  var listed = List<overrides.Entry>()
+  for at, override in given {
+    if override is some(found) { listed.push(found.view(at + 1)) }
+  }
+
   Passage {
     version: plan.version,
     depart: saved.depart,
     speed_kn: saved.speed_kn,
     variation: coordinate.format_longitude(saved.variation),
+    overrides: listed,
     legs: List.filled_by(route.size, at => PassageLeg {
       planned: Flat(plan.legs[at]),
       sailing: Flat(times.sailings[at]),
@@ -76,7 +98,15 @@ fn passage_of(plan: Plan, saved: Saved) -> Passage {
 
 // ## Writing
 
-data Entry is Json { version: Int, depart: Time, speed_kn: Speed, variation: Text }
+data Entry {
+  version: Int,
+  depart: Time,
+  speed_kn: Speed,
+  variation: Text,
+  overrides: List<overrides.Entry> = [],
+}
+
+Entry is Json
 
 // Only the passage is sent. Its row's id keeps a retry from showing it once it has been deleted.
 data Receipt { id: Id<Passages>, passage: Passage }
@@ -87,10 +117,8 @@ Receipt is http.Reply {
 }
 
 fn save(editor: Editor, edit tx: Tx, id: Id<Routes>, entry: Entry) -> Receipt {
-  variation = coordinate.parse_longitude(entry.variation) catch fault {
-    fail waypoints.refusal("variation", :longitude, fault)
-  }
-
+  variation = overrides.parse_variation(entry.variation, "variation")
+  given = overrides.parse(entry.overrides)
   versions.check_follows(entry.version, routes.raise_version(editor, edit tx, id))
   passage_id = row.required(tx.execute_one<Id<Passages>>("""
     insert into {access.editable_passages(editor)} (route_id, depart, speed_kn, variation)
@@ -99,7 +127,9 @@ fn save(editor: Editor, edit tx: Tx, id: Id<Routes>, entry: Entry) -> Receipt {
     set depart = excluded.depart, speed_kn = excluded.speed_kn, variation = excluded.variation
     returning id
     """))
-  Receipt { id: passage_id, passage: show(editor.sailor, edit tx, id) }
+  plan = routes.show(editor.sailor, edit tx, id)
+  overrides.replace_all(editor, edit tx, id, keys_of(plan), given)
+  Receipt { id: passage_id, passage: load(editor.sailor, edit tx, plan) }
 }
 
 fn remove(editor: Editor, edit tx: Tx, id: Id<Routes>) {

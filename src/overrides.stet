@@ -1,0 +1,144 @@
+// What a sailor gives for one leg of a passage. It's saved under the leg's key and not its number,
+// so no change to the route can move it onto another leg.
+import error
+import json { Json }
+import sql { Row }
+import server/db { Tx }
+import server/http { SignedIn }
+import server/row_ids { Id }
+import ./access { Editor, Routes }
+import ./coordinate
+import ./leg_keys { LegKey }
+import ./position { Longitude }
+import ./steering { Drift, Speed, Stream, StreamSet }
+import ./timetable { Conditions, WaitMinutes }
+import ./waypoints
+
+pub type LegNumber = Int where it >= 1
+
+// An override as a sailor types it and reads it.
+pub data Entry {
+  leg: LegNumber,
+  speed_kn: Speed?,
+  variation: Text?,
+  wait_minutes: WaitMinutes?,
+  set: StreamSet?,
+  drift_kn: Drift?,
+}
+
+pub Entry is Json
+
+// An override as it's stored.
+pub data Override {
+  speed_kn: Speed?,
+  variation: Longitude?,
+  wait_minutes: WaitMinutes?,
+  stream_set: StreamSet?,
+  drift_kn: Drift?,
+}
+
+pub Override is Row
+
+pub fn Override.view(self, leg: LegNumber) -> Entry {
+  Entry {
+    leg,
+    speed_kn: @speed_kn,
+    variation: @variation.map(angle => coordinate.format_longitude(angle)),
+    wait_minutes: @wait_minutes,
+    set: @stream_set,
+    drift_kn: @drift_kn,
+  }
+}
+
+pub fn Override.applied_to(self, usual: Conditions) -> Conditions {
+  Conditions {
+    speed: @speed_kn else usual.speed,
+    variation: @variation else usual.variation,
+    stream: if (@stream_set, @drift_kn) is (some(set), some(drift)) {
+      Stream { set, drift }
+    } else {
+      usual.stream
+    },
+    wait_minutes: @wait_minutes else usual.wait_minutes,
+  }
+}
+
+// ## Checking what was typed
+
+pub data Numbered { leg: LegNumber, override: Override }
+
+// Returns the overrides in the order that they were typed.
+pub fn parse(entries: [Entry]) -> List<Numbered> {
+  var parsed = List<Numbered>(), named = Set<Int>()
+  for at, entry in entries {
+    if named.has(entry.leg) { fail refusal(at, "leg", error.bad_request("is named twice")) }
+    named.add(entry.leg)
+    parsed.push(Numbered { leg: entry.leg, override: entry.parse(at) })
+  }
+
+  parsed
+}
+
+fn Entry.parse(self, at: Int) -> Override {
+  if (@set is none) != (@drift_kn is none) {
+    missing = if @set is none { "set" } else { "drift_kn" }
+    fail refusal(at, missing, error.bad_request("a stream needs both a set and a drift"))
+  }
+
+  Override {
+    speed_kn: @speed_kn,
+    variation: if @variation is some(text) {
+      parse_variation(text, "overrides[{at}].variation")
+    } else {
+      none
+    },
+    wait_minutes: @wait_minutes,
+    stream_set: @set,
+    drift_kn: @drift_kn,
+  }
+}
+
+pub fn parse_variation(text: Str, field: Str) -> Longitude {
+  coordinate.parse_longitude(text) catch fault { fail waypoints.refusal(field, :longitude, fault) }
+}
+
+fn refusal(at: Int, field: Str, take reason: error.Error) -> error.Error {
+  error.with_field(reason, "overrides[{at}].{field}")
+}
+
+// ## The table
+
+data Saved is Row { route_id: Id<Routes>, key: LegKey, override: Override }
+
+// Returns the override of each of these legs.
+pub fn load(
+  sailor: SignedIn<Text>,
+  edit tx: Tx,
+  route_id: Id<Routes>,
+  keys: [LegKey],
+) -> List<Override?> {
+  rows = tx.all<Saved>("select * from {access.overrides(sailor)} where route_id = {route_id}")
+  by_key = Map.of(rows, saved => (saved.key, saved.override))
+  keys.map(key => by_key.get(key))
+}
+
+// `keys` are those of the route's legs, which the overrides' numbers count.
+pub fn replace_all(
+  editor: Editor,
+  edit tx: Tx,
+  route_id: Id<Routes>,
+  keys: [LegKey],
+  given: [Numbered],
+) {
+  if given.find_where(numbered => numbered.leg > keys.size) is some(at) {
+    fail refusal(at, "leg", error.bad_request("isn't one of the route's legs", code: "unknown_leg"))
+  }
+
+  table = access.editable_overrides(editor)
+  tx.execute("delete from {table} where route_id = {route_id}")
+  _ = tx.insert_all(table, given.map(numbered => Saved {
+    route_id,
+    key: keys[numbered.leg - 1],
+    override: numbered.override,
+  }))
+}
