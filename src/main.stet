@@ -17,6 +17,7 @@ import server/session_sql
 import server/tables
 import ./accounts
 import ./database
+import ./overrides
 import ./passages
 import ./routes
 import ./sheet
@@ -36,9 +37,11 @@ claim never uses access.editable_routes except [
 
 claim never uses routes.raise_version except [passages.save, passages.remove]
 
-// Only saving or deleting a passage writes to passages or their overrides.
+// Only saving or deleting a passage writes to passages or their overrides, except that saving a
+// route deletes the overrides whose legs have gone.
 claim never uses access.editable_passages except [passages.save, passages.remove]
-claim never uses access.editable_overrides except [passages.save]
+claim never uses access.editable_overrides except [passages.save, overrides.remove_lost]
+claim never uses overrides.remove_lost except [routes.update]
 
 // Only saving or deleting a waypoint writes to waypoints.
 claim never uses access.editable_waypoints except [

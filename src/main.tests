@@ -7,6 +7,7 @@ import net
 import sim
 import sql
 import tasks
+import time
 import server/access_test { Customer }
 import server/db { Schema }
 import server/request_search
@@ -1192,6 +1193,165 @@ test "a retry of a passage gets the first reply, until the passage or its route 
     expect ann.delete(deleted).status() == 204
     expect refusal_of(retry.put(passage_path, passage(1))) == (409, "already_done")
     expect test_db.rows("select * from passage").is_empty()
+  })
+}
+
+// ## Overrides when the route changes
+
+// Returns overrides that each give a leg a wait.
+fn waits(minutes_by_leg: [(Int, Int)]) -> Text {
+  minutes_by_leg.map(((leg, minutes)) => "\{\"leg\":{leg},\"wait_minutes\":{minutes}}").join(",")
+}
+
+fn waits_in(reply: Reply) -> List<(Int, Int)> {
+  List.filled_by(reply.int_at("overrides.size"), at => {
+    (reply.int_at("overrides.{at}.leg"), reply.int_at("overrides.{at}.wait_minutes"))
+  })
+}
+
+fn waits_after_saving(sailor: TestClient, route_id: Int, waypoint_ids: [Int]) -> List<(Int, Int)> {
+  expect sailor.put("/routes/{route_id}", route("Renamed", waypoint_ids)).status() == 200
+  waits_in(sailor.get("/routes/{route_id}/passage"))
+}
+
+test "an override follows its leg, and is deleted with it" {
+  with_server(() => {
+    ann = set_up_passage()
+    (plymouth, lizard, newlyn) = (plymouth_id, lizard_id, newlyn_id)
+    _ = ann.put(passage_path, passage(1, waits([(1, 10), (2, 20)])))
+    other = add_route(ann, "Twice", [plymouth, lizard, plymouth, lizard])
+    _ = ann.put("/routes/{other}/passage", passage(1, waits([(1, 10), (3, 30)])))
+
+    expect waits_after_saving(ann, 1, [plymouth, lizard, newlyn]) == [(1, 10), (2, 20)]
+    eddystone = add_waypoint(ann, "Eddystone", "50 10.0 N", "4 16.0 W")
+    expect waits_after_saving(ann, 1, [plymouth, eddystone, lizard, newlyn]) == [(3, 20)]
+    expect waits_after_saving(ann, 1, [plymouth, lizard, newlyn]) == [(2, 20)]
+    expect waits_after_saving(ann, 1, [newlyn, lizard, plymouth]).is_empty()
+
+    expect waits_after_saving(ann, other, [newlyn, plymouth, lizard, plymouth, lizard])
+      == [(2, 10), (4, 30)]
+    expect waits_after_saving(ann, other, [plymouth, lizard]) == [(1, 10)]
+    expect waits_after_saving(ann, other, [plymouth, lizard, plymouth, lizard]) == [(1, 10)]
+    expect waits_after_saving(ann, other, []).is_empty()
+    expect test_db.rows("select * from leg_override").is_empty()
+  })
+}
+
+// With two waypoints, pairs often recur.
+type OneOrTwo = Int where 1 <= it <= 2
+type Itinerary = List<OneOrTwo> where it.size <= 7
+type LegWaits = List<Minutes?> where it.size <= 6
+
+type PassageStep =
+  | reorder(Itinerary)
+  | refused_reorder(Itinerary)
+  | save(LegWaits)
+  | stale_save(LegWaits)
+  | delete
+
+type PassageSteps = List<(OneOrTwo, PassageStep)> where it.size <= 10
+
+// One route, and if it has a passage, each leg's wait.
+data Voyage { id: Int, version: Int = 1, legs: List<(Int, Int)>, waits: List<Minutes?>? = none }
+
+fn numbered(by_leg: [Minutes?]) -> List<(Int, Int)> {
+  var given = List<(Int, Int)>()
+  for at, wait in by_leg {
+    if wait is some(minutes) { given.push((at + 1, minutes)) }
+  }
+
+  given
+}
+
+// Each new leg takes over the first old one like it that's still free.
+fn Voyage.reorder(edit self, ids: [Int]) {
+  new_legs = List.filled_by(max(ids.size - 1, 0), at => (ids[at], ids[at + 1]))
+  if @waits is some(by_leg) {
+    var free = List.filled_by(@legs.size, at => (@legs[at], by_leg[at])), kept = List<Minutes?>()
+    for leg in new_legs {
+      kept.push(
+        if free.find_where(old_leg => old_leg.0 == leg) is some(at) {
+          free.remove(at).1
+        } else {
+          none
+        }
+      )
+    }
+
+    @waits = kept
+  }
+
+  @legs = new_legs
+  @version += 1
+}
+
+fn Voyage.take_step(edit self, ann: TestClient, step: PassageStep) {
+  path = "/routes/{@id}"
+  match step {
+    :reorder(picks) => {
+      ids = picks.map(pick => Int(pick))
+      expect ann.put(path, route("Trip", ids)).status() == 200
+      @reorder(ids)
+    }
+    :refused_reorder(picks) => {
+      expect ann.put(path, route("Trip", picks.map(pick => Int(pick)) + [9])).status() == 400
+    }
+    :save(by_leg) => {
+      given = numbered(by_leg)
+      fits = given.all(((leg, _)) => leg <= @legs.size)
+      reply = ann.put("{path}/passage", passage(@version, waits(given.reversed())))
+      expect reply.status() == if fits { 200 } else { 400 }
+      if fits {
+        @waits = List.filled_by(@legs.size, at => if at < by_leg.size { by_leg[at] } else { none })
+        @version += 1
+      }
+    }
+    :stale_save(by_leg) => {
+      expect ann.put("{path}/passage", passage(@version - 1, waits(numbered(by_leg)))).status()
+        == 409
+    }
+    :delete => {
+      expect ann.delete("{path}/passage").status() == if @waits is none { 404 } else { 204 }
+      if @waits.take() is not none { @version += 1 }
+    }
+  }
+}
+
+fn Voyage.expect_shown_to(self, ann: TestClient) {
+  expect ann.get("/routes/{@id}").int_at("version") == @version
+  shown = ann.get("/routes/{@id}/passage")
+  by_leg = @waits else {
+    expect refusal_of(shown) == (404, "no_passage")
+    return
+  }
+
+  expect waits_in(shown) == numbered(by_leg) and shown.int_at("legs.size") == by_leg.size
+  var ready = shown.text_at("depart")
+  for at, wait in by_leg {
+    (some(arrived), some(left)) = (time.parse(ready), time.parse(shown.text_at("legs.{at}.depart")))
+      else panic("those are times")
+    expect left - arrived == 1m * (wait else 0)
+    ready = shown.text_at("legs.{at}.arrive")
+  }
+}
+
+test "each leg keeps its own wait, whatever is done to its route or another" (steps: PassageSteps) {
+  set_time_limit(120s)
+  with_server(() => {
+    ann = sign_up("ann")
+    add_west_country(ann)
+    var voyages = List<Voyage>()
+    for _ in 0..2 {
+      id = add_route(ann, "Trip", [1, 2, 1, 2, 2, 2])
+      var voyage = Voyage { id, legs: [(1, 2), (2, 1), (1, 2), (2, 2), (2, 2)] }
+      voyage.take_step(ann, :save([1, 2, 3, 4, 5]))
+      voyages.push(voyage)
+    }
+
+    for (number, step) in steps + [(1, :reorder([2, 2, 2, 1, 2, 1, 2]))] {
+      voyages[number - 1].take_step(ann, step)
+      for voyage in voyages { voyage.expect_shown_to(ann) }
+    }
   })
 }
 

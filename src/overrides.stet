@@ -142,3 +142,16 @@ pub fn replace_all(
     override: numbered.override,
   }))
 }
+
+// Deletes those whose legs aren't in a route with these stops, so that they can't come back.
+pub fn remove_lost(editor: Editor, edit tx: Tx, route_id: Id<Routes>, waypoint_ids: [Int]) {
+  keys = leg_keys.along(waypoint_ids)
+  from_ids = keys.map(key => key.from_id)
+  to_ids = keys.map(key => key.to_id)
+  repeats = keys.map(key => key.repeat)
+  tx.execute("""
+    delete from {access.editable_overrides(editor)}
+    where route_id = {route_id} and (from_id, to_id, repeat) not in (
+      select * from unnest({from_ids}::bigint[], {to_ids}::bigint[], {repeats}::bigint[]))
+    """)
+}

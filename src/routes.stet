@@ -12,6 +12,7 @@ import server/row_ids { Id }
 import server/verbs { Verbs }
 import ./access { Editor, Routes, Stops }
 import ./legs { Course, NauticalMiles }
+import ./overrides
 import ./versions
 import ./waypoints { Name, Saved, Waypoint }
 
@@ -160,6 +161,7 @@ fn update(editor: Editor, edit tx: Tx, id: Id<Routes>, revision: Revision) -> Pl
   versions.check_follows(revision.version, version)
   tx.execute("delete from {access.editable_stops(editor)} where route_id = {id}")
   add_stops(editor, edit tx, id, entry.waypoint_ids)
+  overrides.remove_lost(editor, edit tx, id, entry.waypoint_ids)
   show(editor.sailor, edit tx, id)
 }
 
