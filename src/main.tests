@@ -1086,6 +1086,7 @@ test "an out-of-date tablet can't put its tide on another leg, and nor can anoth
       ("PUT", "passage", passage(1, tide)),
       ("GET", "passage", ""),
       ("DELETE", "passage", ""),
+      ("GET", "passage.csv", ""),
     ] {
       (hers, missing) =
         (bo.call(method, "/routes/1/{ending}", body), bo.call(method, "/routes/9/{ending}", body))
@@ -1393,6 +1394,46 @@ test "an odd name can't run as a formula, shift the columns or break the file's 
       == "1|'=1+1|50°21.5000'N|004°09.0000'W|Île \"A\",\nnord|50°21.5000'N|004°09.0000'W||0.000|0.000"
     expect download.header("content-disposition")
       == `attachment; filename="..__ _b___x_ y.csv"; filename*=UTF-8''.._%C3%85%20%22b%22__x%3A%20y.csv`
+  })
+}
+
+test "a passage's spreadsheet has the route's columns, and then each leg's tide, headings and times" {
+  with_server(() => {
+    ann = set_up_passage()
+    expect refusal_of(ann.get("{passage_path}.csv")) == (404, "no_passage")
+    _ = ann.put(passage_path, passage(1, tide))
+    download = ann.get("{passage_path}.csv")
+    expect download.header("content-type") == "text/csv; charset=utf-8"
+    expect download.header("content-disposition")
+      .starts_with(`attachment; filename="West passage.csv"`)
+
+    added = [
+      "Speed (kn)|Set (°)|Drift (kn)|Variation|True heading (°)|Magnetic heading (°)|Ground speed (kn)|Depart|Arrive|Warning",
+      "5.00|||002°30.0000'W|237.10|239.60|5.00|2027-06-12T06:00:00+01:00|2027-06-12T15:34:57+01:00|",
+      "6.00|45|1.50|001°15.0000'E|298.48|297.23|5.76|2027-06-12T16:04:57+01:00|2027-06-12T19:08:36+01:00|",
+    ]
+    plain = sheet_rows(ann.get("/routes/1/legs.csv"))
+    expect sheet_rows(download) == List.filled_by(3, at => "{plain[at]}|{added[at]}")
+  })
+}
+
+test "a passage's spreadsheet leaves nulls blank, and can't run a name as a formula" {
+  with_server(() => {
+    ann = set_up_passage()
+    _ = ann.put("/waypoints/{plymouth_id}", entry("=1+1", "50 20.0 N", "4 09.5 W"))
+    _ = ann.put("/routes/1", route("West", [plymouth_id, plymouth_id, lizard_id, newlyn_id]))
+    _ = ann.put(
+      passage_path,
+      passage(2, `{"leg":1,"set":0,"drift_kn":0},{"leg":2,"set":57,"drift_kn":5}`),
+    )
+    (plain, rows) =
+      (sheet_rows(ann.get("/routes/1/legs.csv")), sheet_rows(ann.get("{passage_path}.csv")))
+    expect rows[1].starts_with("1|'=1+1|")
+    expect rows[1..] == [
+      "{plain[1]}|5.00|0|0.00|002°30.0000'W||||2027-06-12T06:00:00+01:00|2027-06-12T06:00:00+01:00|",
+      "{plain[2]}|5.00|57|5.00|002°30.0000'W||||2027-06-12T06:00:00+01:00||stream_too_strong",
+      "{plain[3]}|5.00|||002°30.0000'W|312.95|315.45|5.00|||",
+    ]
   })
 }
 

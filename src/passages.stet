@@ -50,16 +50,19 @@ pub Passage is Json { writes_null = true }
 pub data PassageLeg { planned: Flat<PlannedLeg>, sailing: Flat<Sailing> }
 pub PassageLeg is Json { writes_null = true }
 
+// A passage, and the conditions that each of its legs was worked out in.
+pub data Worked { passage: Passage, conditions: List<Conditions> }
+
 fn show(sailor: SignedIn<Text>, edit tx: Tx, id: Id<Routes>) -> Passage {
-  load(sailor, edit tx, routes.show(sailor, edit tx, id))
+  load(sailor, edit tx, routes.show(sailor, edit tx, id)).passage
 }
 
-fn load(sailor: SignedIn<Text>, edit tx: Tx, plan: Plan) -> Passage {
+pub fn load(sailor: SignedIn<Text>, edit tx: Tx, plan: Plan) -> Worked {
   saved = tx.one<Saved>("""
     select depart, speed_kn, variation from {access.passages(sailor)} where route_id = {plan.id}
     """)
     else fail no_passage()
-  passage_of(plan, saved, overrides.load(sailor, edit tx, plan.id, keys_of(plan)))
+  work_out(plan, saved, overrides.load(sailor, edit tx, plan.id, keys_of(plan)))
 }
 
 fn keys_of(plan: Plan) -> List<LegKey> {
@@ -71,7 +74,7 @@ fn no_passage() -> error.Error {
 }
 
 // `given` has each leg's override.
-fn passage_of(plan: Plan, saved: Saved, given: [Override?]) -> Passage {
+fn work_out(plan: Plan, saved: Saved, given: [Override?]) -> Worked {
   route = plan.legs.map(leg => Leg { course: leg.true_course, distance: leg.distance_nm })
   usual = Conditions { speed: saved.speed_kn, variation: saved.variation }
   conditions = given.map(override => override?.applied_to(usual) else usual)
@@ -82,7 +85,7 @@ fn passage_of(plan: Plan, saved: Saved, given: [Override?]) -> Passage {
     if override is some(found) { listed.push(found.view(at + 1)) }
   }
 
-  Passage {
+  passage = Passage {
     version: plan.version,
     depart: saved.depart,
     speed_kn: saved.speed_kn,
@@ -94,6 +97,8 @@ fn passage_of(plan: Plan, saved: Saved, given: [Override?]) -> Passage {
     }),
     arrive: times.arrive,
   }
+
+  Worked { passage, conditions }
 }
 
 // ## Writing
@@ -129,7 +134,7 @@ fn save(editor: Editor, edit tx: Tx, id: Id<Routes>, entry: Entry) -> Receipt {
     """))
   plan = routes.show(editor.sailor, edit tx, id)
   overrides.replace_all(editor, edit tx, id, keys_of(plan), given)
-  Receipt { id: passage_id, passage: load(editor.sailor, edit tx, plan) }
+  Receipt { id: passage_id, passage: load(editor.sailor, edit tx, plan).passage }
 }
 
 fn remove(editor: Editor, edit tx: Tx, id: Id<Routes>) {

@@ -1,4 +1,4 @@
-// A route's legs as a spreadsheet, for the chart table.
+// A route's legs as a spreadsheet, with or without its passage, for the chart table.
 import csv
 import server/db { Tx }
 import server/http { Response, SignedIn }
@@ -6,12 +6,16 @@ import server/row_ids { Id }
 import server/sheets
 import server/verbs { Verbs }
 import ./access { Routes }
+import ./coordinate
 import ./legs { NauticalMiles }
+import ./passages { Worked }
 import ./routes { Plan }
+import ./timetable { Conditions, Sailing }
 import ./waypoints { Waypoint }
 
 pub fn add_routes(edit router: http.Router<Text>) {
   router.query("GET /routes/:id/legs.csv", download)
+  router.query("GET /routes/:id/passage.csv", download_passage)
 }
 
 fn download(sailor: SignedIn<Text>, edit tx: Tx, id: Id<Routes>) -> Response {
@@ -60,23 +64,27 @@ fn write(plan: Plan) -> csv.Writer {
   for at, leg in plan.legs {
     invariant total == plan.legs[..at].sum(sailed => sailed.distance_nm)
 
-    (from, to) = (plan.waypoints[at], plan.waypoints[at + 1])
     total += leg.distance_nm
-    sheet.write_row(Column.all.map(column => match column {
-      :leg => "{at + 1}"
-      :from_name => from.name
-      :from_latitude => from.latitude
-      :from_longitude => from.longitude
-      :to_name => to.name
-      :to_latitude => to.latitude
-      :to_longitude => to.longitude
-      :course => if leg.true_course is some(course) { course.text() } else { "" }
-      :distance => leg.distance_nm.text()
-      :total => total.text()
-    }))
+    sheet.write_row(leg_cells(plan, at, total))
   }
 
   sheet
+}
+
+fn leg_cells(plan: Plan, at: Int, total: NauticalMiles) -> List<Text> {
+  (leg, from, to) = (plan.legs[at], plan.waypoints[at], plan.waypoints[at + 1])
+  Column.all.map(column => match column {
+    :leg => "{at + 1}"
+    :from_name => from.name
+    :from_latitude => from.latitude
+    :from_longitude => from.longitude
+    :to_name => to.name
+    :to_latitude => to.latitude
+    :to_longitude => to.longitude
+    :course => if leg.true_course is some(course) { course.text() } else { "" }
+    :distance => leg.distance_nm.text()
+    :total => total.text()
+  })
 }
 
 // The waypoint's name is in this column, and its latitude and longitude are in the next two.
@@ -86,4 +94,57 @@ spec fn shows(cells: [Text], column: Column, waypoint: Waypoint) -> Bool {
     and cells[at] == waypoint.name
     and cells[at + 1] == waypoint.latitude
     and cells[at + 2] == waypoint.longitude
+}
+
+// ## With a passage
+
+fn download_passage(sailor: SignedIn<Text>, edit tx: Tx, id: Id<Routes>) -> Response {
+  plan = routes.show(sailor, edit tx, id)
+  worked = passages.load(sailor, edit tx, plan)
+  sheets.download("{plan.name} passage.csv", write_passage(plan, worked))
+}
+
+// These come after the route's own columns.
+table PassageColumn | heading: Str {
+  speed             | "Speed (kn)"
+  set               | "Set (°)"
+  drift             | "Drift (kn)"
+  variation         | "Variation"
+  true_heading      | "True heading (°)"
+  magnetic_heading  | "Magnetic heading (°)"
+  ground_speed      | "Ground speed (kn)"
+  depart            | "Depart"
+  arrive            | "Arrive"
+  warning           | "Warning"
+}
+
+fn write_passage(plan: Plan, worked: Worked) -> csv.Writer {
+  var sheet = csv.Writer.for_people(',', Column.all.map(column => column.format))
+  for column in Column.all { sheet.write_cell(column.heading) }
+  for column in PassageColumn.all { sheet.write_cell(column.heading) }
+  sheet.end_row()
+
+  var total: NauticalMiles = 0
+  for at, leg in plan.legs {
+    total += leg.distance_nm
+    sailing = worked.passage.legs[at].sailing.value
+    sheet.write_row(leg_cells(plan, at, total) + passage_cells(worked.conditions[at], sailing))
+  }
+
+  sheet
+}
+
+fn passage_cells(conditions: Conditions, sailing: Sailing) -> List<Text> {
+  PassageColumn.all.map(column => match column {
+    :speed => conditions.speed.text()
+    :set => if conditions.stream is some(stream) { "{stream.set}" } else { "" }
+    :drift => conditions.stream?.drift.text() else ""
+    :variation => coordinate.format_longitude(conditions.variation)
+    :true_heading => sailing.true_heading?.text() else ""
+    :magnetic_heading => sailing.magnetic_heading?.text() else ""
+    :ground_speed => sailing.ground_speed_kn?.text() else ""
+    :depart => sailing.depart?.text() else ""
+    :arrive => sailing.arrive?.text() else ""
+    :warning => if sailing.warning is some(warning) { warning.name } else { "" }
+  })
 }
