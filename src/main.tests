@@ -1507,6 +1507,8 @@ test "a sailor who makes thousands of changes at once has to wait, but can still
     // The requests take time, and one more change is allowed every 3.6 s.
     expect 2_000 <= allowed <= 2_000 + (Clock.now() - began).ms() / 3_600
     expect ann.post("/waypoints", entry("A")).status() == 429
+    expect ann.put(passage_path, passage(1)).status() == 429
+    expect ann.delete(passage_path).status() == 429
     expect bo.post("/waypoints", entry("A")).status() == 201
     expect ann.get("/routes").status() == 200
     wait(4s)
@@ -1531,6 +1533,21 @@ test "saving a long route doesn't leave its whole plan in the database" {
     expect ann.with_header("idempotency-key", "k").post("/routes", route("Long", ids)).status()
       == 201
     expect kept_for_retries() <= max_kept_per_change
+  })
+}
+
+test "a passage can override all 999 legs, and its retry is already done, with little kept for it" {
+  with_server(() => {
+    ann = set_up_passage()
+    _ = ann.put("/routes/1", route("Long", List.filled_by(1_000, at => at % 3 + 1)))
+    body =
+      passage(2, List.filled_by(999, at => tide.replace(`"leg":2`, "\"leg\":{at + 1}")).join(","))
+    retry = ann.with_header("idempotency-key", "k")
+    expect retry.put(passage_path, body).int_at("overrides.size") == 999
+    expect kept_for_retries() <= max_kept_per_change
+    expect refusal_of(retry.put(passage_path, body)) == (409, "already_done")
+    expect version_of_west(ann) == 3
+    expect ann.put(passage_path, passage(3) + " ".repeat(262_144)).status() == 413
   })
 }
 
@@ -1647,6 +1664,27 @@ test "a tablet that's signed out on one copy of the server can do nothing on ano
     expect Change.move_waypoint.send_from(repeater).status() == 401
     expect tablet.delete("/sessions/{session_id(phone)}").status() == 401
     expect saved_rows() == before and is_signed_in(phone.with_port(second_port))
+  })
+}
+
+test "nor can it read or change a passage" {
+  with_server(() => {
+    (phone, tablet) = passage_on_two_copies()
+    repeater = tablet.with_header("idempotency-key", "k")
+    saved = repeater.put(passage_path, passage(2, tide))
+    let_ten_minutes_pass()
+    expect phone.delete("/sessions/{session_id(tablet)}").status() == 204
+    for reply in [
+      tablet.get(passage_path),
+      tablet.get("{passage_path}.csv"),
+      tablet.put(passage_path, passage(3)),
+      tablet.delete(passage_path),
+      repeater.put(passage_path, passage(2, tide)),
+    ] {
+      expect reply.status() == 401
+    }
+
+    expect phone.get(passage_path).body == saved.body
   })
 }
 
@@ -2006,6 +2044,134 @@ test "whatever fails as a route is reordered, it's the old one or the new one" {
   })
 }
 
+// Returns Ann's phone and her tablet, on two copies of the server. Her route has a passage.
+fn passage_on_two_copies() -> (TestClient, TestClient) {
+  start_second_copy()
+  phone = set_up_passage()
+  expect phone.put(passage_path, passage(1)).status() == 200
+  (phone, sign_in_on_tablet("ann").with_port(second_port))
+}
+
+// West's stops, and the same with one more in front, which makes its first leg the second.
+const west_stops: List<Int> = [plymouth_id, lizard_id, newlyn_id]
+const longer_stops: List<Int> = [newlyn_id, plymouth_id, lizard_id, newlyn_id]
+
+test "whenever a passage is saved as its route is reordered, its wait is on the leg it was meant for" {
+  set_time_limit(120s)
+  names_version = each(true, false)
+  with_server(() => {
+    (phone, tablet) = passage_on_two_copies()
+    var outcomes = Set<(Int, Int)>()
+    for lag in -max_lag..=max_lag {
+      _ = phone.put(passage_path, passage(version_of_west(phone)))
+      opened = phone.put("/routes/1", route("West", west_stops)).int_at("version")
+      longer = based_on(if names_version { opened } else { none }, route("West", longer_stops))
+      (saved, reordered) = staggered(
+        lag,
+        () => tablet.put(passage_path, passage(opened, waits([(1, 10)]))),
+        () => phone.put("/routes/1", longer),
+      )
+      outcome = (saved.status(), reordered.status())
+      outcomes.add(outcome)
+      expect waits_in(phone.get(passage_path)) == match outcome {
+        (200, 200) => [(2, 10)]
+        (200, 409) => [(1, 10)]
+        else => []
+      }
+    }
+
+    expect outcomes == Set.of([(200, if names_version { 409 } else { 200 }), (409, 200)])
+  })
+}
+
+test "whenever two devices save a passage on the same version, one is kept whole" {
+  set_time_limit(120s)
+  with_server(() => {
+    (phone, tablet) = passage_on_two_copies()
+    var phone_won = Set<Bool>()
+    for lag in -max_lag..=max_lag {
+      opened = version_of_west(phone)
+      (first, second) = staggered(
+        lag,
+        () => phone.put(passage_path, passage(opened, waits([(1, 10)]), speed: "4")),
+        () => tablet.put(passage_path, passage(opened, waits([(2, 20)]), speed: "7")),
+      )
+      won = first.status() == 200
+      (saved, refused) = if won { (first, second) } else { (second, first) }
+      expect refusal_of(refused) == (409, "out_of_date")
+      expect waits_in(saved) == [if won { (1, 10) } else { (2, 20) }]
+      expect phone.get(passage_path).body == saved.body and saved.int_at("version") == opened + 1
+      phone_won.add(won)
+    }
+
+    expect phone_won.size == 2
+  })
+}
+
+test "whenever a passage is read as its route is reordered, it's the old one or the new one" {
+  set_time_limit(120s)
+  with_server(() => {
+    (phone, tablet) = passage_on_two_copies()
+    var saw_new = Set<Bool>()
+    for lag in -max_lag..=max_lag {
+      opened = phone.put("/routes/1", route("West", west_stops)).int_at("version")
+      before = phone.put(passage_path, passage(opened, waits([(1, 10), (2, 20)])))
+      (_, seen) = staggered(
+        lag,
+        () => phone.put("/routes/1", route("West", [lizard_id, newlyn_id])),
+        () => tablet.get(passage_path),
+      )
+      after = phone.get(passage_path)
+      expect seen.body == before.body or seen.body == after.body
+      saw_new.add(seen.body == after.body)
+    }
+
+    expect saw_new.size == 2
+  })
+}
+
+test "whenever a passage is saved as it or its route is deleted, nothing of it is left" {
+  set_time_limit(120s)
+  (ending, too_late) = each(("/passage", 409), ("", 404))
+  with_server(() => {
+    (phone, tablet) = passage_on_two_copies()
+    var statuses = Set<Int>()
+    for lag in -max_lag..=max_lag {
+      path = "/routes/{add_route(phone, "Trip", west_stops)}"
+      _ = phone.put("{path}/passage", passage(1))
+      (saved, deleted) = staggered(
+        lag,
+        () => tablet.put("{path}/passage", passage(2, tide)),
+        () => phone.delete("{path}{ending}"),
+      )
+      expect deleted.status() == 204 and phone.get("{path}/passage").status() == 404
+      statuses.add(saved.status())
+    }
+
+    expect statuses == Set.of([200, too_late])
+    expect test_db.rows("select * from leg_override").is_empty()
+  })
+}
+
+test "whatever fails as a passage or its route is saved, the passage is the old one or the new one" {
+  set_time_limit(120s)
+  (path, body, new_waits): (Text, Text, List<(Int, Int)>) = each(
+    (passage_path, passage(2, waits([(2, 30)])), [(2, 30)]),
+    ("/routes/1", route("West", [lizard_id, newlyn_id]), [(1, 20)]),
+  )
+  with_server(() => {
+    ann = set_up_passage()
+    before = ann.put(passage_path, passage(1, waits([(1, 10), (2, 20)])))
+    reply = simulate(() => ann.put(path, body))
+    after = ann.get(passage_path)
+    if after.body == before.body {
+      expect reply.end is not :status(200)
+    } else {
+      expect after.int_at("version") == 3 and waits_in(after) == new_waits
+    }
+  })
+}
+
 // ## Changing a password
 
 const second_password = "red sky at night, sailor"
@@ -2268,7 +2434,8 @@ test "no reply to another sailor depends on what I've saved" {
       outsiders: [bo, anonymous()],
       () => {
         ports = [add_waypoint(ann, "Plymouth"), add_waypoint(ann, "Wreck", "49 40 N", "1 37 W")]
-        ann.post("/routes", route("Home", ports))
+        _ = ann.post("/routes", route("Home", ports))
+        ann.put("/routes/2/passage", passage(1, waits([(1, 10)])))
       },
       () => {
         for name in ["Reef", "Cove"] { _ = add_waypoint(ann, name, "33 51 S", "151 12 E") }
@@ -2280,6 +2447,11 @@ test "no reply to another sailor depends on what I've saved" {
     _ = bo.delete("/waypoints/2")
     _ = bo.post("/routes", route("Home", [1, 2]))
     _ = bo.put("/routes/2", route("Home", [1]))
+
+    // And these whether it has a passage.
+    _ = bo.get("/routes/2/passage")
+    _ = bo.put("/routes/2/passage", passage(1, waits([(1, 10)])))
+    _ = bo.delete("/routes/2/passage")
     worlds.also_get(["/waypoints?limit=1", "/routes?limit=1"])
   })
 }
