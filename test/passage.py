@@ -1,14 +1,15 @@
 #!/usr/bin/env python3
-"""Plans the longest allowed route on the built server, and then shuts the tablet out."""
-import csv, io, json, os, random, subprocess, time, urllib.error, urllib.request
+"""Plans the longest allowed route and its passage on the built server, and then shuts the tablet out."""
+import csv, io, json, math, os, random, subprocess, time, urllib.error, urllib.request
 from concurrent.futures import ThreadPoolExecutor
+from datetime import datetime, timedelta
 
 
 def call(method, path, token=None, body=None):
     headers = {"content-type": "application/json"}
     if token:
         headers["authorization"] = f"Bearer {token}"
-    data = None if body is None else json.dumps(body).encode()
+    data = None if body is None else json.dumps(body, indent=4).encode()
     request = urllib.request.Request(os.environ["URL"] + path, data, headers, method=method)
     try:
         with urllib.request.urlopen(request, timeout=60) as reply:
@@ -33,6 +34,61 @@ def wait_until_ready(server):
             pass
         time.sleep(0.1)
     raise TimeoutError("the server didn't start")
+
+
+def check_leg(leg, given, ready):
+    """Sails the leg by dead reckoning, and returns when it arrives."""
+    depart, arrive = datetime.fromisoformat(leg["depart"]), datetime.fromisoformat(leg["arrive"])
+    assert depart == ready + timedelta(minutes=given["wait_minutes"]) and depart <= arrive
+    hours = (arrive - depart).total_seconds() / 3600
+    runs = [
+        (float(leg["true_heading"]), given["speed_kn"] * hours),
+        (given["set"], given["drift_kn"] * hours),
+        (float(leg["true_course"]), -float(leg["distance_nm"])),
+    ]
+    miss = math.hypot(*(sum(miles * f(math.radians(to)) for to, miles in runs) for f in (math.sin, math.cos)))
+    assert miss <= 0.011 * hours + 0.012, (leg, given, miss)
+    return arrive
+
+
+def sail_route(path, token, route, rng):
+    """Overrides all of each leg, in a body that's spaced out. The route has version 2."""
+    overrides = [
+        {
+            "leg": leg,
+            "speed_kn": rng.randrange(2010, 6001) / 100,
+            "variation": f"{rng.randrange(180):03}°{rng.randrange(600000) / 1e4:07.4f}'{rng.choice('EW')}",
+            "wait_minutes": rng.randrange(43201),
+            "set": rng.randrange(360),
+            "drift_kn": rng.randrange(2001) / 100,
+        }
+        for leg in range(1, 1000)
+    ]
+    depart = "2027-06-12T06:00:00-09:30"
+    entry = {"version": 2, "depart": depart, "speed_kn": 5, "variation": "2 30 W", "overrides": overrides[::-1]}
+    with ThreadPoolExecutor(8) as pool:
+        saves = pool.map(lambda _: call("PUT", path + "/passage", token, entry)[0], range(8))
+    assert sorted(saves) == [200] + [409] * 7
+
+    began = time.monotonic()
+    expect(200, "PUT", path + "/passage", token, {**entry, "version": 3})
+    body = expect(200, "GET", path + "/passage", token)
+    rows = list(csv.reader(io.StringIO(expect(200, "GET", path + "/passage.csv", token))))[1:]
+    print(f"999 overrides, saved, read and downloaded: {time.monotonic() - began:.2f} s")
+    assert json.loads(body)["overrides"] == overrides
+
+    passage, ready = json.loads(body, parse_float=str), datetime.fromisoformat(depart)
+    for leg, given in zip(passage["legs"], overrides):
+        ready = check_leg(leg, given, ready)
+    assert passage["arrive"] == ready.isoformat()
+    figures = ["true_heading", "magnetic_heading", "ground_speed_kn", "depart", "arrive"]
+    assert [row[14:19] for row in rows] == [[leg[name] for name in figures] for leg in passage["legs"]]
+
+    # The first stop goes to the end, so each other leg moves up one.
+    ids = route["waypoint_ids"]
+    expect(200, "PUT", path, token, {**route, "waypoint_ids": ids[1:] + ids[:1]})
+    moved = [{**given, "leg": given["leg"] - 1} for given in overrides[1:]]
+    assert json.loads(expect(200, "GET", path + "/passage", token))["overrides"] == moved
 
 
 def plan_passage():
@@ -67,6 +123,7 @@ def plan_passage():
     assert plan["waypoints"] == saved[::-1] and plan["version"] == 2 and len(rows) == 999
     assert [row[7:9] for row in rows] == [[leg["true_course"], leg["distance_nm"]] for leg in plan["legs"]]
     assert rows[-1][9] == plan["distance_nm"]
+    sail_route(path, tablet, route, rng)
 
     # A coordinate can be as long as a request.
     long = {"name": "A", "latitude": "0 0." + "9" * 65000 + " N", "longitude": "0 0 E"}
