@@ -7,8 +7,28 @@ pub LegKey is Row
 
 // Returns the key of each leg, in order.
 pub fn along(waypoint_ids: [Int]) -> List<LegKey> {
+  claim result.size == max(waypoint_ids.size - 1, 0)
+  claim every at, key in result {
+    key.from_id == waypoint_ids[at]
+      and key.to_id == waypoint_ids[at + 1]
+      and key.repeat == count_between(result[..at], key.from_id, key.to_id)
+  }
+
+  // No leg can be taken for another.
+  claim every at, key in result {
+    every earlier in 0..at { result[earlier] != key }
+  }
+
   var keys = List<LegKey>(), seen = Map<(Int, Int), Int>()
   for at in 1..waypoint_ids.size {
+    invariant every from: Int {
+      every to: Int {
+        (seen.get((from, to)) else 0) == count_between(keys, from, to)
+      }
+    }
+
+    invariant every key in keys { key.repeat < (seen.get((key.from_id, key.to_id)) else 0) }
+
     (from_id, to_id) = (waypoint_ids[at - 1], waypoint_ids[at])
     repeat = seen.get((from_id, to_id)) else 0
     keys.push(LegKey { from_id, to_id, repeat })
@@ -16,4 +36,8 @@ pub fn along(waypoint_ids: [Int]) -> List<LegKey> {
   }
 
   keys
+}
+
+spec fn count_between(keys: [LegKey], from_id: Int, to_id: Int) -> Int {
+  keys.count(key => key.from_id == from_id and key.to_id == to_id)
 }

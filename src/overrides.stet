@@ -6,7 +6,7 @@ import sql { Row }
 import server/db { Tx }
 import server/http { SignedIn }
 import server/row_ids { Id }
-import ./access { Editor, Routes }
+import ./access { Editor, Overrides, Routes }
 import ./coordinate
 import ./leg_keys { LegKey }
 import ./position { Longitude }
@@ -69,6 +69,12 @@ pub data Numbered { leg: LegNumber, override: Override }
 
 // Returns the overrides in the order that they were typed.
 pub fn parse(entries: [Entry]) -> List<Numbered> {
+  claim if succeeds {
+    result.size == entries.size and every at, numbered in result {
+      numbered.leg == entries[at].leg and numbered.override == entries[at].parse(at)
+    }
+  }
+
   var parsed = List<Numbered>(), named = Set<Int>()
   for at, entry in entries {
     if named.has(entry.leg) { fail refusal(at, "leg", error.bad_request("is named twice")) }
@@ -117,6 +123,17 @@ pub fn load(
   route_id: Id<Routes>,
   keys: [LegKey],
 ) -> List<Override?> {
+  // A leg only gets what was read under its own key, and goes without only if there's no such row.
+  claim if succeeds {
+    last db.Tx.all<Saved> returned rows and result.size == keys.size and every at, found in result {
+      if found is some(override) {
+        any saved in rows { saved.key == keys[at] and saved.override == override }
+      } else {
+        every saved in rows { saved.key != keys[at] }
+      }
+    }
+  }
+
   rows = tx.all<Saved>("select * from {access.overrides(sailor)} where route_id = {route_id}")
   by_key = Map.of(rows, saved => (saved.key, saved.override))
   keys.map(key => by_key.get(key))
@@ -130,6 +147,16 @@ pub fn replace_all(
   keys: [LegKey],
   given: [Numbered],
 ) {
+  // Each is inserted for this route, under the key of the leg that it names.
+  claim if succeeds { db.Tx.insert_all.calls.size == 1 }
+  claim before db.Tx.insert_all<Overrides, sql.OneOwner, Saved>(_, _, items) {
+    items.size == given.size and every at, saved in items {
+      saved.route_id == route_id
+        and saved.key == keys[given[at].leg - 1]
+        and saved.override == given[at].override
+    }
+  }
+
   if given.find_where(numbered => numbered.leg > keys.size) is some(at) {
     fail refusal(at, "leg", error.bad_request("isn't one of the route's legs", code: "unknown_leg"))
   }

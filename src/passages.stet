@@ -75,6 +75,33 @@ fn no_passage() -> error.Error {
 
 // `given` has each leg's override.
 fn work_out(plan: Plan, saved: Saved, given: [Override?]) -> Worked {
+  require given.size == plan.legs.size
+  claim result.passage.legs.size == plan.legs.size and result.conditions.size == plan.legs.size
+
+  // Each leg has its own override, or else just what the passage gives.
+  spec unchanged = Conditions { speed: saved.speed_kn, variation: saved.variation }
+  claim every at, own in result.conditions {
+    own == if given[at] is some(override) { override.applied_to(unchanged) } else { unchanged }
+  }
+
+  // It's shown with its own course and distance, and sailed from the end of the leg before.
+  claim every at, leg in result.passage.legs {
+    planned = plan.legs[at]
+    line = Leg { course: planned.true_course, distance: planned.distance_nm }
+    leg.planned.value == planned
+      and leg.sailing.value
+        == timetable.sail(reached(result.passage, at), line, result.conditions[at])
+  }
+
+  claim result.passage.depart == saved.depart
+  claim result.passage.arrive == reached(result.passage, plan.legs.size)
+
+  // The times never run backward.
+  claim every at, leg in result.passage.legs {
+    timetable.is_in_order(reached(result.passage, at), leg.sailing.value.depart)
+      and timetable.is_in_order(leg.sailing.value.depart, leg.sailing.value.arrive)
+  }
+
   route = plan.legs.map(leg => Leg { course: leg.true_course, distance: leg.distance_nm })
   usual = Conditions { speed: saved.speed_kn, variation: saved.variation }
   conditions = given.map(override => override?.applied_to(usual) else usual)
@@ -101,6 +128,15 @@ fn work_out(plan: Plan, saved: Saved, given: [Override?]) -> Worked {
   Worked { passage, conditions }
 }
 
+// When the boat has sailed this many legs.
+spec fn reached(passage: Passage, count: Int) -> Time? {
+  if 0 < count <= passage.legs.size {
+    passage.legs[count - 1].sailing.value.arrive
+  } else {
+    passage.depart
+  }
+}
+
 // ## Writing
 
 data Entry {
@@ -122,6 +158,19 @@ Receipt is http.Reply {
 }
 
 fn save(editor: Editor, edit tx: Tx, id: Id<Routes>, entry: Entry) -> Receipt {
+  // Legs are only counted in the route as it was read after its version was found to be the one
+  // named.
+  claim if succeeds { overrides.replace_all(route_id: id) returned _ }
+  claim before routes.show(_, _, _) {
+    last routes.raise_version(id: id) returned saved_as and saved_as == entry.version + 1
+  }
+
+  claim before overrides.replace_all(_, _, _, keys, replacements) {
+    last routes.show(id: id) returned shown
+      and keys == keys_of(shown)
+      and replacements == overrides.parse(entry.overrides)
+  }
+
   variation = overrides.parse_variation(entry.variation, "variation")
   given = overrides.parse(entry.overrides)
   versions.check_follows(entry.version, routes.raise_version(editor, edit tx, id))

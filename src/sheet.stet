@@ -45,15 +45,7 @@ fn write(plan: Plan) -> csv.Writer {
   // There's a row for each leg, in order, with that leg's own figures and the total up to its end.
   claim csv.Writer.write_row.calls.size == plan.legs.size
   claim before csv.Writer.write_row(_, cells) {
-    at = csv.Writer.write_row.calls.size
-    (leg, from, to) = (plan.legs[at], plan.waypoints[at], plan.waypoints[at + 1])
-    so_far = plan.legs[..at + 1].sum(sailed => sailed.distance_nm)
-    shows(cells, :from_name, from)
-      and shows(cells, :to_name, to)
-      and cells[Int(Column.course)]
-        == (if leg.true_course is some(course) { course.text() } else { "" })
-      and cells[Int(Column.distance)] == leg.distance_nm.text()
-      and cells[Int(Column.total)] == so_far.text()
+    shows_leg(cells, plan, csv.Writer.write_row.calls.size)
   }
 
   var sheet = csv.Writer.for_people(',', Column.all.map(column => column.format))
@@ -87,6 +79,17 @@ fn leg_cells(plan: Plan, at: Int, total: NauticalMiles) -> List<Text> {
   })
 }
 
+spec fn shows_leg(cells: [Text], plan: Plan, at: Int) -> Bool {
+  (leg, from, to) = (plan.legs[at], plan.waypoints[at], plan.waypoints[at + 1])
+  so_far = plan.legs[..at + 1].sum(sailed => sailed.distance_nm)
+  shows(cells, :from_name, from)
+    and shows(cells, :to_name, to)
+    and cells[Int(Column.course)]
+      == (if leg.true_course is some(course) { course.text() } else { "" })
+    and cells[Int(Column.distance)] == leg.distance_nm.text()
+    and cells[Int(Column.total)] == so_far.text()
+}
+
 // The waypoint's name is in this column, and its latitude and longitude are in the next two.
 spec fn shows(cells: [Text], column: Column, waypoint: Waypoint) -> Bool {
   at = Int(column)
@@ -99,6 +102,15 @@ spec fn shows(cells: [Text], column: Column, waypoint: Waypoint) -> Bool {
 // ## With a passage
 
 fn download_passage(sailor: SignedIn<Text>, edit tx: Tx, id: Id<Routes>) -> Response {
+  // The sheet is written from that route's plan, and from the passage as its JSON would show it.
+  claim if succeeds { write_passage called }
+  claim before write_passage(written, figures) {
+    last routes.show(id: id) returned shown
+      and written == shown
+      and last passages.load(plan: shown) returned loaded
+      and figures == loaded
+  }
+
   plan = routes.show(sailor, edit tx, id)
   worked = passages.load(sailor, edit tx, plan)
   sheets.download("{plan.name} passage.csv", write_passage(plan, worked))
@@ -119,6 +131,17 @@ table PassageColumn | heading: Str {
 }
 
 fn write_passage(plan: Plan, worked: Worked) -> csv.Writer {
+  // There's a row for each leg, in order, with the route's ten cells and then that leg's own
+  // figures.
+  claim csv.Writer.write_row.calls.size == plan.legs.size
+  claim before csv.Writer.write_row(_, cells) {
+    at = csv.Writer.write_row.calls.size
+    cells.size == 20
+      and shows_leg(cells, plan, at)
+      and shows_conditions(cells[10..14], worked.conditions[at])
+      and shows_sailing(cells[14..], worked.passage.legs[at].sailing.value)
+  }
+
   var sheet = csv.Writer.for_people(',', Column.all.map(column => column.format))
   for column in Column.all { sheet.write_cell(column.heading) }
   for column in PassageColumn.all { sheet.write_cell(column.heading) }
@@ -126,6 +149,8 @@ fn write_passage(plan: Plan, worked: Worked) -> csv.Writer {
 
   var total: NauticalMiles = 0
   for at, leg in plan.legs {
+    invariant total == plan.legs[..at].sum(sailed => sailed.distance_nm)
+
     total += leg.distance_nm
     sailing = worked.passage.legs[at].sailing.value
     sheet.write_row(leg_cells(plan, at, total) + passage_cells(worked.conditions[at], sailing))
@@ -147,4 +172,25 @@ fn passage_cells(conditions: Conditions, sailing: Sailing) -> List<Text> {
     :arrive => sailing.arrive?.text() else ""
     :warning => if sailing.warning is some(warning) { warning.name } else { "" }
   })
+}
+
+spec fn shows_conditions(cells: [Text], conditions: Conditions) -> Bool {
+  cells.size == 4
+    and cells[0] == conditions.speed.text()
+    and (if conditions.stream is some(stream) {
+      cells[1] == "{stream.set}" and cells[2] == stream.drift.text()
+    } else {
+      cells[1] == "" and cells[2] == ""
+    })
+    and cells[3] == coordinate.format_longitude(conditions.variation)
+}
+
+spec fn shows_sailing(cells: [Text], sailing: Sailing) -> Bool {
+  cells.size == 6
+    and cells[0] == (if sailing.true_heading is some(heading) { heading.text() } else { "" })
+    and cells[1] == (if sailing.magnetic_heading is some(heading) { heading.text() } else { "" })
+    and cells[2] == (if sailing.ground_speed_kn is some(speed) { speed.text() } else { "" })
+    and cells[3] == (if sailing.depart is some(time) { time.text() } else { "" })
+    and cells[4] == (if sailing.arrive is some(time) { time.text() } else { "" })
+    and cells[5] == (if sailing.warning is none { "" } else { "stream_too_strong" })
 }

@@ -61,6 +61,10 @@ fn nearest(hundredths: F64) -> Int {
 
 // Variation is in microdegrees, and east is positive, as for a longitude.
 pub fn magnetic(true_heading: Course, variation: Longitude) -> Course {
+  // Give or take whole turns, it's the nearest hundredth of a degree, and a half goes up.
+  spec exact = true_heading.units * 10_000 - variation
+  claim (exact - result.units * 10_000 + 5_000).floor_mod(360_000_000) < 10_000
+
   microdegrees = true_heading.units * 10_000 - variation
   Course.units((microdegrees + 5_000).floor_div(10_000).floor_mod(full_turn))
 }
