@@ -94,8 +94,10 @@ pub fn sail(ready: Time?, leg: Leg, conditions: Conditions) -> Sailing {
     result.magnetic_heading == steering.magnetic(heading, conditions.variation)
   }
 
-  // A leg has no headings just if it goes nowhere, or it has a warning and is never finished.
+  // A leg has no heading or speed just if it goes nowhere, or it has a warning and is never
+  // finished.
   claim (result.true_heading is none) == (leg.course is none or result.warning is not none)
+  claim (result.ground_speed_kn is none) == (result.true_heading is none)
   claim if result.warning is not none { result.arrive is none }
   claim if leg.course is none {
     result == Sailing { depart: result.depart, arrive: result.depart }
