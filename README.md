@@ -4,6 +4,9 @@ An HTTP service on Postgres. Sailors save waypoints, order them into routes, and
 rhumb-line course and distance on the WGS 84 ellipsoid, as JSON or as a spreadsheet. Courses are
 **true**, not magnetic, and distances are in nautical miles. Nothing checks a leg for land.
 
+A route can also have a passage, which says what to steer and when you'll arrive. **Each leg has one
+steady stream, however long it takes, and deviation and leeway aren't allowed for.**
+
 ## Running it
 Postgres 14 or later has to be installed. This serves http://127.0.0.1:8080 on a development
 database:
@@ -15,11 +18,12 @@ For real use, build with `stet release`, and put it behind HTTPS. DATABASE_URL n
 HOST and PORT say where to listen, and HOSTS lists the names that it answers to. Behind a proxy, set
 STET_BEHIND_PROXY=https. Otherwise all callers seem to have one address, and a stranger who keeps
 guessing a sailor's password stops that sailor from signing in. Don't leave a copy running from before
-waypoints and routes had versions, since its saves don't raise them.
+waypoints and routes had versions, since its saves don't raise them. Nor one from before passages,
+since its saves only hide an override whose leg has gone, and that comes back if the leg does.
 
 **Nothing limits the number of accounts.** Anyone who can reach the service can sign up, at 600
-accounts an hour from one address, and each account's full quota takes a few hundred MB. So limit who
-can reach it, or watch the database's disk.
+accounts an hour from one address, and each account's full quota takes several hundred MB. So limit
+who can reach it, or watch the database's disk.
 
 To try it:
 
@@ -33,7 +37,12 @@ To try it:
     ann $url/routes --json '{"name": "Channel", "waypoint_ids": [1, 2]}'
     ann $url/routes/1/legs.csv
 
-That route's one leg is `{"from_id":1,"to_id":2,"true_course":112.96,"distance_nm":106.481}`.
+That route's one leg is `{"from_id":1,"to_id":2,"true_course":112.96,"distance_nm":106.481}`. To sail it
+at 5 knots, with a stream setting north-east:
+
+    ann -X PUT $url/routes/1/passage --json '{"version": 1, "depart": "2027-06-12T06:00:00+01:00",
+      "speed_kn": 5, "variation": "2 30 W", "overrides": [{"leg": 1, "set": 45, "drift_kn": 1.5}]}'
+    ann $url/routes/1/passage.csv
 
 ## The API
 | Request | What it does |
@@ -47,15 +56,17 @@ That route's one leg is `{"from_id":1,"to_id":2,"true_course":112.96,"distance_n
 | `GET /waypoints`, `GET /routes` | Lists up to 500 (or `?limit=`). Pass the reply's `next` as `?after=` for more |
 | `GET /waypoints/:id`, `GET /routes/:id` | Shows one. A route has its `waypoints`, `legs` and `distance_nm`. A leg that goes nowhere has a null course |
 | `GET /routes/:id/legs.csv` | Downloads the legs as a spreadsheet |
-| `DELETE /waypoints/:id`, `DELETE /routes/:id` | Deletes one. A waypoint that a route uses gets 409 |
+| `PUT`, `GET`, `DELETE /routes/:id/passage` | Replaces, shows or deletes the route's one passage. With none, reading or deleting gets 404 `no_passage` |
+| `GET /routes/:id/passage.csv` | Downloads the legs with their speeds, streams, variations, headings, times and warnings |
+| `DELETE /waypoints/:id`, `DELETE /routes/:id` | Deletes one, and a route's passage with it. A waypoint that a route uses gets 409 |
 | `GET /healthz` | Says whether this copy of the server is up, even if the database isn't. It needs no token |
 
 A mistyped coordinate gets 400, with `latitude` or `longitude` as its `field`, and `bad_degrees`,
 `bad_minutes` or `bad_hemisphere` as its `code`. Send an `Idempotency-Key` header with a change to a
-waypoint or a route, and for a day it's safe to send again after a lost reply. A retry gets the first
-reply, except that a new route is shown as it now is. It gets 409 `already_done` if something in that
-reply has been deleted, or if it's a `PUT` whose reply was over 8 KB. The change was saved, so fetch
-the route instead.
+waypoint, a route or a passage, and for a day it's safe to send again after a lost reply. A retry gets
+the first reply, except that a new route is shown as it now is. It gets 409 `already_done` if something
+in that reply has been deleted, or if it's a `PUT` whose reply was over 8 KB. The change was saved, so
+fetch the route or the passage instead.
 
 Each waypoint and route has a `version`, which starts at 1 and goes up by one with each `PUT` of it
 that's saved. Moving a waypoint doesn't change a route's. Send the `version` that a `PUT` is based on,
@@ -63,6 +74,37 @@ and if that isn't the current one it gets 409 `out_of_date`, and nothing is save
 404, and before `unknown_waypoint`. A retry's own first try never makes it out of date. A `PUT` with
 no `version` replaces whatever is there.
 
+### Passages
+| Field | What to send |
+|-|-|
+| `version` | The route's, which saving or deleting the passage raises by one |
+| `depart` | An RFC 3339 time. Fractions of a second are dropped |
+| `speed_kn` | Through the water, 0.1 to 60 |
+| `variation` | Typed like a longitude, such as `2 30 W` |
+| `overrides` | The only optional field. Each item names a `leg`, from 1, and may give it a `speed_kn`, a `variation`, `wait_minutes` before it departs (0 to 43,200), and a stream: `set` (whole degrees true toward which it flows, 0 to 359) with `drift_kn` (0 to 20) |
+
+Speeds and drifts have two decimals at most. A faulty field, or a leg that's named twice, gets 400 with
+its `field`. Then come 404, 409 `out_of_date` and 400 `unknown_leg`, in that order.
+
+The reply has those five fields, then `legs` and the final `arrive`. Each leg has the route's four
+fields, and these:
+
+| Field | What it is |
+|-|-|
+| `true_heading` | What holds the course through the stream. If two headings do, it's the faster |
+| `magnetic_heading` | That plus westerly variation, or minus easterly |
+| `ground_speed_kn` | The speed made good along the leg |
+| `depart`, `arrive` | The previous arrival plus the leg's wait, and that plus the shown distance over the shown ground speed, to the second. They're in the offset of the passage's `depart`, and null past the year 9999 |
+| `warning` | Null, or `stream_too_strong` if no heading makes good 0.1 knots. The leg's headings, ground speed and `arrive` are then null, as are all later times |
+
+Headings and speeds have two decimals, and halves go up. A leg that goes nowhere has no headings, ground
+speed or warning, and takes only its wait.
+
+When the route changes, the passage stays, and each override follows its leg: the same two waypoints,
+in the same direction. If that pair recurs, the first matches the first, and so on. An override whose
+leg has gone is deleted. One whose waypoint is moved keeps its stream, so check that it still applies.
+
+### Sessions and limits
 For its first ten minutes, a session can only be signed out by itself, or by one that comes after it
 in `GET /sessions`, which lists the oldest first. An earlier one gets 403 `sign_in_again`, so sign in
 again and then end it. After that, any of your devices can. Signing out takes no password. A tablet
@@ -80,7 +122,8 @@ with the new password.
 A device stays signed in for a year, or until it's unused for 90 days. A sailor can have 10,000
 waypoints and 1,000 routes of 1,000 stops, with names of up to 100 characters. They can make 2,000
 changes at once, and then 1,000 an hour. Each copy of the server counts those for itself, and starts
-afresh when it's restarted.
+afresh when it's restarted. A request can have 64 KiB, or 256 KiB for a passage, which has room for an
+override on every leg.
 
 ## What's proved and what's tested
 ### Proved, for every input
@@ -101,13 +144,30 @@ afresh when it's restarted.
   course and the distance of its own two stops, and the total is the sum of the legs. The spreadsheet
   has a row for each leg, with those waypoints and figures and the total so far. Reading the stops,
   writing out a waypoint, and sending the result as JSON or CSV, are only tested.
+- **Times.** A passage's times never run backward, and none follows a null one. A leg departs its wait
+  after the previous arrival, and takes its distance over its ground speed, to the nearest second. A
+  time is only null past the year 9999, or from a warning on. The magnetic heading is the true one
+  with that leg's variation, to the nearest 0.01°. The true heading, the ground speed, whether a stream
+  is too strong, and reading and writing a time, are only tested.
+- **Overrides.** No two legs of a route have one key, which is their two waypoints and how often that
+  pair came earlier. An override is inserted under the key of the leg that it names, and reading gives
+  a key only the override that was saved under it. Each leg is worked out with the override that it was
+  given, or else with the passage's speed and variation alone. Passing the route's stops and the
+  overrides between those steps, merging an override's fields, listing them in the reply and deleting
+  those whose legs have gone are only tested.
+- **A passage's spreadsheet** has a row for each leg, with the route's figures and that leg's speed,
+  stream, variation, headings, times and warning. They come from the function that the JSON comes from.
+  Sending either is only tested.
 - **Writes.** Only the requests that save or delete a route can write to routes or their stops, and
-  only those for a waypoint can write to waypoints. Saving a route inserts a stop for each waypoint
-  that was sent, numbered in that order. The proof doesn't see what SQL does, so it's only tested
-  that a statement changes just the rows that it should.
+  only those for a waypoint or a passage can write to waypoints or passages. There are two exceptions,
+  of one statement each: a passage raises its route's version, and saving a route deletes lost
+  overrides. Saving a route inserts a stop for each waypoint that was sent, numbered in that order. The
+  proof doesn't see what SQL does, so it's only tested that a statement changes just the rows that it
+  should.
 - **Versions.** A `PUT` that names a version only succeeds if the database's update answered with the
-  next one, and a route's new stops aren't checked or inserted otherwise. The comparison refuses no
-  other save. That the update adds one, and that a refusal undoes it, are only tested.
+  next one, and a route's new stops aren't checked or inserted otherwise. Nor are a passage's legs
+  counted. The comparison refuses no other save. That the update adds one, and that a refusal undoes
+  it, are only tested. So is handing that answer on, for a passage.
 - **Sessions.** Every request but sign-up, sign-in and the health check goes through the library's
   check for a session. A remote sign-out only succeeds once the library has been asked to end that
   session, as one of the caller's own. It's only asked if that session is ten minutes old, or is listed
@@ -115,18 +175,25 @@ afresh when it's restarted.
   changing a password are only tested.
 
 ### Checked by the compiler
-A statement reaches waypoints, routes and stops only through src/access.stet, whose functions give it
-one signed-in sailor's rows. The library's ways round that, and round its check of the session at
-each write, are forbidden in package.stet.
+A statement reaches waypoints, routes, stops, passages and overrides only through src/access.stet, whose
+functions give it one signed-in sailor's rows. The library's ways round that, and round its check of the
+session at each write, are forbidden in package.stet.
 
 ### Checked at run time
 That each distance is finite, and that each course is 0° to 90° off the meridian, which the proof of
 its quarter relies on. The database checks that a position is in range, and that a route's stops are
-its own sailor's existing waypoints.
+its own sailor's existing waypoints. It also checks a passage's ranges, that a set has a drift, and
+that a leg has at most one override.
 
 ### Only tested
 - That courses and distances are right. Before rounding, distances match 50-digit references to a
   millimeter, and sailing generated legs in small steps ends within a centimeter of the waypoint.
+- That holding a leg's true heading and speed through its stream reaches the waypoint. Generated legs
+  are sailed by dead reckoning, and headings are compared with a plain search. The ground speed can be
+  0.005 knots out, which is 0.1% of a leg at 5 knots, but 5% at 0.1.
+- That each override stays with its leg. Generated steps are compared with a plain model, and saves are
+  tried under faults. On two copies of the server, a passage's save is raced with a reorder, another
+  save and a deletion, and its reading with a reorder, at each millisecond's offset.
 - That a route keeps its waypoints and their order. Generated steps are compared with a plain model,
   and a reorder is tried under crashes and lost replies. On two copies of the server, it's raced with
   another reorder, a read and a waypoint's deletion, at each millisecond's offset. That isn't every
