@@ -12,7 +12,8 @@ None.
 4. If I hold a leg's course for its distance, I arrive at its waypoint, even on a leg that runs due
    east or west. A course is rounded to 0.01°, which can put me about 0.1 NM off in 1,000. The
    spreadsheet shows the same figures.
-5. My route never loses a waypoint, or changes its order, unless I change that route.
+5. My route never loses a waypoint, or changes its order, unless I change that route. If I merge one
+   of its waypoints into another, each stop at the first becomes a stop at the second.
 6. No other sailor can see or change my waypoints, routes, passages or sessions.
 7. The tablet stays signed in for a year if I keep using it. It can't stop me from signing it out by
    keeping the server busy, and once I have, it can do nothing as me.
@@ -25,6 +26,8 @@ None.
     its waypoint, give or take rounding.
 12. What I gave for one leg is never applied to another, even if two devices save at once.
 13. A passage's times never run backward, and its spreadsheet shows the same figures.
+14. A merge happens in all of my routes that used the duplicate, or in none.
+15. A merge leaves my other routes and waypoints just as they were.
 
 ## Other rules
 - A leg between opposite meridians goes east.
@@ -60,6 +63,11 @@ None.
 - An override is shown with just the fields that were given, and a null counts as left out. One that
   gives only its `leg` is kept. A `leg` below 1 is a faulty field, and not an `unknown_leg`.
 - An override that was deleted with its leg doesn't come back if the leg does.
+- In a merge, each override stays on the leg with its number, even one that then goes nowhere or has
+  the same two waypoints as another. Later saves of the route go by the new stops.
+- A merge names no version, so it goes by where the two waypoints are when it's saved.
+- An `into` that's null, in quotes or too large for 64 bits isn't a whole number. Zero or a negative one
+  is an `unknown_waypoint`.
 - A passage's download is named after its route, as in `West passage.csv`.
 - An unknown session's id gets 404, so that a typo doesn't look like success.
 - A session's ten minutes run from its `started_at`, by the database's clock.
