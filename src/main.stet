@@ -17,6 +17,7 @@ import server/session_sql
 import server/tables
 import ./accounts
 import ./database
+import ./merges
 import ./overrides
 import ./passages
 import ./routes
@@ -24,18 +25,20 @@ import ./sheet
 import ./waypoints
 import ./access
 
-// Only saving or deleting a route writes to routes or their stops, except that saving or deleting
-// its passage raises its version.
-claim never uses access.editable_stops except [routes.add, routes.update]
+// Only saving or deleting a route, or a merge, writes to routes or their stops, except that saving
+// or deleting a route's passage raises its version.
+claim never uses access.editable_stops except [routes.add, routes.update, routes.replace_waypoint]
 
 claim never uses access.editable_routes except [
   routes.add,
   routes.update,
   routes.remove,
   routes.raise_version,
+  routes.replace_waypoint,
 ]
 
 claim never uses routes.raise_version except [passages.save, passages.remove]
+claim never uses routes.replace_waypoint except [merges.merge]
 
 // Only saving or deleting a passage writes to passages or their overrides, except that saving a
 // route deletes the overrides whose legs have gone.
@@ -43,7 +46,7 @@ claim never uses access.editable_passages except [passages.save, passages.remove
 claim never uses access.editable_overrides except [passages.save, overrides.remove_lost]
 claim never uses overrides.remove_lost except [routes.update]
 
-// Only saving or deleting a waypoint writes to waypoints.
+// Only saving or deleting a waypoint writes to waypoints. A merge deletes its duplicate that way.
 claim never uses access.editable_waypoints except [
   waypoints.add,
   waypoints.update,
@@ -72,6 +75,7 @@ fn add_routes(edit router: http.Router<Text>) {
   waypoints.add_routes(edit router)
   routes.add_routes(edit router)
   passages.add_routes(edit router)
+  merges.add_routes(edit router)
   sheet.add_routes(edit router)
   router.health("/healthz", () => true)
 }

@@ -1356,6 +1356,143 @@ test "each leg keeps its own wait, whatever is done to its route or another" (st
   })
 }
 
+// ## Merging
+
+const lizard_pt_id = 4
+
+// Returns Ann. Her route West is 1 and stops at Lizard Pt, and Home is 2 and stops at Lizard.
+fn set_up_duplicate() -> TestClient {
+  ann = sign_up("ann")
+  add_west_country(ann)
+  expect add_waypoint(ann, "Lizard Pt", "49 54.3 N", "5 12.4 W") == lizard_pt_id
+  expect add_route(ann, "West", [plymouth_id, lizard_pt_id, newlyn_id]) == 1
+  expect add_route(ann, "Home", [newlyn_id, lizard_id, plymouth_id]) == 2
+  ann
+}
+
+fn merge(sailor: TestClient, duplicate: Int = lizard_pt_id, into: Int = lizard_id) -> Reply {
+  sailor.post("/waypoints/{duplicate}/merge", json.object().put("into", into).finish())
+}
+
+fn courses_and_distances(plan: Reply) -> List<Text> {
+  List.filled_by(plan.int_at("legs.size"), at => {
+    ["true_course", "distance_nm"].map(field => plan.json_at("legs.{at}.{field}")).join(" ")
+  })
+}
+
+test "a merge moves a route's stop to the kept waypoint, and leaves the rest as they were" {
+  with_server(() => {
+    ann = set_up_duplicate()
+    others = [plymouth_id, lizard_id, newlyn_id].map(id => ann.get("/waypoints/{id}").body)
+    home = ann.get("/routes/2").body
+    expect courses_and_distances(ann.get("/routes/1")) == ["237.57 47.965", "312.80 17.236"]
+
+    merged = merge(ann)
+    expect (merged.status(), merged.body) == (200, `{"route_ids":[1]}`)
+    west = ann.get("/routes/1")
+    expect stops(west) == [plymouth_id, lizard_id, newlyn_id] and west.int_at("version") == 2
+    expect courses_and_distances(west) == ["237.10 47.913", "312.95 17.630"]
+    expect sheet_rows(ann.get("/routes/1/legs.csv"))[2].starts_with("2|Lizard|49°54.0000'N|")
+    expect refusal_of(ann.get(passage_path)) == (404, "no_passage")
+
+    expect ann.get("/waypoints/{lizard_pt_id}").status() == 404
+    expect ann.get("/waypoints").json_at("items") == "[{others.join(",")}]"
+    expect ann.get("/routes/2").body == home and ann.get("/routes/2").int_at("version") == 1
+    expect refusal_of(ann.put("/routes/1", based_on(1, route("West", [])))) == (409, "out_of_date")
+  })
+}
+
+test "a merge changes each route once, and drops no stop even if a leg then goes nowhere" {
+  with_server(() => {
+    ann = set_up_duplicate()
+    race = add_route(ann, "Race", [lizard_pt_id, newlyn_id, lizard_pt_id])
+    inshore = add_route(ann, "Inshore", [plymouth_id, lizard_pt_id, lizard_id, newlyn_id])
+    expect merge(ann).json_at("route_ids") == "[1,{race},{inshore}]"
+    for id in [1, race, inshore] { expect ann.get("/routes/{id}").int_at("version") == 2 }
+    expect stops(ann.get("/routes/{race}")) == [lizard_id, newlyn_id, lizard_id]
+    plan = ann.get("/routes/{inshore}")
+    expect stops(plan) == [plymouth_id, lizard_id, lizard_id, newlyn_id]
+    expect courses_and_distances(plan)[1] == "null 0.000"
+  })
+}
+
+test "waypoints can be merged if they're shown as a mile apart, even across the antimeridian" {
+  with_server(() => {
+    ann = set_up_duplicate()
+    far = add_waypoint(ann, "Far", "49 55.0 N", "5 12.0 W")
+    expect refusal_of(merge(ann, far)) == (409, "too_far_apart")
+    expect ann.put("/waypoints/{far}", entry("Far", "49 54.999 N", "5 12.0 W")).status() == 200
+    merged = merge(ann, far)
+    expect (merged.status(), merged.json_at("route_ids")) == (200, "[]")
+    expect ann.get("/waypoints/{far}").status() == 404
+
+    // This is 1.0004 NM away, which is shown as 1.000.
+    expect merge(ann, add_waypoint(ann, "Far", "49 54.9995 N", "5 12.0 W")).status() == 200
+
+    east = add_waypoint(ann, "East", "17 00 S", "179 59.8 E")
+    expect merge(ann, east, add_waypoint(ann, "West", "17 00 S", "179 59.8 W")).status() == 200
+  })
+}
+
+test "a merge's refusals come in order, and change nothing" {
+  with_server(() => {
+    ann = set_up_duplicate()
+    before = saved_rows()
+    faulty = [`"Lizard"`, `"2"`, "2.5", "null", "true", "[2]", "9223372036854775808"]
+    for body in faulty.map(into => "\{\"into\":{into}}") + ["\{}"] {
+      for id in [lizard_pt_id, 99] {
+        reply = ann.post("/waypoints/{id}/merge", body)
+        expect (reply.status(), reply.text_at("field")) == (400, "into")
+      }
+    }
+
+    for into in [99, 98, lizard_id] { expect merge(ann, 99, into).status() == 404 }
+    for (into, code) in [
+      (99, "unknown_waypoint"),
+      (0, "unknown_waypoint"),
+      (Int.min_value(), "unknown_waypoint"),
+      (lizard_pt_id, "same_waypoint"),
+    ] {
+      reply = merge(ann, into: into)
+      expect refusal_of(reply) == (400, code) and reply.text_at("field") == "into"
+    }
+
+    expect refusal_of(merge(ann, into: newlyn_id)) == (409, "too_far_apart")
+    expect saved_rows() == before
+  })
+}
+
+test "a merge takes another sailor's waypoint for one that doesn't exist" {
+  with_server(() => {
+    (ann, bo) = (set_up_duplicate(), sign_up("bo"))
+    his = add_waypoint(bo, "Lizard", "49 54.0 N", "5 12.0 W")
+    before = saved_rows()
+    into_his = merge(ann, into: his)
+    expect refusal_of(into_his) == (400, "unknown_waypoint")
+    expect into_his.body == merge(ann, into: 99).body
+
+    of_hers = merge(bo, into: his)
+    expect of_hers.status() == 404 and of_hers.body == merge(bo, 99, his).body
+    expect saved_rows() == before
+  })
+}
+
+test "a retry of a merge gets the first reply, until one of its routes is deleted" {
+  with_server(() => {
+    ann = set_up_duplicate()
+    retry = ann.with_header("idempotency-key", "k")
+    _ = simulate(only: [:lost_reply], () => merge(retry))
+    for _ in 0..2 {
+      reply = merge(retry)
+      expect (reply.status(), reply.json_at("route_ids"), version_of_west(ann)) == (200, "[1]", 2)
+    }
+
+    expect merge(ann).status() == 404
+    expect ann.delete("/routes/1").status() == 204
+    expect refusal_of(merge(retry)) == (409, "already_done")
+  })
+}
+
 // ## Spreadsheets
 
 // Returns each row's cells, with a | between them.

@@ -10,7 +10,7 @@ import server/owned
 import server/row
 import server/row_ids { Id }
 import server/verbs { Verbs }
-import ./access { Editor, Routes, Stops }
+import ./access { Editor, Routes, Stops, Waypoints }
 import ./legs { Course, NauticalMiles }
 import ./overrides
 import ./versions
@@ -173,6 +173,24 @@ pub fn raise_version(editor: Editor, edit tx: Tx, id: Id<Routes>) -> Int {
     """))
 }
 
+// Makes each stop at `duplicate` a stop at `kept`. Returns the routes that had one, lowest first.
+pub fn replace_waypoint(
+  editor: Editor,
+  edit tx: Tx,
+  duplicate: Id<Waypoints>,
+  kept: Id<Waypoints>,
+) -> List<Id<Routes>> {
+  stops = access.editable_stops(editor)
+  ids = tx.all<Id<Routes>>(
+    "select distinct route_id from {stops} where waypoint_id = {duplicate} order by route_id"
+  )
+  tx.execute(
+    "update {access.editable_routes(editor)} set version = version + 1 where id = any({ids})"
+  )
+  tx.execute("update {stops} set waypoint_id = {kept} where waypoint_id = {duplicate}")
+  ids
+}
+
 data Stop is Row { route_id: Id<Routes>, number: Int, waypoint_id: Int }
 
 fn add_stops(editor: Editor, edit tx: Tx, route_id: Id<Routes>, waypoint_ids: [Int]) {
@@ -188,8 +206,7 @@ fn add_stops(editor: Editor, edit tx: Tx, route_id: Id<Routes>, waypoint_ids: [I
     tx.all<Int>("select id from {access.waypoints(editor.sailor)} where id = any({waypoint_ids})")
   )
   if waypoint_ids.find_where(id => not own.has(id)) is some(at) {
-    unknown = error.bad_request("isn't one of your waypoints", code: "unknown_waypoint")
-    fail error.with_field(unknown, "waypoint_ids[{at}]")
+    fail waypoints.unknown("waypoint_ids[{at}]")
   }
 
   stops = List.filled_by(waypoint_ids.size, at => Stop {

@@ -100,6 +100,12 @@ pub fn refusal(field: Str, axis: Axis, fault: Fault) -> error.Error {
   error.with_field(reason, field)
 }
 
+// Another sailor's waypoint is refused just as one that doesn't exist is.
+pub fn unknown(field: Str) -> error.Error {
+  reason = error.bad_request("isn't one of your waypoints", code: "unknown_waypoint")
+  error.with_field(reason, field)
+}
+
 fn list(sailor: SignedIn<Text>, paging: owned.Wanted<500>) -> Page<Waypoint> {
   page = db.page<Saved>(access.waypoints(sailor), "id", paging.page())
   Page { items: page.items.map(saved => saved.view()), next: page.next }
@@ -145,7 +151,7 @@ fn update(editor: Editor, edit tx: Tx, id: Id<Waypoints>, revision: Revision) ->
   saved.view()
 }
 
-fn remove(editor: Editor, edit tx: Tx, id: Id<Waypoints>) {
+pub fn remove(editor: Editor, edit tx: Tx, id: Id<Waypoints>) {
   // A foreign key refuses this too, but can't say why.
   if tx.one<Int>(
     "select route_id from {access.stops(editor.sailor)} where waypoint_id = {id} limit 1"
