@@ -41,10 +41,17 @@ claim never uses routes.raise_version except [passages.save, passages.remove]
 claim never uses routes.replace_waypoint except [merges.merge]
 
 // Only saving or deleting a passage writes to passages or their overrides, except that saving a
-// route deletes the overrides whose legs have gone.
+// route deletes the overrides whose legs have gone, and a merge gives some their new keys.
 claim never uses access.editable_passages except [passages.save, passages.remove]
-claim never uses access.editable_overrides except [passages.save, overrides.remove_lost]
+
+claim never uses access.editable_overrides except [
+  passages.save,
+  overrides.remove_lost,
+  overrides.follow_merge,
+]
+
 claim never uses overrides.remove_lost except [routes.update]
+claim never uses overrides.follow_merge except [routes.replace_waypoint]
 
 // Only saving or deleting a waypoint writes to waypoints. A merge deletes its duplicate that way.
 claim never uses access.editable_waypoints except [

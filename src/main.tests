@@ -1493,6 +1493,100 @@ test "a retry of a merge gets the first reply, until one of its routes is delete
   })
 }
 
+test "a merge keeps a passage and its overrides, and works it out from the new stops" {
+  with_server(() => {
+    ann = set_up_duplicate()
+    before =
+      ann.put(passage_path, passage(1, `{"leg":2,"set":45,"drift_kn":1.5,"wait_minutes":30}`))
+    expect before.text_at("arrive") == "2027-06-12T19:45:09+01:00"
+    expect merge(ann).status() == 200
+
+    after = ann.get(passage_path)
+    expect after.int_at("version") == 3
+    for field in ["depart", "speed_kn", "variation", "overrides"] {
+      expect after.json_at(field) == before.json_at(field)
+    }
+
+    expect sailings(after)[1] == "295.50 298.00 4.72 16:04:57 19:49:04 null"
+  })
+}
+
+test "legs that a merge makes alike keep their own overrides, which follow them from then on" {
+  with_server(() => {
+    ann = set_up_duplicate()
+    (plymouth, lizard, point) = (plymouth_id, lizard_id, lizard_pt_id)
+    id = add_route(ann, "Laps", [plymouth, point, plymouth, lizard, point, lizard, plymouth, point])
+    given = [(1, 10), (3, 30), (4, 40), (5, 50), (6, 60), (7, 70)]
+    expect ann.put("/routes/{id}/passage", passage(1, waits(given))).status() == 200
+    expect merge(ann).status() == 200
+    expect waits_in(ann.get("/routes/{id}/passage")) == given
+
+    expect waits_after_saving(ann, id, [newlyn_id, plymouth, lizard, plymouth, lizard, lizard])
+      == [(2, 10), (4, 30), (5, 40)]
+  })
+}
+
+test "a merge doesn't bring back an override that an old copy of the server only hid" {
+  stop = each(lizard_id, lizard_pt_id)
+  with_server(() => {
+    ann = set_up_duplicate()
+    _ = ann.put(passage_path, passage(1, waits([(2, 20)])))
+    _ = send("""
+      insert into leg_override (sailor_id, route_id, from_id, to_id, repeat, wait_minutes)
+      select sailor_id, route_id, {stop}, {newlyn_id}, 1, 99 from passage
+      union all select sailor_id, route_id, {plymouth_id}, {lizard_id}, 0, 99 from passage
+      """)
+    expect merge(ann).status() == 200
+    expect waits_in(ann.get(passage_path)) == [(2, 20)]
+    expect test_db.rows("select * from leg_override").size == 1
+  })
+}
+
+// Lizard and Lizard Pt are picked from four waypoints, so their legs often become alike.
+type WestCountryId = Int where 1 <= it <= 4
+type Calls = List<(WestCountryId, Minutes?)> where it.size <= 9
+type Cruises = List<Calls> where it.size <= 3
+
+// Each call is a stop, and the wait on the leg that leaves it. Returns the route's path.
+fn add_cruise(ann: TestClient, calls: Calls) -> Text {
+  path = "/routes/{add_route(ann, "Cruise", calls.map(call => Int(call.0)))}"
+  given = numbered(calls.map(call => call.1)).filter(((leg, _)) => leg < calls.size)
+  expect ann.put("{path}/passage", passage(1, waits(given))).status() == 200
+  path
+}
+
+test "a merged route and its passage are just as if they'd been typed with the kept waypoint" (
+  generated: Cruises,
+  is_reversed: Bool,
+) {
+  set_time_limit(120s)
+  (duplicate, kept): (WestCountryId, WestCountryId) = if is_reversed { (2, 4) } else { (4, 2) }
+  cruises = generated + [[(1, 1), (2, 2), (3, none)], [(1, 3), (4, 4), (3, none)]]
+  with_server(() => {
+    ann = set_up_duplicate()
+    paths = cruises.map(calls => add_cruise(ann, calls))
+    retyped = cruises.map(calls => {
+      add_cruise(ann, calls.map(((id, wait)) => (if id == duplicate { kept } else { id }, wait)))
+    })
+
+    expected = retyped.map(path => ann.get("{path}/passage").body)
+    merged = merge(ann, duplicate, kept)
+
+    var route_ids: List<Int> = [if is_reversed { 2 } else { 1 }]
+    for at, calls in cruises {
+      is_used = calls.any(call => call.0 == duplicate)
+      plan = ann.get(paths[at])
+      if is_used { route_ids.push(plan.int_at("id")) }
+      expect stops(plan) == stops(ann.get(retyped[at]))
+      expect ann.get("{retyped[at]}/passage").body == expected[at]
+      expect ann.get("{paths[at]}/passage").body
+        == if is_used { expected[at].replace(`"version":2`, `"version":3`) } else { expected[at] }
+    }
+
+    expect merged.json_at("route_ids") == json.encode(route_ids)
+  })
+}
+
 // ## Spreadsheets
 
 // Returns each row's cells, with a | between them.

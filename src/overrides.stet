@@ -1,5 +1,5 @@
 // What a sailor gives for one leg of a passage. It's saved under the leg's key and not its number,
-// so no change to the route can move it onto another leg.
+// so no reordering of the route can move it onto another leg.
 import error
 import json { Json }
 import sql { Row }
@@ -181,4 +181,37 @@ pub fn remove_lost(editor: Editor, edit tx: Tx, route_id: Id<Routes>, waypoint_i
     where route_id = {route_id} and (from_id, to_id, repeat) not in (
       select * from unnest({from_ids}::bigint[], {to_ids}::bigint[], {repeats}::bigint[]))
     """)
+}
+
+// Keeps each override on its leg when the stops at `duplicate` become stops at `kept`. Call it
+// before they do. The legs at `kept` get new keys too, since their pairs may now recur.
+pub fn follow_merge(editor: Editor, edit tx: Tx, route_id: Id<Routes>, duplicate: Int, kept: Int) {
+  // They're taken out and put back, because one's new key may be another's old one.
+  table = access.editable_overrides(editor)
+  rows = tx.execute_all<Saved>("""
+    delete from {table} where route_id = {route_id}
+      and (from_id in ({duplicate}, {kept}) or to_id in ({duplicate}, {kept}))
+    returning *
+    """)
+  if rows.is_empty() { return }
+
+  stops = tx.all<Int>("""
+    select waypoint_id from {access.stops(editor.sailor)}
+    where route_id = {route_id} order by number
+    """)
+  merged = stops.map(id => if id == duplicate { kept } else { id })
+  _ = tx.insert_all(table, rekeyed(rows, leg_keys.along(stops), leg_keys.along(merged)))
+}
+
+// `old_keys` and `new_keys` are of the same legs. A row that isn't on one of them is left out.
+fn rekeyed(rows: [Saved], old_keys: [LegKey], new_keys: [LegKey]) -> List<Saved> {
+  require old_keys.size == new_keys.size
+
+  by_key = Map.of(rows, saved => (saved.key, saved))
+  var moved = List<Saved>()
+  for at, key in old_keys {
+    if by_key.get(key) is some(saved) { moved.push(Saved { ..saved, key: new_keys[at] }) }
+  }
+
+  moved
 }

@@ -187,6 +187,10 @@ pub fn replace_waypoint(
   tx.execute(
     "update {access.editable_routes(editor)} set version = version + 1 where id = any({ids})"
   )
+  for id in ids {
+    overrides.follow_merge(editor, edit tx, id, duplicate.value, kept.value)
+  }
+
   tx.execute("update {stops} set waypoint_id = {kept} where waypoint_id = {duplicate}")
   ids
 }
