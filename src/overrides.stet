@@ -183,33 +183,43 @@ pub fn remove_lost(editor: Editor, edit tx: Tx, route_id: Id<Routes>, waypoint_i
     """)
 }
 
+// A route's stops, in order.
+data Chain is Row { route_id: Id<Routes>, stops: List<Int> }
+
 // Keeps each override on its leg when the stops at `duplicate` become stops at `kept`. Call it
 // before they do. The legs at `kept` get new keys too, since their pairs may now recur.
-pub fn follow_merge(editor: Editor, edit tx: Tx, route_id: Id<Routes>, duplicate: Int, kept: Int) {
+pub fn follow_merge(
+  editor: Editor,
+  edit tx: Tx,
+  route_ids: [Id<Routes>],
+  duplicate: Int,
+  kept: Int,
+) {
   // They're taken out and put back, because one's new key may be another's old one.
   table = access.editable_overrides(editor)
-  rows = tx.execute_all<Saved>("""
-    delete from {table} where route_id = {route_id}
+  by_route = tx.execute_all<Saved>("""
+    delete from {table} where route_id = any({route_ids})
       and (from_id in ({duplicate}, {kept}) or to_id in ({duplicate}, {kept}))
     returning *
     """)
-  if rows.is_empty() { return }
-
-  stops = tx.all<Int>("""
-    select waypoint_id from {access.stops(editor.sailor)}
-    where route_id = {route_id} order by number
+    .group_by(saved => saved.route_id)
+  chains = tx.all<Chain>("""
+    select route_id, array_agg(waypoint_id order by number) as stops
+    from {access.stops(editor.sailor)} where route_id = any({by_route.keys()}) group by route_id
     """)
-  merged = stops.map(id => if id == duplicate { kept } else { id })
-  _ = tx.insert_all(table, rekeyed(rows, leg_keys.along(stops), leg_keys.along(merged)))
+  _ = tx.insert_all(table, chains.flat_map(chain => {
+    rows = by_route.get(chain.route_id) else panic("only these routes were read")
+    rekeyed(rows, chain.stops, duplicate, kept)
+  }))
 }
 
-// `old_keys` and `new_keys` are of the same legs. A row that isn't on one of them is left out.
-fn rekeyed(rows: [Saved], old_keys: [LegKey], new_keys: [LegKey]) -> List<Saved> {
-  require old_keys.size == new_keys.size
-
+// Gives one route's rows the keys that their legs have after a merge. A row that isn't on any of
+// its legs is left out.
+fn rekeyed(rows: [Saved], stops: [Int], duplicate: Int, kept: Int) -> List<Saved> {
+  new_keys = leg_keys.along(stops.map(id => if id == duplicate { kept } else { id }))
   by_key = Map.of(rows, saved => (saved.key, saved))
   var moved = List<Saved>()
-  for at, key in old_keys {
+  for at, key in leg_keys.along(stops) {
     if by_key.get(key) is some(saved) { moved.push(Saved { ..saved, key: new_keys[at] }) }
   }
 

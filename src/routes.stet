@@ -173,6 +173,10 @@ pub fn raise_version(editor: Editor, edit tx: Tx, id: Id<Routes>) -> Int {
     """))
 }
 
+// All of a sailor's overrides may not fit in a request's memory. But one route at a time is so slow
+// that a large merge keeps losing its conflicts with other sailors' saves.
+const routes_per_batch = 50
+
 // Makes each stop at `duplicate` a stop at `kept`. Returns the routes that had one, lowest first.
 pub fn replace_waypoint(
   editor: Editor,
@@ -187,8 +191,8 @@ pub fn replace_waypoint(
   tx.execute(
     "update {access.editable_routes(editor)} set version = version + 1 where id = any({ids})"
   )
-  for id in ids {
-    overrides.follow_merge(editor, edit tx, id, duplicate.value, kept.value)
+  for batch in ids.chunks(routes_per_batch) {
+    overrides.follow_merge(editor, edit tx, batch, duplicate.value, kept.value)
   }
 
   tx.execute("update {stops} set waypoint_id = {kept} where waypoint_id = {duplicate}")
