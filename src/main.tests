@@ -15,6 +15,7 @@ import server/scenarios { Reply, TestClient, anonymous, as_user, day, kill, star
 import server/test_db
 import server/two_worlds
 import ./coordinate
+import ./legs
 import ./position { Position }
 
 with scenarios
@@ -513,7 +514,7 @@ test "any name is saved as it was typed, or is refused by its field" (name: Text
     ann = sign_up("ann")
     set_up_changes(ann)
     for typed in [name, "A{Char(ascii % 128)}"] {
-      for change in Change.all.filter(change => change.method != "DELETE") {
+      for change in [Change.add_waypoint, :move_waypoint, :add_route, :reorder_route] {
         reply = change.send_from(ann, typed)
         if reply.status() == change.success {
           expect reply.text_at("name") == typed
@@ -614,6 +615,7 @@ type Step =
   | add_waypoint(Position)
   | move_waypoint(Pick, Position, BasedOn?)
   | delete_waypoint(Pick)
+  | merge_waypoint(Pick, Pick)
   | add_route(Picks)
   | reorder_route(Pick, Picks, BasedOn?)
   | delete_route(Pick)
@@ -623,8 +625,9 @@ type Steps = List<(Who, Step)> where it.size <= 12
 // What one sailor has saved, by id: each waypoint's JSON, and each route's stops.
 data Chart {
   waypoints: Map<Int, Text> = Map(),
+  places: Map<Int, Position> = Map(),
   routes: Map<Int, List<Int>> = Map(),
-  saved_puts: List<Text> = [],  // the path of each
+  saved_puts: List<Text> = [],  // the path of each, and of each route that a merge changed
 }
 
 fn Chart.version_of(self, path: Str) -> Int { 1 + @saved_puts.count(saved => saved == path) }
@@ -647,6 +650,7 @@ fn Chart.take_step(edit self, sailor: TestClient, step: Step) {
     :add_waypoint(place) => {
       reply = sailor.post("/waypoints", entry_at(place))
       @waypoints[reply.int_at("id")] = reply.body
+      @places[reply.int_at("id")] = place
     }
     :move_waypoint(id, place, version) => {
       path = "/waypoints/{id}"
@@ -656,6 +660,7 @@ fn Chart.take_step(edit self, sailor: TestClient, step: Step) {
       expect reply.status() == status
       if status == 200 {
         @waypoints[id] = reply.body
+        @places[id] = place
         @saved_puts.push(path)
       }
     }
@@ -665,6 +670,7 @@ fn Chart.take_step(edit self, sailor: TestClient, step: Step) {
       expect sailor.delete("/waypoints/{id}").status() == status
       if status == 204 { _ = @waypoints.swap_remove(id) }
     }
+    :merge_waypoint(duplicate, kept) => @merge(sailor, duplicate, kept)
     :add_route(picks) => {
       ids = picks.map(pick => Int(pick))
       reply = sailor.post("/routes", route("Trip", ids))
@@ -693,6 +699,28 @@ fn Chart.take_step(edit self, sailor: TestClient, step: Step) {
       expect sailor.delete("/routes/{id}").status() == if @routes.has(id) { 204 } else { 404 }
       _ = @routes.swap_remove(id)
     }
+  }
+}
+
+fn Chart.merge(edit self, sailor: TestClient, duplicate: Int, kept: Int) {
+  reply = merge(sailor, duplicate, kept)
+  if not @waypoints.has(duplicate) {
+    expect reply.status() == 404
+  } else if not @waypoints.has(kept) {
+    expect refusal_of(reply) == (400, "unknown_waypoint")
+  } else if duplicate == kept {
+    expect refusal_of(reply) == (400, "same_waypoint")
+  } else if legs.between(@places[duplicate], @places[kept]).distance > 1 {
+    expect refusal_of(reply) == (409, "too_far_apart")
+  } else {
+    route_ids = @routes.keys().sorted().filter(id => @routes[id].has(duplicate))
+    expect reply.json_at("route_ids") == json.encode(route_ids)
+    for id in route_ids {
+      @routes[id] = @routes[id].map(stop => if stop == duplicate { kept } else { stop })
+      @saved_puts.push("/routes/{id}")
+    }
+
+    _ = @waypoints.swap_remove(duplicate)
   }
 }
 
@@ -755,6 +783,17 @@ test "each kind of step leaves alone the rows before and after its own" {
     (:ann, :delete_route(2)),
     (:ann, :reorder_route(1, [1], 1)),
     (:ann, :delete_waypoint(2)),
+  ])
+}
+
+test "a merge, and another after it, change just the routes that used their duplicates" {
+  set_time_limit(120s)
+  (duplicate, kept): (Pick, Pick) = (each(1, 2, 3, 5), each(1, 2, 3, 5))
+  compare_with_charts([
+    (:ann, :add_waypoint(Position { latitude: 30, longitude: 40 })),
+    (:ann, :add_route([5, 1, 5])),
+    (:ann, :merge_waypoint(duplicate, kept)),
+    (:ann, :merge_waypoint(kept, 2)),
   ])
 }
 
@@ -1740,11 +1779,27 @@ test "a sailor who makes thousands of changes at once has to wait, but can still
     expect ann.post("/waypoints", entry("A")).status() == 429
     expect ann.put(passage_path, passage(1)).status() == 429
     expect ann.delete(passage_path).status() == 429
+    expect merge(ann).status() == 429
     expect bo.post("/waypoints", entry("A")).status() == 201
     expect ann.get("/routes").status() == 200
     wait(4s)
     expect ann.post("/waypoints", entry("A")).status() == 201
     expect ann.delete("/sessions/current").status() == 204
+  })
+}
+
+test "a merge counts as one change, however many routes it changes" {
+  set_time_limit(120s)
+  with_server(() => {
+    ann = set_up_duplicate()
+    _ = add_route(ann, "Race", [lizard_pt_id])
+    for _ in 0..3_000 {
+      if ann.delete("/routes/9").status() == 429 { break }
+    }
+
+    wait(3_600ms)
+    expect merge(ann).json_at("route_ids") == "[1,3]"
+    expect merge(ann).status() == 429
   })
 }
 
@@ -1854,20 +1909,22 @@ fn saved_rows() -> List<List<Text?>> {
 // Saves the rows that each of `changes` needs.
 fn set_up_changes(sailor: TestClient) {
   _ = add_route(sailor, "Home", [add_waypoint(sailor, "Used")])
-  _ = add_waypoint(sailor, "Spare")
+  for name in ["Spare", "Twin"] { _ = add_waypoint(sailor, name) }
 }
 
-table Change      | method: Str | path: Str      | success: Int {
-  add_waypoint    | "POST"      | "/waypoints"   | 201
-  move_waypoint   | "PUT"       | "/waypoints/1" | 200
-  delete_waypoint | "DELETE"    | "/waypoints/2" | 204
-  add_route       | "POST"      | "/routes"      | 201
-  reorder_route   | "PUT"       | "/routes/1"    | 200
-  delete_route    | "DELETE"    | "/routes/1"    | 204
+table Change      | method: Str | path: Str            | success: Int {
+  add_waypoint    | "POST"      | "/waypoints"         | 201
+  move_waypoint   | "PUT"       | "/waypoints/1"       | 200
+  delete_waypoint | "DELETE"    | "/waypoints/2"       | 204
+  merge_waypoint  | "POST"      | "/waypoints/3/merge" | 200
+  add_route       | "POST"      | "/routes"            | 201
+  reorder_route   | "PUT"       | "/routes/1"          | 200
+  delete_route    | "DELETE"    | "/routes/1"          | 204
 }
 
 fn Change.send_from(self, device: TestClient, name: Str = "New", ids: [Int] = [2, 1]) -> Reply {
   if @method == "DELETE" { return device.delete(@path) }
+  if self is :merge_waypoint { return device.post(@path, `{"into":1}`) }
   body = if @path.starts_with("/routes") { route(name, ids) } else { entry(name) }
   device.call(@method, @path, body)
 }
@@ -2403,6 +2460,128 @@ test "whatever fails as a passage or its route is saved, the passage is the old 
   })
 }
 
+// ## Merges that race or fail
+
+// Adds two waypoints at one place and a route that stops at each, and returns their three ids. Its
+// passage waits 10 minutes before the duplicate and 30 before the other, and gives it version 2.
+fn add_twins(ann: TestClient) -> (Int, Int, Int) {
+  (duplicate, kept) = (add_waypoint(ann, "Duplicate"), add_waypoint(ann, "Kept"))
+  id = add_route(ann, "Trip", [plymouth_id, duplicate, plymouth_id, kept])
+  expect ann.put("/routes/{id}/passage", passage(1, waits([(1, 10), (3, 30)]))).status() == 200
+  (duplicate, kept, id)
+}
+
+test "whenever a duplicate is put in a route as it's merged, that route is merged too or is refused" {
+  set_time_limit(120s)
+  with_server(() => {
+    (phone, tablet) = passage_on_two_copies()
+    var statuses = Set<Int>()
+    for lag in -max_lag..=max_lag {
+      (duplicate, kept) = (add_waypoint(phone, "Duplicate"), add_waypoint(phone, "Kept"))
+      id = add_route(phone, "Draft", [])
+      (merged, put) = staggered(
+        lag,
+        () => merge(phone, duplicate, kept),
+        () => tablet.put("/routes/{id}", route("Trip", [duplicate])),
+      )
+      is_saved = put.status() == 200
+      expect merged.json_at("route_ids") == if is_saved { "[{id}]" } else { "[]" }
+      expect stops(phone.get("/routes/{id}")) == if is_saved { [kept] } else { [] }
+      statuses.add(put.status())
+    }
+
+    expect statuses == Set.of([200, 400])
+  })
+}
+
+test "whenever a passage is saved as a merge changes its route, each wait is on its own leg" {
+  set_time_limit(120s)
+  with_server(() => {
+    (phone, tablet) = passage_on_two_copies()
+    var statuses = Set<Int>()
+    for lag in -max_lag..=max_lag {
+      (duplicate, kept, id) = add_twins(phone)
+      path = "/routes/{id}/passage"
+      (merged, saved) = staggered(
+        lag,
+        () => merge(phone, duplicate, kept),
+        () => tablet.put(path, passage(2, waits([(2, 20), (3, 40)]))),
+      )
+      after = phone.get(path)
+      expect merged.status() == 200 and after.int_at("legs.0.to_id") == kept
+      expect (after.int_at("version"), waits_in(after))
+        == if saved.status() == 200 { (4, [(2, 20), (3, 40)]) } else { (3, [(1, 10), (3, 30)]) }
+      statuses.add(saved.status())
+    }
+
+    expect statuses == Set.of([200, 409])
+  })
+}
+
+test "whenever two waypoints are merged into each other at once, one is kept" {
+  set_time_limit(120s)
+  with_server(() => {
+    (phone, tablet) = passage_on_two_copies()
+    var phone_won = Set<Bool>()
+    for lag in -max_lag..=max_lag {
+      (a, b, id) = add_twins(phone)
+      (first, second) = staggered(lag, () => merge(phone, a, b), () => merge(tablet, b, a))
+      won = first.status() == 200
+      (saved, refused, kept) = if won { (first, second, b) } else { (second, first, a) }
+      expect saved.json_at("route_ids") == "[{id}]"
+      expect refusal_of(refused) == (400, "unknown_waypoint")
+      expect stops(phone.get("/routes/{id}")) == [plymouth_id, kept, plymouth_id, kept]
+      expect waits_in(phone.get("/routes/{id}/passage")) == [(1, 10), (3, 30)]
+      phone_won.add(won)
+    }
+
+    expect phone_won.size == 2
+  })
+}
+
+test "whenever the kept waypoint is deleted as it's merged into, only one of the two happens" {
+  set_time_limit(120s)
+  with_server(() => {
+    (phone, tablet) = passage_on_two_copies()
+    var outcomes = Set<(Text, Int)>()
+    for lag in -max_lag..=max_lag {
+      (duplicate, kept) = (add_waypoint(phone, "Duplicate"), add_waypoint(phone, "Kept"))
+      id = add_route(phone, "Trip", [duplicate])
+      (merged, deleted) = staggered(
+        lag,
+        () => merge(phone, duplicate, kept),
+        () => tablet.delete("/waypoints/{kept}"),
+      )
+      is_merged = merged.status() == 200
+      expect stops(phone.get("/routes/{id}")) == [if is_merged { kept } else { duplicate }]
+      outcomes.add((if is_merged { "merged" } else { merged.text_at("code") }, deleted.status()))
+    }
+
+    expect outcomes == Set.of([("merged", 409), ("unknown_waypoint", 204)])
+  })
+}
+
+test "whatever fails in a merge, it happens in all of the routes or in none" {
+  set_time_limit(120s)
+  with_server(() => {
+    ann = set_up_duplicate()
+    race = add_route(ann, "Race", [lizard_pt_id, newlyn_id, lizard_id])
+    _ = ann.put(passage_path, passage(1, waits([(1, 10), (2, 20)])))
+    (before, home) = (saved_rows(), ann.get("/routes/2").body)
+    reply = simulate(() => merge(ann))
+    if saved_rows() == before {
+      expect reply.end is not :status(200)
+    } else {
+      expect stops(ann.get("/routes/1")) == west_stops and version_of_west(ann) == 3
+      expect stops(ann.get("/routes/{race}")) == [lizard_id, newlyn_id, lizard_id]
+      expect ann.get("/waypoints/{lizard_pt_id}").status() == 404
+    }
+
+    expect waits_in(ann.get(passage_path)) == [(1, 10), (2, 20)]
+    expect ann.get("/routes/2").body == home
+  })
+}
+
 // ## Changing a password
 
 const second_password = "red sky at night, sailor"
@@ -2637,6 +2816,7 @@ fn set_up_sailor(name: Str) -> Customer {
   ports = [add_waypoint(phone, "{name}'s start"), add_waypoint(phone, "{name}'s end", "49 40 N")]
   cruise = add_route(phone, "{name}'s cruise", ports + [ports[0]])
   _ = phone.put("/routes/{cruise}/passage", passage(1, tide))
+  _ = merge(phone, add_waypoint(phone, "{name}'s second start"), ports[0])
   race = add_route(phone, name, [])
   _ = phone.put("/routes/{race}", route("{name}'s race", ports))
   _ = phone.put("/routes/{race}", based_on(2, route("{name}'s race", ports)))
@@ -2679,7 +2859,10 @@ test "no reply to another sailor depends on what I've saved" {
     _ = bo.post("/routes", route("Home", [1, 2]))
     _ = bo.put("/routes/2", route("Home", [1]))
 
-    // And these whether it has a passage.
+    // These would tell him whether her waypoints are near his.
+    for (duplicate, kept) in [(1, 2), (2, 1), (2, 3)] { _ = merge(bo, duplicate, kept) }
+
+    // And these whether her route has a passage.
     _ = bo.get("/routes/2/passage")
     _ = bo.put("/routes/2/passage", passage(1, waits([(1, 10)])))
     _ = bo.delete("/routes/2/passage")
@@ -2705,7 +2888,12 @@ test "another sailor can't tell that I've added a waypoint, a route or a tablet,
     _ = add_route(bo, "Home", [add_waypoint(bo, "Plymouth")])
     _ = add_waypoint(ann, "Cherbourg")
     _ = worlds.secretly(owner: ann, outsiders: [bo, anonymous()], () => ann.post(path, body))
-    for id in [2, 3] { _ = bo.delete("/waypoints/{id}") }
+    for id in [2, 3] {
+      _ = bo.delete("/waypoints/{id}")
+      _ = merge(bo, id, 1)
+      _ = merge(bo, 1, id)
+    }
+
     worlds.also_get(["/waypoints?limit=1", "/routes?limit=1"])
   }, except: shows_count)
 }
