@@ -38,6 +38,21 @@ pub fn along(waypoint_ids: [Int]) -> List<LegKey> {
   keys
 }
 
+// Returns a route's stops after a merge.
+pub fn merged(waypoint_ids: [Int], duplicate: Int, kept: Int) -> List<Int> {
+  waypoint_ids.map(id => if id == duplicate { kept } else { id })
+}
+
+// A merge leaves alone the key of each leg that's at neither of its waypoints.
+pub proof fn merge_keeps_other_keys(waypoint_ids: [Int], duplicate: Int, kept: Int) {
+  claim if along(waypoint_ids) returns before
+      and along(merged(waypoint_ids, duplicate, kept)) returns after {
+    every at, key in before {
+      if not [duplicate, kept].any(id => id == key.from_id or id == key.to_id) { after[at] == key }
+    }
+  }
+}
+
 spec fn count_between(keys: [LegKey], from_id: Int, to_id: Int) -> Int {
   keys.count(key => key.from_id == from_id and key.to_id == to_id)
 }

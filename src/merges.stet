@@ -22,6 +22,16 @@ data Entry is Json { into: Int }
 data Merged is Json { route_ids: List<Id<Routes>> }
 
 pub fn merge(editor: Editor, edit tx: Tx, id: Id<Waypoints>, entry: Entry) -> Merged {
+  // Only two waypoints that were found fit to merge are merged, and the right way round.
+  claim before routes.replace_waypoint(_, _, from, to) {
+    any check_mergeable(gone, staying) returned _ { gone.id == from and staying.id == to }
+  }
+
+  // The one that's deleted is the one that the routes have just left.
+  claim before waypoints.remove(_, _, removed) {
+    routes.replace_waypoint(duplicate: removed) returned _
+  }
+
   own = access.waypoints(editor.sailor)
   duplicate = error.found(tx.find<Saved>(own, id))
   kept = tx.find<Saved>(own, entry.into) else fail waypoints.unknown("into")
@@ -33,6 +43,10 @@ pub fn merge(editor: Editor, edit tx: Tx, id: Id<Waypoints>, entry: Entry) -> Me
 }
 
 fn check_mergeable(duplicate: Saved, kept: Saved) {
+  claim if legs.between(duplicate.position(), kept.position()) returns leg {
+    succeeds == (duplicate.id != kept.id and leg.distance <= 1)
+  }
+
   if duplicate.id == kept.id {
     same = error.bad_request("is the waypoint that's being merged", code: "same_waypoint")
     fail error.with_field(same, "into")

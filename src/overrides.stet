@@ -216,7 +216,22 @@ pub fn follow_merge(
 // Gives one route's rows the keys that their legs have after a merge. A row that isn't on any of
 // its legs is left out.
 fn rekeyed(rows: [Saved], stops: [Int], duplicate: Int, kept: Int) -> List<Saved> {
-  new_keys = leg_keys.along(stops.map(id => if id == duplicate { kept } else { id }))
+  spec before = leg_keys.along(stops)
+  spec after = leg_keys.along(leg_keys.merged(stops, duplicate, kept))
+
+  // What was given for one leg is never put on another.
+  claim every row in result {
+    any at in 0..before.size {
+      row.key == after[at] and rows.has(Saved { ..row, key: before[at] })
+    }
+  }
+
+  // No leg loses its override.
+  claim every at in 0..before.size {
+    if rows.any(saved => saved.key == before[at]) { result.any(row => row.key == after[at]) }
+  }
+
+  new_keys = leg_keys.along(leg_keys.merged(stops, duplicate, kept))
   by_key = Map.of(rows, saved => (saved.key, saved))
   var moved = List<Saved>()
   for at, key in leg_keys.along(stops) {
