@@ -41,7 +41,12 @@ pub fn add_routes(edit router: http.Router<Text>) {
 
   router.read("GET /sessions", list_sessions)
   router.write("DELETE /sessions/current", sign_out)
-  router.write("DELETE /sessions/:id", sign_out_remotely)
+
+  // This waits for the merges that have begun, which can take all of a request's 30 s. If the
+  // tablet's use is recorded meanwhile, as it is once a minute, it waits again for the next ones.
+  router.with(http.Options { time_limit: 90s }, group => {
+    group.write("DELETE /sessions/:id", sign_out_remotely)
+  })
 }
 
 data Credentials is Json { name: Text, password: Password }

@@ -2144,6 +2144,40 @@ test "nor by a flood of other reads, changes or sign-outs" {
   sign_out_under_flood(tablet => tablet.call(method, path, body))
 }
 
+// A sign-out waits for the merges that have begun. If the tablet's use is recorded meanwhile, as it
+// is once a minute, the sign-out starts again behind the next ones. Here they're held up, so that
+// each takes all of its time as the largest would.
+test "nor by sending merges that run out of time, which can't hold off a new password either" {
+  set_time_limit(120s)
+  (begins_after, changes_password) = (each(10s, 40s), each(false, true))
+  with_server(() => {
+    (tablet, phone) = (sign_up("ann"), sign_in("ann"))
+    set_up_changes(phone)
+    id = session_id(tablet)
+    scenarios.set_peer("sql", :slow(100ms))
+    _ = tasks.all(
+      () => hold_up_writes(begins_after + 100s),
+      () => tasks.map_index(45, at => {
+        sim.sleep(1s + 3s * at)
+        Change.merge_waypoint.send_from(tablet)
+      }),
+      () => {
+        sim.sleep(begins_after)
+        began = Clock.now()
+        if changes_password {
+          expect phone.put("/password", passwords()).status() == 200
+        } else {
+          expect phone.delete("/sessions/{id}").status() == 204
+        }
+
+        expect Clock.now() - began < 70s
+      },
+    )
+
+    expect not is_signed_in(tablet)
+  })
+}
+
 // ## Races between two copies of the server
 // A simulation of the whole server only has time for a few orders. So these run each race again and
 // again in one scene, with the second request starting at each point of the first.

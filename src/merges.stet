@@ -15,6 +15,8 @@ import ./waypoints { Saved }
 const max_distance: NauticalMiles = 1.000
 
 pub fn add_routes(edit router: http.Router<Text>) {
+  // Don't give this more time than other requests. A sign-out has to outwait it, and at a minute or
+  // more it might never get its turn.
   router.change("POST /waypoints/:id/merge", merge)
 }
 

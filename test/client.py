@@ -9,7 +9,7 @@ def call(method, path, token=None, body=None):
     data = None if body is None else json.dumps(body, indent=4).encode()
     request = urllib.request.Request(os.environ["URL"] + path, data, headers, method=method)
     try:
-        with urllib.request.urlopen(request, timeout=60) as reply:
+        with urllib.request.urlopen(request, timeout=120) as reply:
             return reply.status, reply.read().decode("utf-8-sig")
     except urllib.error.HTTPError as refusal:
         return refusal.code, refusal.read().decode()
