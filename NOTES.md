@@ -1,7 +1,10 @@
 # Notes
 
 ## Open questions about the spec
-None.
+- Does the very largest merge have to succeed? With a million stops at the duplicate, and an override on
+  every leg, it needs about 45 s. A sign-out has to wait for a merge, so giving merges longer would let
+  a tablet hold off its sign-out (rule 7). For now a merge has the usual 30 s, and past that it gets 503
+  and changes nothing.
 
 ## Rules that must always hold
 1. My leg never goes the long way round. Its longitude difference, in microdegrees, is above −180°
@@ -67,12 +70,13 @@ None.
   the same two waypoints as another. Later saves of the route go by the new stops.
 - A merge names no version, so it goes by where the two waypoints are when it's saved.
 - An `into` that's null, in quotes or too large for 64 bits isn't a whole number. Zero or a negative one
-  is an `unknown_waypoint`.
+  is an `unknown_waypoint`. As in other requests, a body that isn't a JSON object, a field that isn't
+  known and a path whose id isn't a number are refused before `into` is looked at.
 - A passage's download is named after its route, as in `West passage.csv`.
 - An unknown session's id gets 404, so that a typo doesn't look like success.
 - A session's ten minutes run from its `started_at`, by the database's clock.
-- A sign-out waits for a change that the device is already saving. One that it's still sending gets
-  401, or 503 if it takes seconds to arrive, and isn't saved.
+- A sign-out waits for a change that the device is already saving, for up to 90 s if it's remote. One
+  that it's still sending gets 401, or 503 if it takes seconds to arrive, and isn't saved.
 - A `new_password` that's refused gets its 400 whether or not `password` is right. One that's the same
   as the old is accepted, and still ends every session.
 - A change of password whose own session ends while it's under way gets 401, or rarely 403

@@ -52,6 +52,7 @@ at 5 knots, with a stream setting north-east:
 | `DELETE /sessions/:id`, `DELETE /sessions/current` | Signs out that device, or this one |
 | `PUT /password` | Changes your `password` to `new_password`, and signs out all your devices, even this one. The reply is like a sign-in's, with a new `token` |
 | `POST /waypoints`, `PUT /waypoints/:id` | Saves a `name`, a `latitude` and a `longitude`. Routes follow a waypoint that's moved |
+| `POST /waypoints/:id/merge` | Merges that duplicate `into` another waypoint, in all of your routes, and deletes it |
 | `POST /routes`, `PUT /routes/:id` | Saves a `name`, and `waypoint_ids` in sailing order |
 | `GET /waypoints`, `GET /routes` | Lists up to 500 (or `?limit=`). Pass the reply's `next` as `?after=` for more |
 | `GET /waypoints/:id`, `GET /routes/:id` | Shows one. A route has its `waypoints`, `legs` and `distance_nm`. A leg that goes nowhere has a null course |
@@ -65,14 +66,33 @@ A mistyped coordinate gets 400, with `latitude` or `longitude` as its `field`, a
 `bad_minutes` or `bad_hemisphere` as its `code`. Send an `Idempotency-Key` header with a change to a
 waypoint, a route or a passage, and for a day it's safe to send again after a lost reply. A retry gets
 the first reply, except that a new route is shown as it now is. It gets 409 `already_done` if something
-in that reply has been deleted, or if it's a `PUT` whose reply was over 8 KB. The change was saved, so
-fetch the route or the passage instead.
+in that reply has been deleted, or if it's a `PUT` or a merge whose reply was over 8 KB. The change was
+saved, so fetch the route or the passage instead.
 
 Each waypoint and route has a `version`, which starts at 1 and goes up by one with each `PUT` of it
 that's saved. Moving a waypoint doesn't change a route's. Send the `version` that a `PUT` is based on,
 and if that isn't the current one it gets 409 `out_of_date`, and nothing is saved. That comes after a
 404, and before `unknown_waypoint`. A retry's own first try never makes it out of date. A `PUT` with
 no `version` replaces whatever is there.
+
+### Merging a waypoint that was saved twice
+    ann $url/waypoints/9/merge --json '{"into": 7}'
+
+In all of your routes, each stop at waypoint 9 becomes a stop at 7, and 9 is deleted. **That can't be
+undone.** No stop is dropped, even if a leg then goes nowhere, and waypoint 7 is unchanged. Each route
+that used 9 has its version raised by one. Its passage stays, with each override on the same leg, and is
+worked out from the new stops. The reply has those routes' `route_ids`, lowest first. A merge counts as
+one change.
+
+A refusal changes nothing. They come in this order:
+1. 400 with the `field` `into`, if that's missing or isn't a whole number.
+2. 404, if the duplicate isn't one of your waypoints.
+3. 400 `unknown_waypoint` if `into` isn't one of yours, or `same_waypoint` if it's the duplicate.
+4. 409 `too_far_apart`, if a leg from the one to the other would be shown as more than 1.000 NM.
+
+A merge has 30 s, like other changes, and otherwise gets 503 and changes nothing. One stop in each of
+1,000 routes takes from 0.2 to 1.5 s, and 500,000 stops with their overrides take about 22 s. A merge
+that takes over 2 s can also get 503 while other sailors keep saving, so try it again when it's quieter.
 
 ### Passages
 | Field | What to send |
@@ -109,6 +129,7 @@ For its first ten minutes, a session can only be signed out by itself, or by one
 in `GET /sessions`, which lists the oldest first. An earlier one gets 403 `sign_in_again`, so sign in
 again and then end it. After that, any of your devices can. Signing out takes no password. A tablet
 that keeps guessing your password can hold up sign-ins from its own address, so use another network.
+One that keeps sending huge merges can make its sign-out take about a minute.
 
 **Whoever knows your password counts as you, and there's no recovery.** A crew that knows it can
 change it first, and you then lose the account for good. A forgotten one can't be reset either. So
@@ -155,15 +176,20 @@ override on every leg.
   given, or else with the passage's speed and variation alone. Passing the route's stops and the
   overrides between those steps, merging an override's fields, listing them in the reply and deleting
   those whose legs have gone are only tested.
+- **Merges.** Stops are only moved, and a duplicate only deleted, once the two waypoints that were read
+  have passed a check. That passes just when they differ and the leg between them is at most 1.000 NM.
+  Each override that's given a new key stays on its leg, none that's on a leg is dropped in that step,
+  and a leg at neither waypoint keeps its key. Finding the waypoints, reading and writing the overrides,
+  changing the stops and versions, and that it all happens or none of it, are only tested.
 - **A passage's spreadsheet** has a row for each leg, with the route's figures and that leg's speed,
   stream, variation, headings, times and warning. They come from the function that the JSON comes from.
   Sending either is only tested.
 - **Writes.** Only the requests that save or delete a route can write to routes or their stops, and
   only those for a waypoint or a passage can write to waypoints or passages. There are two exceptions,
   of one statement each: a passage raises its route's version, and saving a route deletes lost
-  overrides. Saving a route inserts a stop for each waypoint that was sent, numbered in that order. The
-  proof doesn't see what SQL does, so it's only tested that a statement changes just the rows that it
-  should.
+  overrides. Besides those, a merge can write to routes, stops and overrides, and delete a waypoint.
+  Saving a route inserts a stop for each waypoint that was sent, numbered in that order. The proof
+  doesn't see what SQL does, so it's only tested that a statement changes just the rows that it should.
 - **Versions.** A `PUT` that names a version only succeeds if the database's update answered with the
   next one, and a route's new stops aren't checked or inserted otherwise. Nor are a passage's legs
   counted. The comparison refuses no other save. That the update adds one, and that a refusal undoes
@@ -198,6 +224,10 @@ that a leg has at most one override.
   and a reorder is tried under crashes and lost replies. On two copies of the server, it's raced with
   another reorder, a read and a waypoint's deletion, at each millisecond's offset. That isn't every
   order in which they could interleave.
+- That a merge happens in all of the routes that used the duplicate or in none, and leaves the others
+  alone. Generated merges are compared with a plain model, and with routes typed with the kept waypoint.
+  One is tried under faults, and raced with a route's save, a passage's save, the opposite merge and the
+  kept waypoint's deletion. test/merge.py merges 1,000 routes on the built server.
 - That versions count the saved `PUT`s, over generated steps, and that of two saves on one version
   just one is kept. Those are raced in the same way, as is a retry with its first try.
 - That sailors can't change each other's data, and that no reply or refusal depends on it. The
@@ -206,7 +236,8 @@ that a leg has at most one override.
   that's under way is either refused, or saved before the sign-out is answered.
 - That a tablet can't prevent its sign-out by flooding the server, which is tried with eight kinds of
   request, or by signing out the other devices. Who may end which session is compared with a plain
-  model, and tried on a tie and on a server whose clock is wrong.
+  model, and tried on a tie and on a server whose clock is wrong. Nor can it by sending merges that run
+  out of time. slow/largest_merge.py tries that at full size, and isn't part of `stet test`.
 - That a new password shuts out the old one and every earlier token, on each copy of the server. It's
   tried under faults, and raced with a sign-in, a sign-out, a save and another change of password.
 - That a retry saves nothing twice, and that little is kept for it.
