@@ -30,9 +30,15 @@ def check_route(token, id, stops, version):
     assert [(leg["from_id"], leg["to_id"]) for leg in passage["legs"]] == list(zip(stops, stops[1:])), id
 
 
+def wait_for_allowance(changes):
+    """A sailor can make 2,000 changes at once, which the routes and their passages use up."""
+    time.sleep(3.7 * changes)
+
+
 def merge_every_route():
     token = json.loads(expect(201, "POST", "/accounts", None, login))["token"]
     duplicate, kept, _ = waypoints = add_waypoints(token, 3)
+    wait_for_allowance(3)
 
     # The first 50 are as long as they can be, and so fill a batch of overrides.
     rng, routes = random.Random(1), {}
@@ -40,6 +46,7 @@ def merge_every_route():
         stops = [duplicate] + rng.choices(waypoints, k=999 if at < 50 else 5)
         routes[add_route(token, stops)] = stops
 
+    wait_for_allowance(1)
     began = time.monotonic()
     merged = json.loads(expect(200, "POST", f"/waypoints/{duplicate}/merge", token, {"into": kept}))
     print(f"a merge in 1,000 routes: {time.monotonic() - began:.2f} s")
