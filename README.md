@@ -148,52 +148,51 @@ override on every leg.
 
 ## What's proved and what's tested
 ### Proved, for every input
+The proofs don't see what SQL does, or how a reply is sent. So for all of these rules, it's only tested
+that what you sent is what's saved and read back, that a statement changes just the rows that it should,
+and that the JSON or the spreadsheet has each figure under the right name.
+
 - **Longitude.** The difference is above −180° and at most 180°, is the raw difference give or take
   whole turns, and is the shortest way round.
 - **Coordinates.** A text is accepted just when it spells degrees in range, minutes below 60 (and zero
-  at 90° or 180°) and a hemisphere that fits. It's read to the nearest microdegree, on the right
-  side. Otherwise the parser names the first field that can't be read, and it never panics. These
-  claims use a grammar of their own, so they cover cutting the text into fields. Which field a stray
-  character belongs to is a choice (NOTES.md) that the grammar repeats, so it's tested on typos too.
-  Turning a fault into a reply, saving a position and writing one out are only tested.
+  at 90° or 180°) and a hemisphere that fits. It's read to the nearest microdegree, in that hemisphere.
+  Otherwise the parser names the first field that can't be read, and it never panics. Which field a stray
+  character belongs to is a choice (NOTES.md), so that's tested on typos too. Turning a fault into a
+  reply, and writing a position out, are only tested.
 - **Legs.** No distance is negative. A leg has no course just when its ends are one place, and then
   its distance is zero. Any other course is in the quarter of the compass that leads to its waypoint
-  the short way round. A leg is as long as one between the same latitudes that sails the short way's
-  longitude east from Greenwich. The course within its quarter, and the length itself, are only
+  the short way round. A leg's length depends only on its two latitudes and the short way's difference of
+  longitude, even across the antimeridian. The course within its quarter, and the length itself, are only
   tested, since the prover can't follow trigonometry.
-- **Routes.** A route shows the stops that were read for it, in that order. Each leg has the ids, the
-  course and the distance of its own two stops, and the total is the sum of the legs. The spreadsheet
-  has a row for each leg, with those waypoints and figures and the total so far. Reading the stops,
-  writing out a waypoint, and sending the result as JSON or CSV, are only tested.
+- **Routes.** Saving a route inserts a stop for each waypoint that was sent, numbered in that order. A
+  route shows the stops that were read for it, in the order read. Each leg has the ids, the course and the
+  distance of its own two stops, and the total is the sum of the legs.
 - **Times.** A passage's times never run backward, and none follows a null one. A leg departs its wait
   after the previous arrival, and takes its distance over its ground speed, to the nearest second. A
   time is only null past the year 9999, or from a warning on. The magnetic heading is the true one
   with that leg's variation, to the nearest 0.01°. The true heading, the ground speed, whether a stream
   is too strong, and reading and writing a time, are only tested.
-- **Overrides.** No two legs of a route have one key, which is their two waypoints and how often that
-  pair came earlier. An override is inserted under the key of the leg that it names, and reading gives
-  a key only the override that was saved under it. Each leg is worked out with the override that it was
-  given, or else with the passage's speed and variation alone. Passing the route's stops and the
-  overrides between those steps, merging an override's fields, listing them in the reply and deleting
-  those whose legs have gone are only tested.
-- **Merges.** Stops are only moved, and a duplicate only deleted, once the two waypoints that were read
-  have passed a check. That passes just when they differ and the leg between them is at most 1.000 NM.
-  Each override that's given a new key stays on its leg, none that's on a leg is dropped in that step,
-  and a leg at neither waypoint keeps its key. Finding the waypoints, reading and writing the overrides,
-  changing the stops and versions, and that it all happens or none of it, are only tested.
-- **A passage's spreadsheet** has a row for each leg, with the route's figures and that leg's speed,
-  stream, variation, headings, times and warning. They come from the function that the JSON comes from.
-  Sending either is only tested.
-- **Writes.** Only the requests that save or delete a route can write to routes or their stops, and
-  only those for a waypoint or a passage can write to waypoints or passages. There are two exceptions,
-  of one statement each: a passage raises its route's version, and saving a route deletes lost
-  overrides. Besides those, a merge can write to routes, stops and overrides, and delete a waypoint.
-  Saving a route inserts a stop for each waypoint that was sent, numbered in that order. The proof
-  doesn't see what SQL does, so it's only tested that a statement changes just the rows that it should.
-- **Versions.** A `PUT` that names a version only succeeds if the database's update answered with the
-  next one, and a route's new stops aren't checked or inserted otherwise. Nor are a passage's legs
-  counted. The comparison refuses no other save. That the update adds one, and that a refusal undoes
-  it, are only tested. So is handing that answer on, for a passage.
+- **Overrides.** An override is saved under the key of the leg that it names, and is only read back for
+  that key. A key is the leg's two waypoints and how often that pair came earlier, so no two legs of a
+  route share one. (If you drop the first of two such legs, the second takes its key, and its override.) A
+  leg with no override is sailed with the passage's speed and variation alone. It's only tested that the
+  keys come from the route's stops, that each field of an override takes effect and is shown as you typed
+  it, and that an override is deleted with its leg.
+- **Merges.** A merge only goes ahead if the two waypoints differ and the leg between them is shown as at
+  most 1.000 NM, and that check refuses nothing else. Given a route's stops before and after the merge,
+  the step that gives overrides their new keys loses none and puts none on another leg. Working out those
+  stops is only tested, as are raising the versions, and that all of a merge happens or none of it.
+- **Spreadsheets.** Each has a row for each leg, with its two waypoints, its course and distance, and the
+  total so far. A passage's adds that leg's speed, stream, variation, headings, times and warning. The
+  figures come from the same functions as the JSON's.
+- **Writes.** Only saving or deleting a route, or a merge, writes to routes or their stops, except that a
+  passage raises its route's version. Only saving or deleting a passage writes to passages or overrides,
+  except that saving a route deletes lost overrides, a merge gives some new keys, and deleting a route
+  takes its passage with it. Only the code that saves or deletes a waypoint writes to waypoints. It's only
+  tested that no request but a waypoint's `DELETE` or a merge uses that code to delete one.
+- **Versions.** A `PUT` that names a version only succeeds if the database raised the version to the very
+  next one. That's checked before a route's new stops or a passage's legs are looked at, and the check
+  refuses no other save. That the database adds just one, and that a refusal undoes it, are only tested.
 - **Sessions.** Every request but sign-up, sign-in and the health check goes through the library's
   check for a session. A remote sign-out only succeeds once the library has been asked to end that
   session, as one of the caller's own. It's only asked if that session is ten minutes old, or is listed
@@ -237,7 +236,8 @@ that a leg has at most one override.
 - That a tablet can't prevent its sign-out by flooding the server, which is tried with eight kinds of
   request, or by signing out the other devices. Who may end which session is compared with a plain
   model, and tried on a tie and on a server whose clock is wrong. Nor can it by sending merges that run
-  out of time. slow/largest_merge.py tries that at full size, and isn't part of `stet test`.
+  out of time. slow/largest_merge.py tries that at full size, and isn't part of `stet test`. These try one
+  device. Merges from many devices can stop a sailor from signing in (REVIEWS.md).
 - That a new password shuts out the old one and every earlier token, on each copy of the server. It's
   tried under faults, and raced with a sign-in, a sign-out, a save and another change of password.
 - That a retry saves nothing twice, and that little is kept for it.
