@@ -50,3 +50,51 @@ These are as README.md or NOTES.md describes them, but could hurt a sailor.
 - **The very largest merge** (NOTES.md's open question) depends on the load. It succeeded once in about
   21 s, and in other runs, where it was being sent many times over, it only got 503. Merges of 200,000 stops
   with their overrides took about 5 s, and all three succeeded while another sailor saved once a second.
+
+## 2027-01-07, of a033a5c
+The code is the same as above, so that review's bugs are still open. I ran two copies of the built server,
+and tried what it hadn't:
+- Odd account names, passwords, tokens and devices, pages of 1,203 waypoints, and odd names in a download.
+  6,000 mangled departure times all got the same answer as from a separate reader of RFC 3339.
+- About 1,500 cut connections to the database, most just after a commit, while four sailors saved, merged,
+  deleted and retried. Each change happened once. I also cut sign-outs and changes of password, took the
+  database away for 15 s, and froze a copy in the middle of a tablet's save.
+- An upgrade from 04d4b03, which has no versions or passages, with two new copies starting at once. Then
+  I aged its sessions past 90 days and a year.
+- An import of 1,000 waypoints on 200 connections, and 40 different merges at once in 500 shared routes.
+  All were saved, and the merged routes had the right stops, overrides and versions.
+- One tablet on up to 3,000 connections against its sign-out, and a chain of the largest merges against a
+  sign-out and a change of password. The sailor always got through, in 61 s at worst.
+- A stranger with 90 tokens who floods downloads or saves of the longest route. Unlike the merges above,
+  that never held another sailor up for more than 1.4 s.
+- Requests that are held open across a sign-out or a change of password, which found the one bug.
+
+I saw no lost data or panic.
+
+### Bugs
+**1. Minor: for up to 3 s, a signed-out tablet can read what's saved after its sign-out.**
+- Input: the tablet sends the headers of `GET /waypoints` with `Content-Length: 1`, and holds the byte back.
+  The phone signs it out and gets 204, and a new request from the tablet gets 401. Two seconds later the
+  phone renames a waypoint to `SECRET`. Then the tablet sends its byte.
+- Right answer: 401, as a `DELETE` or a `GET /sessions` gets when it's held in the same way. Rule 7 says that
+  once I've signed the tablet out, "it can do nothing as me".
+- What it did: 200, with `SECRET` in the list. It's the same for `GET /routes/:id` and both spreadsheets.
+  The list and `legs.csv` also get through after `PUT /password` (rule 10).
+- The harm is small. The request has to begin before the sign-out, and it always got 503 once it was 3 s old,
+  even with a trickled or chunked body. But by overlapping such requests a tablet could always have one open.
+
+### For the owner to decide
+- **An out-of-date device can delete what it has never seen.** The phone saves a passage, which makes the
+  route's version 2. The tablet then sends `DELETE` of the passage or the route with `{"version": 1}`, and
+  gets 204. `?version=1` and `If-Match` are ignored too. Only a `PUT` is promised a check, but nothing tells
+  a client that its version was ignored, and there's no undo.
+- **A crew can erase everything before the tablet is signed out.** With no password, one token deleted 50
+  routes and 300 waypoints in a second. It can also spend the sailor's 2,000 changes in 3 s, on deletions
+  that get 404, and the phone then gets 429 even after the sign-out.
+- **A guesser on the boat's network keeps the sailor from signing in,** as README.md warns. While ten
+  connections guessed, the right password got 429 four times out of four, over about 100 s. From another
+  address it worked at once, but at sea there may be no other network.
+- **Rounding can cost more than rules 4 and 11 suggest.** Rule 4's "about 0.1 NM off in 1,000" is twice that
+  from 80°N 0°E to 24°N 179°E (1.2 NM in 6,238), and more from nearer a pole. Plymouth to the Lizard at 5
+  knots, with a stream setting 100° at 4.9, is shown as 0.14 knots with no warning. Holding its heading
+  until `arrive` ends 1.5 NM from the waypoint, which is within README.md's 5%.
