@@ -1395,6 +1395,96 @@ test "each leg keeps its own wait, whatever is done to its route or another" (st
   })
 }
 
+// ## Laps
+
+const laps_stops: List<Int> = [lizard_id, newlyn_id, lizard_id, newlyn_id]
+
+// Returns overrides that each give a leg a stream of 1.5 knots.
+fn streams(sets_by_leg: [(Int, Int)]) -> Text {
+  sets_by_leg.map(((leg, set)) => "\{\"leg\":{leg},\"set\":{set},\"drift_kn\":1.5}").join(",")
+}
+
+fn streams_in(reply: Reply) -> List<(Int, Int)> {
+  List.filled_by(reply.int_at("overrides.size"), at => {
+    (reply.int_at("overrides.{at}.leg"), reply.int_at("overrides.{at}.set"))
+  })
+}
+
+// Returns Ann, whose route Laps is 1. Its passage has these streams, and gives it version 2.
+fn set_up_laps(
+  ids: [Int] = laps_stops,
+  sets_by_leg: [(Int, Int)] = [(1, 90), (3, 270)],
+) -> TestClient {
+  ann = sign_up("ann")
+  add_west_country(ann)
+  expect add_waypoint(ann, "Lizard Pt", "49 54.3 N", "5 12.4 W") == lizard_pt_id
+  expect add_route(ann, "Laps", ids) == 1
+  expect ann.put(passage_path, passage(1, streams(sets_by_leg))).status() == 200
+  ann
+}
+
+fn expect_ambiguous(reply: Reply, leg: Int) {
+  expect reply.status() == 409 and reply.text_at("code") == "ambiguous_overrides"
+  expect reply.contains("take the override on leg {leg} out first")
+}
+
+test "dropping a route's first stop doesn't give the last lap the first one's stream" {
+  with_server(() => {
+    ann = set_up_laps()
+    (plan, planned) = (ann.get("/routes/1"), ann.get(passage_path))
+    shorter = route("Shorter", laps_stops[1..])
+    for body in [based_on(2, shorter), shorter] { expect_ambiguous(ann.put("/routes/1", body), 1) }
+    expect refusal_of(ann.put("/routes/1", based_on(1, shorter))) == (409, "out_of_date")
+    expect refusal_of(ann.put("/routes/1", route("Shorter", laps_stops[1..] + [99])))
+      == (400, "unknown_waypoint")
+    expect ann.get("/routes/1").body == plan.body and ann.get(passage_path).body == planned.body
+    expect [0, 1, 2].map(at => planned.json_at("legs.{at}.true_heading"))
+      == ["301.16", "132.95", "324.74"]
+
+    expect ann.put(passage_path, passage(2)).status() == 200
+    expect ann.put("/routes/1", shorter).status() == 200
+    saved = ann.put(passage_path, passage(4, streams([(2, 270)])))
+    expect saved.json_at("legs.1.true_heading") == "324.74"
+    expect saved.text_at("arrive") == "2027-06-12T12:28:10+01:00"
+  })
+}
+
+test "laps can be moved together, added to at the end, or all dropped" {
+  (ids, kept): (List<Int>, List<(Int, Int)>) = each(
+    ([plymouth_id] + laps_stops, [(2, 90), (4, 270)]),
+    (laps_stops + [lizard_id, newlyn_id], [(1, 90), (3, 270)]),
+    ([newlyn_id, lizard_id, plymouth_id], []),
+  )
+  with_server(() => {
+    ann = set_up_laps()
+    expect ann.put("/routes/1", route("Laps", ids)).status() == 200
+    shown = ann.get(passage_path)
+    expect streams_in(shown) == kept
+    if ids[0] == plymouth_id {
+      expect shown.text_at("arrive") == "2027-06-13T02:41:29+01:00"
+    }
+  })
+}
+
+test "a lap can only be added in front if its leg has no override" {
+  with_server(() => {
+    ann = set_up_laps(west_stops, [(1, 90), (2, 270)])
+    longer = route("Laps", [lizard_id, newlyn_id] + west_stops)
+    expect_ambiguous(ann.put("/routes/1", longer), 2)
+    expect ann.put(passage_path, passage(2, streams([(1, 90)]))).status() == 200
+    expect ann.put("/routes/1", longer).status() == 200
+    expect streams_in(ann.get(passage_path)) == [(3, 90)]
+  })
+}
+
+test "a merge can make a leg recur, and then a lap of it can't be dropped" {
+  with_server(() => {
+    ann = set_up_laps([lizard_pt_id, newlyn_id, lizard_id, newlyn_id], [(3, 270)])
+    expect merge(ann).status() == 200 and streams_in(ann.get(passage_path)) == [(3, 270)]
+    expect_ambiguous(ann.put("/routes/1", route("Laps", [lizard_id, newlyn_id])), 3)
+  })
+}
+
 // ## Merging
 
 const lizard_pt_id = 4
