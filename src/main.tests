@@ -1485,6 +1485,65 @@ test "a merge can make a leg recur, and then a lap of it can't be dropped" {
   })
 }
 
+fn legs_of(ids: [Int]) -> List<(Int, Int)> {
+  List.filled_by(max(ids.size - 1, 0), at => (ids[at], ids[at + 1]))
+}
+
+type Stretch = List<OneOrTwo> where it.size <= 3
+
+// Ann replaces one stretch of a route with another, so she knows which leg is which afterward.
+data Splice { head: Stretch, removed: Stretch, added: Stretch, tail: Stretch }
+type Splices = List<Splice> where it.size <= 8
+
+// Each leg waits as many minutes as its first number, so a wait shows which leg it was given for.
+fn Splice.expect_no_wait_to_stray(self, ann: TestClient) {
+  before = (@head + @removed + @tail).map(id => Int(id))
+  after = (@head + @added + @tail).map(id => Int(id))
+  (old_legs, new_legs) = (legs_of(before), legs_of(after))
+  path = "/routes/{add_route(ann, "Laps", before)}"
+  given = List.filled_by(old_legs.size, at => (at + 1, at + 1))
+  planned = ann.put("{path}/passage", passage(1, waits(given)))
+  reply = ann.put(path, route("Laps", after))
+  shown = ann.get("{path}/passage")
+  if after.first_items(before.size) == before {
+    expect reply.status() == 200 and waits_in(shown) == given
+  } else if reply.status() == 200 {
+    for (number, meant_for) in waits_in(shown) {
+      pair = new_legs[number - 1]
+      expect pair == old_legs[meant_for - 1]
+      if new_legs.count(leg => leg == pair) == old_legs.count(leg => leg == pair) { continue }
+      expect (number < @head.size and meant_for == number)
+        or (number > @head.size + @added.size and meant_for == number + @removed.size - @added.size)
+    }
+  } else {
+    expect refusal_of(reply) == (409, "ambiguous_overrides") and shown.body == planned.body
+  }
+}
+
+test "however a lap is added or dropped, no override moves to another lap" (splices: Splices) {
+  set_time_limit(120s)
+  with_server(() => {
+    ann = sign_up("ann")
+    add_west_country(ann)
+    for splice in splices { splice.expect_no_wait_to_stray(ann) }
+  })
+}
+
+test "nor in any splice of a few short laps" {
+  set_time_limit(120s)
+  stretches: List<Stretch> = [[], [1], [1, 2]]
+  with_server(() => {
+    ann = sign_up("ann")
+    add_west_country(ann)
+    pairs = stretches.flat_map(a => stretches.map(b => (a, b)))
+    for (head, tail) in pairs {
+      for (removed, added) in pairs {
+        Splice { head, removed, added, tail }.expect_no_wait_to_stray(ann)
+      }
+    }
+  })
+}
+
 // ## Merging
 
 const lizard_pt_id = 4
