@@ -27,7 +27,8 @@
 10. Once my password has changed, neither the old one nor any earlier token can do anything as me.
 11. If I hold a leg's true heading and speed through its stream, from `depart` to `arrive`, I reach
     its waypoint, give or take rounding.
-12. What I gave for one leg is never applied to another, even if two devices save at once.
+12. What I gave for one leg is never applied to another, even if two devices save at once. When I change
+    how often I sail a leg, its override never silently moves to another lap.
 13. A passage's times never run backward, and its spreadsheet shows the same figures.
 14. A merge happens in all of my routes that used the duplicate, or in none.
 15. A merge leaves my other routes and waypoints just as they were.
@@ -66,6 +67,8 @@
 - An override is shown with just the fields that were given, and a null counts as left out. One that
   gives only its `leg` is kept. A `leg` below 1 is a faulty field, and not an `unknown_leg`.
 - An override that was deleted with its leg doesn't come back if the leg does.
+- Any override can make a route's save ambiguous, even one that gives only its `leg`, or that's the same
+  on every lap.
 - In a merge, each override stays on the leg with its number, even one that then goes nowhere or has
   the same two waypoints as another. Later saves of the route go by the new stops.
 - A merge names no version, so it goes by where the two waypoints are when it's saved.

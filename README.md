@@ -124,6 +124,15 @@ When the route changes, the passage stays, and each override follows its leg: th
 in the same direction. If that pair recurs, the first matches the first, and so on. An override whose
 leg has gone is deleted. One whose waypoint is moved keeps its stream, so check that it still applies.
 
+The stops can't always show which lap you meant. So a route's `PUT` gets 409 `ambiguous_overrides`, and saves
+nothing, if a pair that has an override would still be sailed, but a different number of times. The exception
+is if the new stops are just the old ones with more at the end. This comes after every other refusal, and
+names the lowest such leg, as it's numbered now. Take that override out of the passage first.
+
+**Other saves still match first with first.** If you drop the first lap and add another at the end in one
+save, or swap two laps, the overrides stay in their old order. A lap that's added in front counts as added
+at the end if the stops come out the same. So check the passage after those.
+
 ### Sessions and limits
 For its first ten minutes, a session can only be signed out by itself, or by one that comes after it
 in `GET /sessions`, which lists the oldest first. An earlier one gets 403 `sign_in_again`, so sign in
@@ -174,10 +183,12 @@ and that the JSON or the spreadsheet has each figure under the right name.
   is too strong, and reading and writing a time, are only tested.
 - **Overrides.** An override is saved under the key of the leg that it names, and is only read back for
   that key. A key is the leg's two waypoints and how often that pair came earlier, so no two legs of a
-  route share one. (If you drop the first of two such legs, the second takes its key, and its override.) A
-  leg with no override is sailed with the passage's speed and variation alone. It's only tested that the
-  keys come from the route's stops, that each field of an override takes effect and is shown as you typed
-  it, and that an override is deleted with its leg.
+  route share one. A leg with no override is sailed with the passage's speed and variation alone. Given a
+  route's old and new keys, the check on laps only lets an overridden pair be sailed more or less often if
+  each of its overrides is dropped, or has the same legs leading up to it. It only refuses as described above.
+  It's only tested that the keys come from the route's stops, that a save acts on that check, which leg it
+  names, that each field of an override takes effect and is shown as you typed it, and that an override is
+  deleted with its leg.
 - **Merges.** A merge only goes ahead if the two waypoints differ and the leg between them is shown as at
   most 1.000 NM, and that check refuses nothing else. Given a route's stops before and after the merge,
   the step that gives overrides their new keys loses none and puts none on another leg. Working out those
@@ -216,8 +227,8 @@ that a leg has at most one override.
 - That holding a leg's true heading and speed through its stream reaches the waypoint. Generated legs
   are sailed by dead reckoning, and headings are compared with a plain search. The ground speed can be
   0.005 knots out, which is 0.1% of a leg at 5 knots, but 5% at 0.1.
-- That each override stays with its leg. Generated steps are compared with a plain model, and saves are
-  tried under faults. On two copies of the server, a passage's save is raced with a reorder, another
+- That each override stays with its leg. Generated steps are compared with a plain model, laps are spliced in
+  and out, and saves are tried under faults. On two copies of the server, a passage's save is raced with a reorder, another
   save and a deletion, and its reading with a reorder, at each millisecond's offset.
 - That a route keeps its waypoints and their order. Generated steps are compared with a plain model,
   and a reorder is tried under crashes and lost replies. On two copies of the server, it's raced with

@@ -1270,8 +1270,9 @@ test "an override follows its leg, and is deleted with it" {
 
     expect waits_after_saving(ann, other, [newlyn, plymouth, lizard, plymouth, lizard])
       == [(2, 10), (4, 30)]
-    expect waits_after_saving(ann, other, [plymouth, lizard]) == [(1, 10)]
-    expect waits_after_saving(ann, other, [plymouth, lizard, plymouth, lizard]) == [(1, 10)]
+    expect_ambiguous(ann.put("/routes/{other}", route("Once", [plymouth, lizard])), 2)
+    expect waits_after_saving(ann, other, [plymouth, lizard, plymouth, lizard])
+      == [(1, 10), (3, 30)]
     expect waits_after_saving(ann, other, []).is_empty()
     expect test_db.rows("select * from leg_override").is_empty()
   })
@@ -1303,9 +1304,24 @@ fn numbered(by_leg: [Minutes?]) -> List<(Int, Int)> {
   given
 }
 
+// Returns the number of the first leg whose wait keeps the route from having these stops.
+fn Voyage.leg_in_the_way(self, ids: [Int]) -> Int? {
+  new_legs = legs_of(ids)
+  if new_legs.first_items(@legs.size) == @legs { return none }
+  for (number, _) in numbered(try @waits) {
+    pair = @legs[number - 1]
+    if new_legs.has(pair)
+        and new_legs.count(leg => leg == pair) != @legs.count(leg => leg == pair) {
+      return number
+    }
+  }
+
+  none
+}
+
 // Each new leg takes over the first old one like it that's still free.
 fn Voyage.reorder(edit self, ids: [Int]) {
-  new_legs = List.filled_by(max(ids.size - 1, 0), at => (ids[at], ids[at + 1]))
+  new_legs = legs_of(ids)
   if @waits is some(by_leg) {
     var free = List.filled_by(@legs.size, at => (@legs[at], by_leg[at])), kept = List<Minutes?>()
     for leg in new_legs {
@@ -1330,7 +1346,9 @@ fn Voyage.take_step(edit self, ann: TestClient, step: PassageStep) {
   match step {
     :reorder(picks) => {
       ids = picks.map(pick => Int(pick))
-      expect ann.put(path, route("Trip", ids)).status() == 200
+      reply = ann.put(path, route("Trip", ids))
+      if @leg_in_the_way(ids) is some(leg) { return expect_ambiguous(reply, leg) }
+      expect reply.status() == 200
       @reorder(ids)
     }
     :refused_reorder(picks) => {
@@ -1388,7 +1406,8 @@ test "each leg keeps its own wait, whatever is done to its route or another" (st
       voyages.push(voyage)
     }
 
-    for (number, step) in steps + [(1, :reorder([2, 2, 2, 1, 2, 1, 2]))] {
+    for (number, step) in steps
+        + [(1, :reorder([2, 2, 2, 1, 2, 1, 2])), (1, :reorder([1, 2, 2, 2, 1, 2]))] {
       voyages[number - 1].take_step(ann, step)
       for voyage in voyages { voyage.expect_shown_to(ann) }
     }
@@ -1709,8 +1728,10 @@ test "legs that a merge makes alike keep their own overrides, which follow them 
     expect merge(ann).status() == 200
     expect waits_in(ann.get("/routes/{id}/passage")) == given
 
-    expect waits_after_saving(ann, id, [newlyn_id, plymouth, lizard, plymouth, lizard, lizard])
-      == [(2, 10), (4, 30), (5, 40)]
+    fewer: List<Int> = [newlyn_id, plymouth, lizard, plymouth, lizard, lizard]
+    expect_ambiguous(ann.put("/routes/{id}", route("Laps", fewer)), 1)
+    expect waits_after_saving(ann, id, fewer + [lizard, plymouth, lizard])
+      == given.map(((leg, minutes)) => (leg + 1, minutes))
   })
 }
 

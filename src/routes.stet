@@ -128,6 +128,7 @@ fn add(editor: Editor, edit tx: Tx, entry: Entry) -> Noted<(), Id<Routes>> {
   id = row.required(
     tx.execute_one<Id<Routes>>("insert into {routes} (name) values ({entry.name}) returning id")
   )
+  check_waypoints(editor, edit tx, entry.waypoint_ids)
   add_stops(editor, edit tx, id, entry.waypoint_ids)
   Noted { note: (), reply: id }
 }
@@ -148,9 +149,18 @@ fn update(editor: Editor, edit tx: Tx, id: Id<Routes>, revision: Revision) -> Pl
   claim add_stops.calls.size <= 1
 
   // The stops aren't looked at, or replaced, unless this save follows the version that it names.
-  claim before add_stops(_, _, _, _) {
+  claim before check_waypoints(_, _, _) {
     last db.Tx.execute_one<Int> returned some(saved_as)
       and if revision.version is some(seen) { saved_as == seen + 1 }
+  }
+
+  claim before overrides.follow_reorder(_, _, _, ids) {
+    check_waypoints(waypoint_ids: ids) returned _
+  }
+
+  // Nor are they replaced unless the overrides can follow them.
+  claim before add_stops(_, _, saved, ids) {
+    overrides.follow_reorder(route_id: saved, new_stops: ids) returned _
   }
 
   entry = revision.entry.value
@@ -159,9 +169,10 @@ fn update(editor: Editor, edit tx: Tx, id: Id<Routes>, revision: Revision) -> Pl
     where id = {id} returning version
     """))
   versions.check_follows(revision.version, version)
+  check_waypoints(editor, edit tx, entry.waypoint_ids)
+  overrides.follow_reorder(editor, edit tx, id, entry.waypoint_ids)
   tx.execute("delete from {access.editable_stops(editor)} where route_id = {id}")
   add_stops(editor, edit tx, id, entry.waypoint_ids)
-  overrides.remove_lost(editor, edit tx, id, entry.waypoint_ids)
   show(editor.sailor, edit tx, id)
 }
 
@@ -199,6 +210,15 @@ pub fn replace_waypoint(
   ids
 }
 
+fn check_waypoints(editor: Editor, edit tx: Tx, waypoint_ids: [Int]) {
+  own = Set.of(
+    tx.all<Int>("select id from {access.waypoints(editor.sailor)} where id = any({waypoint_ids})")
+  )
+  if waypoint_ids.find_where(id => not own.has(id)) is some(at) {
+    fail waypoints.unknown("waypoint_ids[{at}]")
+  }
+}
+
 data Stop is Row { route_id: Id<Routes>, number: Int, waypoint_id: Int }
 
 fn add_stops(editor: Editor, edit tx: Tx, route_id: Id<Routes>, waypoint_ids: [Int]) {
@@ -208,13 +228,6 @@ fn add_stops(editor: Editor, edit tx: Tx, route_id: Id<Routes>, waypoint_ids: [I
     items.size == waypoint_ids.size and every at, stop in items {
       stop.route_id == route_id and stop.number == at + 1 and stop.waypoint_id == waypoint_ids[at]
     }
-  }
-
-  own = Set.of(
-    tx.all<Int>("select id from {access.waypoints(editor.sailor)} where id = any({waypoint_ids})")
-  )
-  if waypoint_ids.find_where(id => not own.has(id)) is some(at) {
-    fail waypoints.unknown("waypoint_ids[{at}]")
   }
 
   stops = List.filled_by(waypoint_ids.size, at => Stop {
