@@ -2176,13 +2176,17 @@ test "a change that's still being sent when the tablet is signed out isn't saved
   })
 }
 
-// Holds up every write to waypoints or routes for a while, as a busy database might. A transaction
-// can't sleep, so this one passes the time in round trips.
+// Holds up every write to waypoints or routes for a while, as a busy database might.
 fn hold_up_writes(time: Duration) {
+  hold_locks(time, "lock table waypoint, route in exclusive mode")
+}
+
+// A transaction can't sleep, so this one passes the time in round trips.
+fn hold_locks(time: Duration, statement: sql.Statement) {
   until = Clock.now() + time
   with db.Pool = db.new_pool(), db.Db = test_db.of_scene() {
     db.transaction(tx => {
-      tx.execute("lock table waypoint, route in exclusive mode")
+      tx.execute(statement)
       while Clock.now() < until { _ = tx.one<Int>("select 1") }
     })
   }
@@ -2784,6 +2788,58 @@ test "whatever fails in a merge, it happens in all of the routes or in none" {
     expect waits_in(ann.get(passage_path)) == [(1, 10), (2, 20)]
     expect ann.get("/routes/2").body == home
   })
+}
+
+// ## A stranger's merges
+
+fn expect_in_time(status: Int, request: fn() -> Reply) {
+  began = Clock.now()
+  expect request().status() == status
+  expect Clock.now() - began <= 5s
+}
+
+// His route stops at his duplicate.
+data Stranger { name: Text, devices: List<TestClient>, duplicate: Int, kept: Int, route_id: Int }
+
+fn Stranger.new(name: Str) -> Stranger {
+  devices = [sign_up(name)] + List.filled_by(19, _ => sign_in(name))
+  (duplicate, kept) = (add_waypoint(devices[0], "Duplicate"), add_waypoint(devices[0], "Kept"))
+  Stranger { name, duplicate, kept, route_id: add_route(devices[0], "Huge", [duplicate]), devices }
+}
+
+// Bo and Cy each begin a merge on their first device, and it's held up, so that it's as slow as a
+// large one. Then each sends this request on 100 connections, while Ann goes about her business.
+fn sail_beside_strangers(request: concurrent fn(Stranger, TestClient) -> Reply) {
+  with_server(() => {
+    ann = set_up_laps()
+    strangers = [Stranger("bo"), Stranger("cy")]
+    scenarios.set_peer("sql", :slow(20ms))
+    _ = tasks.all(
+      () => hold_locks(15s, "update stop set number = number where route_id > 1"),
+      () => tasks.map_index(202, at => {
+        stranger = strangers[at % 2]
+        sim.sleep(if at < 2 { 1s } else { 3s + 10ms * at })
+        device = stranger.devices[at / 2 % 20]
+        if at < 2 {
+          merge(device, stranger.duplicate, stranger.kept)
+        } else {
+          request(stranger, device)
+        }
+      }),
+      () => {
+        sim.sleep(7s)
+        expect_in_time(201, () => ann.post("/routes", route("Hop", [lizard_id, newlyn_id])))
+        expect_in_time(200, () => ann.get("/routes/1"))
+        expect_in_time(201, () => anonymous().post("/sessions", credentials("ann")))
+        expect_in_time(200, () => merge(ann))
+      },
+    )
+  })
+}
+
+test "two strangers who keep sending slow merges don't hold another sailor up" {
+  set_time_limit(120s)
+  sail_beside_strangers((stranger, device) => merge(device, stranger.duplicate, stranger.kept))
 }
 
 // ## Changing a password
