@@ -2799,12 +2799,20 @@ fn expect_in_time(status: Int, request: fn() -> Reply) {
 }
 
 // His route stops at his duplicate.
-data Stranger { name: Text, devices: List<TestClient>, duplicate: Int, kept: Int, route_id: Int }
+data Stranger {
+  name: Text,
+  devices: List<TestClient>,
+  first_session: Text,
+  duplicate: Int,
+  kept: Int,
+  route_id: Int,
+}
 
 fn Stranger.new(name: Str) -> Stranger {
   devices = [sign_up(name)] + List.filled_by(19, _ => sign_in(name))
   (duplicate, kept) = (add_waypoint(devices[0], "Duplicate"), add_waypoint(devices[0], "Kept"))
-  Stranger { name, duplicate, kept, route_id: add_route(devices[0], "Huge", [duplicate]), devices }
+  route_id = add_route(devices[0], "Huge", [duplicate])
+  Stranger { name, first_session: session_id(devices[0]), devices, duplicate, kept, route_id }
 }
 
 // Bo and Cy each begin a merge on their first device, and it's held up, so that it's as slow as a
@@ -2840,6 +2848,37 @@ fn sail_beside_strangers(request: concurrent fn(Stranger, TestClient) -> Reply) 
 test "two strangers who keep sending slow merges don't hold another sailor up" {
   set_time_limit(120s)
   sail_beside_strangers((stranger, device) => merge(device, stranger.duplicate, stranger.kept))
+}
+
+test "nor does anything else that they send, which might wait behind their merges" {
+  set_time_limit(5m)
+  (method, path) = each(
+    ("POST", "/waypoints"),
+    ("PUT", "/waypoints/:id"),
+    ("DELETE", "/waypoints/:id"),
+    ("POST", "/routes"),
+    ("PUT", "/routes/:id"),
+    ("DELETE", "/routes/:id"),
+    ("GET", "/routes/:id"),
+    ("PUT", "/routes/:id/passage"),
+    ("DELETE", "/routes/:id/passage"),
+    ("POST", "/sessions"),
+    ("DELETE", "/sessions/:id"),
+    ("DELETE", "/sessions/current"),
+    ("PUT", "/password"),
+  )
+  sail_beside_strangers((stranger, device) => {
+    (id, body) = match path.trim_suffix("/:id") {
+      "/waypoints" => ("{stranger.duplicate}", entry("New"))
+      "/routes" => ("{stranger.route_id}", route("New", [stranger.duplicate]))
+      "/routes/:id/passage" => ("{stranger.route_id}", passage(1))
+      "/password" => ("", passwords())
+      else => (stranger.first_session, credentials(stranger.name))
+    }
+
+    sender = if path == "/sessions/current" { stranger.devices[0] } else { device }
+    sender.call(method, path.replace(":id", id), if method is "GET" | "DELETE" { "" } else { body })
+  })
 }
 
 // ## Changing a password
