@@ -1,10 +1,9 @@
 # Notes
 
 ## Open questions about the spec
-- Does the very largest merge have to succeed? With a million stops at the duplicate, and an override on
-  every leg, it needs about 45 s. A sign-out has to wait for a merge, so giving merges longer would let
-  a tablet hold off its sign-out (rule 7). For now a merge has the usual 30 s, and past that it gets 503
-  and changes nothing.
+- Does rule 16 cover a stranger who also makes hundreds of saves during his merge? That can fill Postgres's
+  table of what's been read, for up to 30 s (README.md). For now that's left to Postgres's settings, since
+  the cure here would be to hold up a sailor's own saves during their merge, and a second account would get round it.
 
 ## Rules that must always hold
 1. My leg never goes the long way round. Its longitude difference, in microdegrees, is above −180°
@@ -32,6 +31,7 @@
 13. A passage's times never run backward, and its spreadsheet shows the same figures.
 14. A merge happens in all of my routes that used the duplicate, or in none.
 15. A merge leaves my other routes and waypoints just as they were.
+16. One sailor's merges never stop another from saving, reading or signing in.
 
 ## Other rules
 - A leg between opposite meridians goes east.
@@ -84,7 +84,9 @@
   as the old is accepted, and still ends every session.
 - A change of password whose own session ends while it's under way gets 401, or rarely 403
   `bad_password`, and changes nothing.
-- An overloaded server takes turns among devices, and not among accounts.
+- An overloaded server takes turns among devices, as do one sailor's writes.
+- A merge that's refused while it waits for its turn doesn't count as a change, and that comes before
+  its `into` or its waypoints are looked at.
 - A sailor's 101st session ends the one that was used least recently. Use is recorded to the minute,
   and a session that has run out doesn't count.
 - In a spreadsheet, a name that would be taken for a formula or a number gets a ' in front.

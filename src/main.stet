@@ -22,6 +22,7 @@ import ./overrides
 import ./passages
 import ./routes
 import ./sheet
+import ./turns
 import ./waypoints
 import ./access
 
@@ -78,12 +79,15 @@ fn add_routes(edit router: http.Router<Text>) {
     route.entry is :credential or route.text is "POST /accounts" | "POST /sessions" | "GET /healthz"
   }
 
-  accounts.add_routes(edit router)
-  waypoints.add_routes(edit router)
-  routes.add_routes(edit router)
-  passages.add_routes(edit router)
-  merges.add_routes(edit router)
-  sheet.add_routes(edit router)
+  router.with(http.Options { max_body: 65_536 }, group => {
+    accounts.add_routes(edit group)
+    waypoints.add_routes(edit group)
+    routes.add_routes(edit group)
+    passages.add_routes(edit group)
+    merges.add_routes(edit group)
+    sheet.add_routes(edit group)
+  })
+
   router.health("/healthz", () => true)
 }
 
@@ -94,7 +98,7 @@ fn main() {
   port = settings.port("PORT") else 8080
 
   // A reply can be hundreds of times the size of its request, and is kept for a day of retries.
-  http_config = http.Config { max_body: 65_536, max_kept_response: 8_192 }
+  http_config = http.Config { max_body: passages.max_body, max_kept_response: 8_192 }
   session.bearer_only()
   account.reserve_hash_memory()
 
@@ -108,7 +112,15 @@ fn main() {
 
   cores.each(config.core_count(port), _ => {
     with Db = opened, session.Sessions = session_sql.in_db() {
-      http.serve(host, port, http_config, accounts.identify_caller, http.json_errors, add_routes)
+      http.serve(
+        host,
+        port,
+        http_config,
+        accounts.identify_caller,
+        http.json_errors,
+        add_routes,
+        order: turns.InTurns { max_body: http_config.max_body },
+      )
     }
   })
 }

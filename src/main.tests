@@ -2181,13 +2181,16 @@ fn hold_up_writes(time: Duration) {
   hold_locks(time, "lock table waypoint, route in exclusive mode")
 }
 
-// A transaction can't sleep, so this one passes the time in round trips.
+// The database ends a transaction that's idle for long, so this one keeps sending statements.
 fn hold_locks(time: Duration, statement: sql.Statement) {
   until = Clock.now() + time
   with db.Pool = db.new_pool(), db.Db = test_db.of_scene() {
-    db.transaction(tx => {
+    db.transaction_no_retry(tx => {
       tx.execute(statement)
-      while Clock.now() < until { _ = tx.one<Int>("select 1") }
+      while Clock.now() < until {
+        _ = tx.one<Int>("select 1")
+        sim.sleep(50ms)
+      }
     })
   }
 }
@@ -2821,9 +2824,8 @@ fn sail_beside_strangers(request: concurrent fn(Stranger, TestClient) -> Reply) 
   with_server(() => {
     ann = set_up_laps()
     strangers = [Stranger("bo"), Stranger("cy")]
-    scenarios.set_peer("sql", :slow(20ms))
     _ = tasks.all(
-      () => hold_locks(15s, "update stop set number = number where route_id > 1"),
+      () => hold_locks(20s, "select from stop where route_id > 1 for update"),
       () => tasks.map_index(202, at => {
         stranger = strangers[at % 2]
         sim.sleep(if at < 2 { 1s } else { 3s + 10ms * at })
@@ -2835,7 +2837,8 @@ fn sail_beside_strangers(request: concurrent fn(Stranger, TestClient) -> Reply) 
         }
       }),
       () => {
-        sim.sleep(7s)
+        // By now, only the requests that have to wait are left.
+        sim.sleep(9s)
         expect_in_time(201, () => ann.post("/routes", route("Hop", [lizard_id, newlyn_id])))
         expect_in_time(200, () => ann.get("/routes/1"))
         expect_in_time(201, () => anonymous().post("/sessions", credentials("ann")))
@@ -2878,6 +2881,71 @@ test "nor does anything else that they send, which might wait behind their merge
 
     sender = if path == "/sessions/current" { stranger.devices[0] } else { device }
     sender.call(method, path.replace(":id", id), if method is "GET" | "DELETE" { "" } else { body })
+  })
+}
+
+test "nor do their sign-ins, behind a sign-out or a new password that's waiting for the merge" {
+  set_time_limit(120s)
+  changes_password = each(false, true)
+  sail_beside_strangers((stranger, device) => {
+    if device.headers != stranger.devices[1].headers {
+      anonymous().post("/sessions", credentials(stranger.name))
+    } else if changes_password {
+      device.put("/password", passwords())
+    } else {
+      device.delete("/sessions/{stranger.first_session}")
+    }
+  })
+}
+
+test "a sailor's merges take turns, and one that would wait long is refused and changes nothing" {
+  (time, second_status) = each((2s, 200), (8s, 503))
+  with_server(() => {
+    ann = set_up_duplicate()
+    twin = add_waypoint(ann, "Twin", "49 54.0 N", "5 12.0 W")
+    (_, (first, second)) = tasks.all(
+      () => hold_locks(time, "select from stop for update"),
+      () => {
+        sim.sleep(500ms)
+        staggered(500, () => merge(ann), () => merge(ann, twin))
+      },
+    )
+
+    expect (first.status(), second.status()) == (200, second_status)
+    expect ann.get("/waypoints/{twin}").status() == if second_status == 200 { 404 } else { 200 }
+  })
+}
+
+test "a tablet that's slow to send its writes doesn't keep the phone's waiting" {
+  (method, path, body) = each(
+    ("POST", "/waypoints", entry("New")),
+    ("PUT", passage_path, passage(9) + " ".repeat(200_000)),
+    ("POST", "/waypoints/9/merge", `{"into":1}`),
+    ("PUT", "/password", passwords("a wrong guess")),
+  )
+  with_server(() => {
+    (phone, tablet) = (set_up_duplicate(), sign_in_on_tablet("ann"))
+    _ = tasks.all(
+      () => tasks.map_index(4, _ => tablet.with_slow_body(20s).call(method, path, body)),
+      () => {
+        sim.sleep(1s)
+        expect_in_time(201, () => phone.post("/waypoints", entry("New")))
+        expect_in_time(200, () => merge(phone))
+        expect_in_time(204, () => phone.delete("/sessions/current"))
+      },
+    )
+  })
+}
+
+test "only a passage can have over 64 KiB" {
+  with_server(() => {
+    ann = set_up_passage()
+    for (path, body) in [("/waypoints", entry("A")), ("/sessions", credentials("ann"))] {
+      expect ann.post(path, body.pad_end(65_536)).status() == 201
+      expect ann.post(path, body.pad_end(65_537)).status() == 413
+    }
+
+    expect ann.put(passage_path, passage(1).pad_end(262_144)).status() == 200
   })
 }
 

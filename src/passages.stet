@@ -21,14 +21,14 @@ import ./timetable { Conditions, Sailing }
 import ./versions
 import ./zoned { Time }
 
+// The longest route, with a full override on each leg, takes over 100 KB.
+pub const max_body = 262_144
+
 pub fn add_routes(edit router: http.Router<Text>) {
   router.query("GET /routes/:id/passage", show)
   router.change("DELETE /routes/:id/passage", remove)
 
-  // The longest route, with a full override on each leg, takes over 100 KB.
-  router.with(http.Options { max_body: 262_144 }, group => {
-    group.change("PUT /routes/:id/passage", save)
-  })
+  router.with(http.Options { max_body }, group => { group.change("PUT /routes/:id/passage", save) })
 }
 
 // ## Reading
