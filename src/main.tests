@@ -3171,6 +3171,49 @@ test "a tablet that floods the server with guesses can't keep a phone at its add
   })
 }
 
+// ## Requests that outlast their session
+
+const reads_of_laps: List<Text> = [
+  "/waypoints", "/waypoints/2", "/routes", "/routes/1", "/routes/1/legs.csv", "/routes/1/passage",
+  "/routes/1/passage.csv",
+]
+
+// The phone ends the tablet's session. Returns the phone, which a new password gives a new token.
+fn end_session_from(phone: TestClient, session: Str, changes_password: Bool) -> TestClient {
+  if changes_password {
+    return as_user("ann").with_login(phone.put("/password", passwords()))
+  }
+
+  expect phone.delete("/sessions/{session}").status() == 204
+  phone
+}
+
+fn save_secrets(phone: TestClient) {
+  expect phone.put("/waypoints/2", entry("SECRET", "49 54.0 N", "5 12.0 W")).status() == 200
+  expect phone.put("/routes/1", route("SECRET", laps_stops)).status() == 200
+  expect phone.put(passage_path, passage(version_of_west(phone), speed: "7.77")).status() == 200
+}
+
+test "a tablet that holds back a read's body can't finish it once it has been shut out" {
+  changes_password = each(false, true)
+  with_server(() => {
+    (tablet, phone) = (set_up_laps(), sign_in("ann"))
+    session = session_id(tablet)
+    (replies, _) = tasks.all(
+      () => tasks.map(reads_of_laps, path => tablet.with_slow_body(2s).call("GET", path, "  ")),
+      () => {
+        sim.sleep(500ms)
+        save_secrets(end_session_from(phone, session, changes_password))
+      },
+    )
+
+    for reply in replies {
+      expect not reply.contains("SECRET") and not reply.contains("7.77")
+      expect reply.status() == 401
+    }
+  })
+}
+
 // ## Access
 
 fn set_up_sailor(name: Str) -> Customer {
