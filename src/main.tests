@@ -288,16 +288,20 @@ test "of sessions that began at one moment, the one that's listed last is the la
   })
 }
 
+fn start_copy_on(machine: scenarios.TestHost) {
+  url = test_db.url.replace("127.0.0.1", scenarios.main_host().address())
+  _ = machine.start_command("HOST=0.0.0.0 PORT={scenarios.port} DATABASE_URL={url}")
+  guest = anonymous().with_host(machine.address())
+  expect scenarios.becomes_true(10s, () => guest.get("/healthz").end is :status(200))
+}
+
 test "a copy of the server whose clock is wrong gives a session the same ten minutes" {
   skew = each(1h, -1h)
   with_server(() => {
-    (machine, database_at) = (scenarios.host("skewed"), scenarios.main_host().address())
+    machine = scenarios.host("skewed")
     machine.move_clock(skew)
-    _ = machine.start_command(
-      "HOST=0.0.0.0 PORT={scenarios.port} DATABASE_URL={test_db.url.replace("127.0.0.1", database_at)}"
-    )
+    start_copy_on(machine)
     tablet = sign_up("ann").with_host(machine.address())
-    expect scenarios.becomes_true(10s, () => tablet.get("/healthz").end is :status(200))
 
     guest = anonymous().with_host(machine.address())
     path = "/sessions/{session_id(guest.with_login(guest.post("/sessions", credentials("ann"))))}"
@@ -3211,6 +3215,62 @@ test "a tablet that holds back a read's body can't finish it once it has been sh
       expect not reply.contains("SECRET") and not reply.contains("7.77")
       expect reply.status() == 401
     }
+  })
+}
+
+// The tablet's copy of the server freezes at each point of its request in turn. Meanwhile the phone
+// signs it out, saves its secrets, deletes the spare route whose id the request is given, and signs
+// in an iPad.
+fn nothing_later_is_shown(success: Int, request: concurrent fn(TestClient, Int) -> Reply) {
+  with_server(() => {
+    (_, machine) = (set_up_laps(), scenarios.host("frozen"))
+    start_copy_on(machine)
+    var statuses = Set<Int>()
+    for lag in 0..=max_lag * 2 by 2 {
+      (tablet, phone) = (sign_in("ann").with_host(machine.address()), sign_in("ann"))
+      (session, spare) = (session_id(tablet), add_route(phone, "Spare", []))
+      (reply, ipad_session) = tasks.all(
+        () => request(tablet, spare),
+        () => {
+          sim.sleep(1ms * lag)
+          machine.pause(1s)
+          save_secrets(end_session_from(phone, session, false))
+          expect phone.delete("/routes/{spare}").status() == 204
+          sign_in_on_tablet("ann")
+        },
+      )
+
+      for secret in ["SECRET", "7.77,", "iPad"] { expect not reply.body.contains(secret) }
+      expect reply.status() == success
+        or reply.status() == 401
+        or refusal_of(reply) == (409, "already_done")
+      statuses.add(reply.status())
+
+      _ = phone.put("/waypoints/2", entry("Lizard", "49 54.0 N", "5 12.0 W"))
+      _ = phone.put(
+        passage_path,
+        passage(phone.put("/routes/1", route("Laps", laps_stops)).int_at("version")),
+      )
+      for device in [phone, ipad_session] { _ = device.delete("/sessions/current") }
+    }
+
+    expect statuses.has(success) and statuses.has(401)
+  })
+}
+
+test "wherever a read is held up, it shows nothing from after its session ended" {
+  set_time_limit(5m)
+  path = each(reads_of_laps + ["/sessions", "/routes/:spare"])
+  nothing_later_is_shown(200, (tablet, spare) => tablet.get(path.replace(":spare", "{spare}")))
+}
+
+test "nor does a change's reply, or its retry's" {
+  set_time_limit(5m)
+  (method, path, success) = each(("POST", "/routes", 201), ("PUT", "/routes/1", 200))
+  is_retried = each(false, true)
+  nothing_later_is_shown(success, (tablet, _) => {
+    sender = if is_retried { tablet.with_header("idempotency-key", "k") } else { tablet }
+    sender.call(method, path, route("Laps", laps_stops))
   })
 }
 
