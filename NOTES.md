@@ -32,6 +32,7 @@
 14. A merge happens in all of my routes that used the duplicate, or in none.
 15. A merge leaves my other routes and waypoints just as they were.
 16. One sailor's merges never stop another from saving, reading or signing in.
+17. Once a device's session has ended, it sees nothing that I save afterward.
 
 ## Other rules
 - A leg between opposite meridians goes east.
@@ -79,7 +80,8 @@
 - An unknown session's id gets 404, so that a typo doesn't look like success.
 - A session's ten minutes run from its `started_at`, by the database's clock.
 - A sign-out waits for a change that the device is already saving, for up to 90 s if it's remote. One
-  that it's still sending gets 401, or 503 if it takes seconds to arrive, and isn't saved.
+  that it's still sending gets 401, or 503 if it takes seconds to arrive, and isn't saved. A read that's
+  under way is refused in the same way.
 - A `new_password` that's refused gets its 400 whether or not `password` is right. One that's the same
   as the old is accepted, and still ends every session.
 - A change of password whose own session ends while it's under way gets 401, or rarely 403

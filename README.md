@@ -226,7 +226,8 @@ and that the JSON or the spreadsheet has each figure under the right name.
 ### Checked by the compiler
 A statement reaches waypoints, routes, stops, passages and overrides only through src/access.stet, whose
 functions give it one signed-in sailor's rows. The library's ways round that, and round its check of the
-session at each write, are forbidden in package.stet.
+session at each write, are forbidden in package.stet. Only src/accounts.stet may use the library's `read`, and
+nothing its `query` or `change_then`, which don't look at a session again. src/reads.stet has ones that do.
 
 ### Checked at run time
 That each distance is finite, and that each course is 0° to 90° off the meridian, which the proof of
@@ -257,6 +258,9 @@ that a leg has at most one override.
   exception is a new row's id, which counts everyone's rows (NOTES.md).
 - That a tablet that's signed out on one copy of the server is refused on another at once. A change
   that's under way is either refused, or saved before the sign-out is answered.
+- That a tablet sees nothing that's saved after its session has ended. Each read has its body held back across a
+  sign-out and a new password. The tablet's copy of the server is also frozen at every other millisecond of each
+  read, and of a route's save or its retry.
 - That a tablet can't prevent its sign-out by flooding the server, which is tried with eight kinds of
   request, or by signing out the other devices. Who may end which session is compared with a plain
   model, and tried on a tie and on a server whose clock is wrong. Nor can it by sending merges that run

@@ -87,6 +87,12 @@ fn list_sessions(sailor: SignedIn<Text>, request: Request) -> Sessions {
   Sessions { items: members_sql.list_sessions(request, rules.caller(sailor), accounts) }
 }
 
+// Fails with 401 if the caller's session has ended since the request arrived, as listing their
+// sessions does.
+pub fn check_still_signed_in(sailor: SignedIn<Text>, request: Request) {
+  _ = list_sessions(sailor, request)
+}
+
 fn sign_out(sailor: SignedIn<Text>, request: Request) -> Response {
   members.log_out(request, sailor, accounts)
 }

@@ -15,6 +15,7 @@ import server/members
 import server/session
 import server/session_sql
 import server/tables
+import server/verbs
 import ./accounts
 import ./database
 import ./merges
@@ -69,6 +70,11 @@ claim never uses tables.OfMember.writable except [
   access.editable_passages,
   access.editable_overrides,
 ]
+
+// The library's own verbs don't look at a session again after a read, but listing sessions does.
+claim never uses verbs.Verbs.read except [accounts.add_routes]
+claim never uses verbs.Verbs.query
+claim never uses verbs.Verbs.change_then
 
 // Only signing out remotely ends a session by its id.
 claim never uses members.end_session except [accounts.sign_out_remotely]

@@ -1951,6 +1951,7 @@ test "a sailor who makes thousands of changes at once has to wait, but can still
     // The requests take time, and one more change is allowed every 3.6 s.
     expect 2_000 <= allowed <= 2_000 + (Clock.now() - began).ms() / 3_600
     expect ann.post("/waypoints", entry("A")).status() == 429
+    expect ann.post("/routes", route("A", [])).status() == 429
     expect ann.put(passage_path, passage(1)).status() == 429
     expect ann.delete(passage_path).status() == 429
     expect merge(ann).status() == 429
@@ -3241,9 +3242,7 @@ fn nothing_later_is_shown(success: Int, request: concurrent fn(TestClient, Int) 
       )
 
       for secret in ["SECRET", "7.77,", "iPad"] { expect not reply.body.contains(secret) }
-      expect reply.status() == success
-        or reply.status() == 401
-        or refusal_of(reply) == (409, "already_done")
+      expect reply.status() == success or reply.status() == 401
       statuses.add(reply.status())
 
       _ = phone.put("/waypoints/2", entry("Lizard", "49 54.0 N", "5 12.0 W"))
@@ -3266,11 +3265,16 @@ test "wherever a read is held up, it shows nothing from after its session ended"
 
 test "nor does a change's reply, or its retry's" {
   set_time_limit(5m)
-  (method, path, success) = each(("POST", "/routes", 201), ("PUT", "/routes/1", 200))
-  is_retried = each(false, true)
-  nothing_later_is_shown(success, (tablet, _) => {
+  (method, path, success, is_retried) = each(
+    ("POST", "/routes", 201, false),
+    ("POST", "/routes", 201, true),
+    ("PUT", "/routes/1", 200, false),
+    ("PUT", "/routes/1", 200, true),
+    ("PUT", "/routes/:spare", 200, false),
+  )
+  nothing_later_is_shown(success, (tablet, spare) => {
     sender = if is_retried { tablet.with_header("idempotency-key", "k") } else { tablet }
-    sender.call(method, path, route("Laps", laps_stops))
+    sender.call(method, path.replace(":spare", "{spare}"), route("Laps", laps_stops))
   })
 }
 

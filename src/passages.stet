@@ -15,6 +15,7 @@ import ./leg_keys { LegKey }
 import ./legs { Leg }
 import ./overrides { Override }
 import ./position { Longitude }
+import ./reads
 import ./routes { Plan, PlannedLeg }
 import ./steering { Speed }
 import ./timetable { Conditions, Sailing }
@@ -25,7 +26,7 @@ import ./zoned { Time }
 pub const max_body = 262_144
 
 pub fn add_routes(edit router: http.Router<Text>) {
-  router.query("GET /routes/:id/passage", show)
+  reads.query(edit router, "GET /routes/:id/passage", show)
   router.change("DELETE /routes/:id/passage", remove)
 
   router.with(http.Options { max_body }, group => { group.change("PUT /routes/:id/passage", save) })

@@ -5,7 +5,7 @@ import format { Flat }
 import json { Json }
 import sql { Row }
 import server/db { Page, Tx }
-import server/http { Created, Noted, SignedIn }
+import server/http { Created, SignedIn }
 import server/owned
 import server/row
 import server/row_ids { Id }
@@ -13,6 +13,7 @@ import server/verbs { Verbs }
 import ./access { Editor, Routes, Stops, Waypoints }
 import ./legs { Course, NauticalMiles }
 import ./overrides
+import ./reads
 import ./versions
 import ./waypoints { Name, Saved, Waypoint }
 
@@ -20,9 +21,9 @@ const max_per_sailor = 1_000
 const max_stops = 1_000
 
 pub fn add_routes(edit router: http.Router<Text>) {
-  router.read("GET /routes", list)
-  router.change_then("POST /routes", add, show_added)
-  router.query("GET /routes/:id", show)
+  reads.read(edit router, "GET /routes", list)
+  reads.change_then(edit router, "POST /routes", add, show_added)
+  reads.query(edit router, "GET /routes/:id", show)
   router.change("PUT /routes/:id", update)
   router.change("DELETE /routes/:id", remove)
 }
@@ -113,9 +114,9 @@ type WaypointIds = List<Int> where it.size <= max_stops
 data Entry is Json { name: Name, waypoint_ids: WaypointIds }
 
 // A retry has to learn the id, and the plan may be too long to keep. So the id is all that's kept.
-fn add(editor: Editor, edit tx: Tx, entry: Entry) -> Noted<(), Id<Routes>> {
+fn add(editor: Editor, edit tx: Tx, entry: Entry) -> Id<Routes> {
   claim if succeeds {
-    add_stops(route_id: result.reply, waypoint_ids: entry.waypoint_ids) returned _
+    add_stops(route_id: result, waypoint_ids: entry.waypoint_ids) returned _
   }
 
   claim add_stops.calls.size <= 1
@@ -130,7 +131,7 @@ fn add(editor: Editor, edit tx: Tx, entry: Entry) -> Noted<(), Id<Routes>> {
   )
   check_waypoints(editor, edit tx, entry.waypoint_ids)
   add_stops(editor, edit tx, id, entry.waypoint_ids)
-  Noted { note: (), reply: id }
+  id
 }
 
 // Returns none if the route has been deleted since.

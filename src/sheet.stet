@@ -4,18 +4,18 @@ import server/db { Tx }
 import server/http { Response, SignedIn }
 import server/row_ids { Id }
 import server/sheets
-import server/verbs { Verbs }
 import ./access { Routes }
 import ./coordinate
 import ./legs { NauticalMiles }
 import ./passages { Worked }
+import ./reads
 import ./routes { Plan }
 import ./timetable { Conditions, Sailing }
 import ./waypoints { Waypoint }
 
 pub fn add_routes(edit router: http.Router<Text>) {
-  router.query("GET /routes/:id/legs.csv", download)
-  router.query("GET /routes/:id/passage.csv", download_passage)
+  reads.query(edit router, "GET /routes/:id/legs.csv", download)
+  reads.query(edit router, "GET /routes/:id/passage.csv", download_passage)
 }
 
 fn download(sailor: SignedIn<Text>, edit tx: Tx, id: Id<Routes>) -> Response {

@@ -13,14 +13,15 @@ import server/verbs { Verbs }
 import ./access { Editor, Waypoints }
 import ./coordinate { Axis, Fault }
 import ./position { Latitude, Longitude, Position }
+import ./reads
 import ./versions
 
 const max_per_sailor = 10_000
 
 pub fn add_routes(edit router: http.Router<Text>) {
-  router.read("GET /waypoints", list)
+  reads.read(edit router, "GET /waypoints", list)
   router.change("POST /waypoints", add)
-  router.read("GET /waypoints/:id", show)
+  reads.read(edit router, "GET /waypoints/:id", show)
   router.change("PUT /waypoints/:id", update)
   router.change("DELETE /waypoints/:id", remove)
 }
