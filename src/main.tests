@@ -1208,6 +1208,40 @@ test "a faulty passage is refused by its field, whatever its route and version, 
   })
 }
 
+test "a position or a variation can be pasted from a web page, with its no-break spaces" {
+  with_server(() => {
+    ann = set_up_passage()
+    for latitude in [
+      "50\u{a0}21.5\u{a0}N",
+      "50°\u{202f}21.5′\u{202f}N",
+      "50°\u{2009}21.5′\u{2009}N",
+      "\u{a0}50 21.5 N",
+      "50 21.5 N\u{a0}",
+    ] {
+      saved = ann.post("/waypoints", entry("Pasted", latitude, "4\u{a0}09\u{a0}W"))
+      expect saved.status() == 201
+      expect (saved.text_at("latitude"), saved.text_at("longitude"))
+        == ("50°21.5000'N", "004°09.0000'W")
+    }
+
+    for (latitude, code) in [
+      ("50 60.0 N", "bad_minutes"),
+      ("50 2 1.5 N", "bad_minutes"),
+      ("91 00 N", "bad_degrees"),
+    ] {
+      expect refusal_of(ann.post("/waypoints", entry("Typo", latitude.replace(" ", "\u{a0}"))))
+        == (400, code)
+    }
+
+    variation = "2\u{a0}30\u{a0}W"
+    planned =
+      ann.put(passage_path, passage(1, tide.replace("1 15 E", variation), variation: variation))
+    for field in ["variation", "overrides.0.variation"] {
+      expect planned.text_at(field) == "002°30.0000'W"
+    }
+  })
+}
+
 test "a speed can be at either end of its range, in quotes, or padded with zeros" {
   with_server(() => {
     ann = set_up_passage()
