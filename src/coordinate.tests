@@ -135,6 +135,32 @@ test "splitting never loses, adds or reorders a digit of a text that's accepted"
     == concat([degrees.of(text), minutes.of(text), decimals.of(text)])
 }
 
+// Unicode's category Zs.
+const spaces = " \u{a0}\u{1680}\u{2000}\u{2001}\u{2002}\u{2003}\u{2004}\u{2005}\u{2006}\u{2007}\u{2008}\u{2009}\u{200a}\u{202f}\u{205f}\u{3000}"
+
+fn readings(text: Str) -> (Text, Text) {
+  (
+    ("{parse_latitude(text)}") catch fault { "{fault}" },
+    ("{parse_longitude(text)}") catch fault { "{fault}" },
+  )
+}
+
+test "each kind of space counts as an ordinary one, wherever it's put" {
+  text = each("50 21.5 N", "50°21.5′S", "4 º 09 ’ W", "15112.6E", "50 60 N", "50 2ON", "91 00 N")
+  chars = text.char_list().map(c => "{c}")
+  for at in 0..=chars.size {
+    plain = "{chars[..at].join("")} {chars[at..].join("")}"
+    for space in spaces.chars {
+      expect readings(plain.replace(" ", "{space}")) == readings(plain)
+    }
+  }
+}
+
+test "nothing else that can't be seen is taken for a space" {
+  other = each("\u{85}", "\u{180e}", "\u{200b}", "\u{2028}", "\u{2029}", "\u{2060}", "\u{feff}")
+  expect parse_latitude("50{other}21.5 N") fails :degrees
+}
+
 test "no text panics" (text: Str, axis: Axis) {
   _ = parse(text, axis) catch _ { return }
 }
