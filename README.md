@@ -74,7 +74,10 @@ at 5 knots, with a stream setting north-east:
 | `GET /healthz` | Says whether this copy of the server is up, even if the database isn't. It needs no token |
 
 A mistyped coordinate gets 400, with `latitude` or `longitude` as its `field`, and `bad_degrees`,
-`bad_minutes` or `bad_hemisphere` as its `code`. Send an `Idempotency-Key` header with a change to a
+`bad_minutes` or `bad_hemisphere` as its `code`. In a coordinate or a variation, each of Unicode's space
+separators, such as a no-break space, counts as an ordinary space.
+
+Send an `Idempotency-Key` header with a change to a
 waypoint, a route or a passage, and for a day it's safe to send again after a lost reply. A retry gets
 the first reply, except that a new route is shown as it now is. It gets 409 `already_done` if something
 in that reply has been deleted, or if it's a `PUT` or a merge whose reply was over 8 KB. The change was
@@ -176,7 +179,8 @@ and that the JSON or the spreadsheet has each figure under the right name.
 
 - **Longitude.** The difference is above −180° and at most 180°, is the raw difference give or take
   whole turns, and is the shortest way round.
-- **Coordinates.** A text is accepted just when it spells degrees in range, minutes below 60 (and zero
+- **Coordinates.** Each space separator is made an ordinary space, and nothing else is changed. That the list of
+  them matches Unicode's is tested on every character. The text is then accepted just when it spells degrees in range, minutes below 60 (and zero
   at 90° or 180°) and a hemisphere that fits. It's read to the nearest microdegree, in that hemisphere.
   Otherwise the parser names the first field that can't be read, and it never panics. Which field a stray
   character belongs to is a choice (NOTES.md), so that's tested on typos too. Turning a fault into a

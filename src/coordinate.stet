@@ -25,17 +25,38 @@ fn format(angle: Longitude, axis: Axis) -> Text {
 pub type Fault = degrees | minutes | hemisphere
 
 pub fn parse_latitude(text: Str) -> Latitude {
-  claim if parse(text, :latitude) returns angle { succeeds and result == angle }
-  claim if parse(text, :latitude) fails fault { fails fault }
+  claim if parse(with_plain_spaces(text), :latitude) returns angle { succeeds and result == angle }
+  claim if parse(with_plain_spaces(text), :latitude) fails fault { fails fault }
 
-  parse(text, :latitude)
+  parse(with_plain_spaces(text), :latitude)
 }
 
 pub fn parse_longitude(text: Str) -> Longitude {
-  claim if parse(text, :longitude) returns angle { succeeds and result == angle }
-  claim if parse(text, :longitude) fails fault { fails fault }
+  claim if parse(with_plain_spaces(text), :longitude) returns angle { succeeds and result == angle }
+  claim if parse(with_plain_spaces(text), :longitude) fails fault { fails fault }
 
-  parse(text, :longitude)
+  parse(with_plain_spaces(text), :longitude)
+}
+
+// Web pages put no-break and thin spaces in positions.
+fn with_plain_spaces(text: Str) -> Text {
+  claim result.char_list() == text.char_list().map(c => if is_space_separator(c) { ' ' } else { c })
+
+  chars = text.char_list()
+  var plain = ""
+  for at, c in chars {
+    invariant plain.char_list()
+      == chars[..at].map(done => if is_space_separator(done) { ' ' } else { done })
+
+    plain.push_char(if is_space_separator(c) { ' ' } else { c })
+  }
+
+  plain
+}
+
+// Unicode's category Zs.
+fn is_space_separator(c: Char) -> Bool {
+  c is ' ' | '\u{a0}' | '\u{1680}' | '\u{2000}'..='\u{200a}' | '\u{202f}' | '\u{205f}' | '\u{3000}'
 }
 
 // Returns the nearest microdegree. The claims are about every way in which the text could be cut

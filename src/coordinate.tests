@@ -1,3 +1,5 @@
+import unicode
+
 test "a coordinate may be typed with signs or with spaces" {
   text = each(
     "50°21.5'N",
@@ -153,6 +155,13 @@ test "each kind of space counts as an ordinary one, wherever it's put" {
     for space in spaces.chars {
       expect readings(plain.replace(" ", "{space}")) == readings(plain)
     }
+  }
+}
+
+test "the spaces are just those in Unicode's own table" {
+  for code in 0..=0x10ffff {
+    c = Char.of(u32(code)) else continue
+    expect is_space_separator(c) == (unicode.category(c) is :space_separator)
   }
 }
 
