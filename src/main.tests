@@ -1738,6 +1738,36 @@ test "a retry of a merge gets the first reply, until one of its routes is delete
   })
 }
 
+test "a retry of a passage is already done once one of its waypoints is merged away or deleted" {
+  is_merged = each(true, false)
+  with_server(() => {
+    ann = set_up_duplicate()
+    retry = ann.with_header("idempotency-key", "k")
+    first = retry.put(passage_path, passage(1))
+    expect first.status() == 200 and retry.put(passage_path, passage(1)).body == first.body
+    if is_merged {
+      expect merge(ann).status() == 200
+    } else {
+      expect ann.put("/routes/1", route("West", [plymouth_id, newlyn_id])).status() == 200
+      expect ann.delete("/waypoints/{lizard_pt_id}").status() == 204
+    }
+
+    again = retry.put(passage_path, passage(1))
+    expect again.status() == 409 and again.text_at("code") == "already_done"
+    expect ann.get(passage_path).int_at("version") == 3
+  })
+}
+
+test "but not once a waypoint that it doesn't use is deleted" {
+  with_server(() => {
+    ann = set_up_duplicate()
+    retry = ann.with_header("idempotency-key", "k")
+    first = retry.put(passage_path, passage(1))
+    for path in ["/routes/2", "/waypoints/{lizard_id}"] { expect ann.delete(path).status() == 204 }
+    expect retry.put(passage_path, passage(1)).body == first.body
+  })
+}
+
 test "a merge keeps a passage and its overrides, and works it out from the new stops" {
   with_server(() => {
     ann = set_up_duplicate()
