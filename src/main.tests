@@ -1768,6 +1768,45 @@ test "but not once a waypoint that it doesn't use is deleted" {
   })
 }
 
+// Whether a reply has this waypoint in it, or a leg from or to it. No route has so high an id.
+fn shows_waypoint(reply: Reply, id: Int) -> Bool { reply.body.contains("id\":{id},") }
+
+test "whatever was saved, its retry is already done just if its reply has the deleted waypoint" {
+  set_time_limit(120s)
+  (stop_count, gone) = (each(0..=3), each(11..=14))
+  ids = List.filled_by(stop_count, at => 11 + at)
+  with_server(() => {
+    ann = sign_up("ann")
+    for _ in 1..=14 { _ = add_waypoint(ann, "Mark") }
+    _ = add_route(ann, "Trip", [])
+    saves = [
+      ("POST", "/routes", route("Other", ids)),
+      ("PUT", "/waypoints/14", entry("Moved")),
+      ("PUT", "/routes/1", route("Trip", ids)),
+      ("PUT", passage_path, passage(2)),
+      ("POST", "/waypoints/2/merge", `{"into":14}`),
+    ]
+    calls = saves.map(
+      ((method, path, body)) => (ann.with_header("idempotency-key", path), method, path, body)
+    )
+    firsts = calls.map(((retry, method, path, body)) => retry.call(method, path, body))
+    expect firsts.all(first => first.status() is 200 | 201) and merge(ann, gone, 1).status() == 200
+
+    before = saved_rows()
+    for at, (retry, method, path, body) in calls {
+      again = retry.call(method, path, body)
+      expect not shows_waypoint(again, gone) and saved_rows() == before
+      if path == "/routes" {
+        expect again.body == ann.get("/routes/2").body
+      } else if shows_waypoint(firsts[at], gone) {
+        expect refusal_of(again) == (409, "already_done")
+      } else {
+        expect again.body == firsts[at].body
+      }
+    }
+  })
+}
+
 test "a merge keeps a passage and its overrides, and works it out from the new stops" {
   with_server(() => {
     ann = set_up_duplicate()
