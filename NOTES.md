@@ -76,6 +76,7 @@
 - An `into` that's null, in quotes or too large for 64 bits isn't a whole number. Zero or a negative one
   is an `unknown_waypoint`. As in other requests, a body that isn't a JSON object, a field that isn't
   known and a path whose id isn't a number are refused before `into` is looked at.
+- A passage with one stop has no legs, so its retry gets the first reply even once that waypoint is deleted.
 - A passage's download is named after its route, as in `West passage.csv`.
 - An unknown session's id gets 404, so that a typo doesn't look like success.
 - A session's ten minutes run from its `started_at`, by the database's clock.

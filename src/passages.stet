@@ -150,8 +150,9 @@ data Entry {
 
 Entry is Json
 
-// Only the passage is sent. Its row's id keeps a retry from showing it once it has been deleted.
-data Receipt { id: Id<Passages>, passage: Passage }
+// Only the passage is sent. The ids in the rest keep a retry from showing it once it, or a waypoint
+// of one of its legs, has been deleted.
+data Receipt { id: Id<Passages>, legs: List<PlannedLeg>, passage: Passage }
 Receipt is row_ids.Searchable { skip passage }
 
 Receipt is http.Reply {
@@ -184,7 +185,7 @@ fn save(editor: Editor, edit tx: Tx, id: Id<Routes>, entry: Entry) -> Receipt {
     """))
   plan = routes.show(editor.sailor, edit tx, id)
   overrides.replace_all(editor, edit tx, id, keys_of(plan), given)
-  Receipt { id: passage_id, passage: load(editor.sailor, edit tx, plan).passage }
+  Receipt { id: passage_id, legs: plan.legs, passage: load(editor.sailor, edit tx, plan).passage }
 }
 
 fn remove(editor: Editor, edit tx: Tx, id: Id<Routes>) {

@@ -43,7 +43,13 @@ pub data Plan {
 
 pub Plan is Json
 
-pub data PlannedLeg { from_id: Int, to_id: Int, true_course: Course?, distance_nm: NauticalMiles }
+pub data PlannedLeg {
+  from_id: Id<Waypoints>,
+  to_id: Id<Waypoints>,
+  true_course: Course?,
+  distance_nm: NauticalMiles,
+}
+
 pub PlannedLeg is Json { writes_null = true }
 
 fn list(sailor: SignedIn<Text>, paging: owned.Wanted<500>) -> Page<Route> {
@@ -79,7 +85,7 @@ fn plan_of(route: Route, stops: [Saved]) -> Plan {
   claim every at, leg in result.legs {
     (from, to) = (stops[at], stops[at + 1])
     line = legs.between(from.position(), to.position())
-    (leg.from_id, leg.to_id) == (from.id.value, to.id.value)
+    (leg.from_id, leg.to_id) == (from.id, to.id)
       and (leg.true_course, leg.distance_nm) == (line.course, line.distance)
   }
 
@@ -99,8 +105,8 @@ fn plan_of(route: Route, stops: [Saved]) -> Plan {
     version: route.version,
     waypoints: stops.map(stop => stop.view()),
     legs: List.filled_by(sailed.size, at => PlannedLeg {
-      from_id: stops[at].id.value,
-      to_id: stops[at + 1].id.value,
+      from_id: stops[at].id,
+      to_id: stops[at + 1].id,
       true_course: sailed[at].course,
       distance_nm: sailed[at].distance,
     }),
