@@ -1,6 +1,8 @@
 #!/usr/bin/env python3
 """One stranger and then two keep sending a merge of 750,000 stops, while Ann saves, reads and signs in.
 
+Another sailor imports 1,000 routes as fast as they can meanwhile.
+
 This takes minutes. Run it as slow/largest_merge.py says.
 """
 import itertools, json, os, sys, threading, time
@@ -55,6 +57,11 @@ def sail_through_flood(ann, strangers):
                 timed("read", 200, "GET", f"/routes/{laps}", ann)
                 if turn % 4 == 0:
                     timed("sign-in", 201, "POST", "/sessions", None, login)
+                if turn == 2:
+                    importer = json.loads(expect(201, "POST", "/accounts", None, {**login, "name": f"di{laps}"}))["token"]
+                    hop = {"name": "Hop", "waypoint_ids": add_waypoints(importer, 2)}
+                    for _ in range(1000):
+                        timed("import", 201, "POST", "/routes", importer, hop)
                 if turn % 10 == 0:
                     timed("merge", 200, "POST", f"/waypoints/{duplicates.pop()}/merge", ann, {"into": kept})
         finally:
