@@ -1,9 +1,9 @@
 # Notes
 
 ## Open questions about the spec
-- Does rule 16 cover a stranger who also makes hundreds of saves during his merge? That can fill Postgres's
-  table of what's been read, for up to 30 s (README.md). For now that's left to Postgres's settings, since
-  the cure here would be to hold up a sailor's own saves during their merge, and a second account would get round it.
+- Does rule 16 have to hold across copies of the server? A slow merge only gives way to the saves on its own
+  copy, so some 500 on another can still fill Postgres's table of what's been read, for up to 30 s. For now
+  that's left to Postgres's settings (README.md), since watching the table needs an opt-out in package.stet.
 
 ## Rules that must always hold
 1. My leg never goes the long way round. Its longitude difference, in microdegrees, is above −180°

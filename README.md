@@ -27,14 +27,14 @@ who can reach it, or watch the database's disk.
 
 **Many accounts together can still shut the others out.** Each copy of the server has 14 connections for
 transactions. A sailor's writes take turns for five of them: one for merges, two for other saves, one for
-sign-outs and one for changes of password. So one or two accounts' merges delay another sailor by about 2 s at
-worst. But 14 accounts that send huge merges can hold them all, as can three that also send other writes to
+sign-outs and one for changes of password. So one or two accounts' merges delay another sailor by about 2 s in
+tests. But 14 accounts that send huge merges can hold them all, as can three that also send other writes to
 wait behind those. Saves, reads of routes and sign-ins then wait, or get 503 or 504. Fewer may be enough to
 slow a small database. SQL_POOL is the number of connections plus two, so don't set it below its default of 16.
 
-Postgres also has to remember what every other save has read until a merge ends. With its default settings, some
-550 new routes during one slow merge have filled that memory, and everyone's saves and sign-ins then got 503
-for the rest of the merge. One account's allowance is enough for that, so raise `max_pred_locks_per_transaction`.
+Postgres also has to remember what every other save has read until a merge ends. By default it has room for about
+500, and then everyone's saves and sign-ins get 503. So a merge gives way after 200. Each copy of the server only
+counts its own, so if you run several, raise `max_pred_locks_per_transaction`.
 
 To try it:
 
@@ -106,9 +106,9 @@ A refusal changes nothing. They come in this order:
 
 A merge has 30 s, like other changes, and otherwise gets 503 and changes nothing. One stop in each of
 1,000 routes takes from 0.2 to 1.5 s, and 500,000 stops with their overrides take about 22 s, so the very
-largest may never succeed. A merge that takes over 2 s can also get 503 while other sailors keep saving, so
-try it again when it's quieter. Your merges run one at a time on each copy of the server, and one that has
-waited 5 s for its turn gets 503 `busy`.
+largest may never succeed. A merge that takes over 2 s can also get 503 while other sailors keep saving, as
+does one that's overtaken by 200 saves or sign-ins. So try it again when it's quieter. Your merges run one at a
+time on each copy of the server, and one that has waited 5 s for its turn gets 503 `busy`.
 
 ### Passages
 | Field | What to send |
@@ -272,7 +272,7 @@ that a leg has at most one override.
   device.
 - That two strangers' merges don't delay a sailor's save, read, sign-in or merge by over 5 s. Their merges are
   held up, while each sends more, or any other kind of write, from 20 devices. slow/merge_flood.py sends
-  real merges of 750,000 stops, and isn't part of `stet test`.
+  real merges of 750,000 stops, also beside an import of 1,000 routes, and isn't part of `stet test`.
 - That a new password shuts out the old one and every earlier token, on each copy of the server. It's
   tried under faults, and raced with a sign-in, a sign-out, a save and another change of password.
 - That a retry saves nothing twice, and that little is kept for it.

@@ -3024,6 +3024,31 @@ test "a sailor's merges take turns, and one that would wait long is refused and 
   })
 }
 
+test "a slow merge gives way to hundreds of other saves, and changes nothing" {
+  set_time_limit(120s)
+  (saves, status) = each((150, 200), (250, 503))
+  with_server(() => {
+    (ann, bo) = (set_up_duplicate(), sign_up("bo"))
+    (id, before) = (add_waypoint(bo, "Mark"), ann.get("/routes/1").body)
+    (_, merged, _) = tasks.all(
+      () => hold_locks(20s, "select from stop for update"),
+      () => {
+        sim.sleep(500ms)
+        merge(ann)
+      },
+      () => {
+        sim.sleep(1s)
+        for _ in 0..saves {
+          expect bo.put("/waypoints/{id}", entry("Moved")).status() == 200
+        }
+      },
+    )
+
+    expect merged.status() == status
+    expect (ann.get("/routes/1").body == before) == (status == 503)
+  })
+}
+
 test "a tablet that's slow to send its writes doesn't keep the phone's waiting" {
   (method, path, body) = each(
     ("POST", "/waypoints", entry("New")),
