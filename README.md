@@ -202,7 +202,7 @@ and that the JSON or the spreadsheet has each figure under the right name.
   that key. A key is the leg's two waypoints and how often that pair came earlier, so no two legs of a
   route share one. A leg with no override is sailed with the passage's speed and variation alone. Given a
   route's old and new keys, the check on laps only lets an overridden pair be sailed more or less often if
-  each of its overrides is dropped, or has the same legs leading up to it. It only refuses as described above.
+  each of its overrides loses its leg, or has the same legs leading up to it. It only refuses as described above.
   It's only tested that the keys come from the route's stops, that a save acts on that check, which leg it
   names, that each field of an override takes effect and is shown as you typed it, and that an override is
   deleted with its leg.
@@ -230,8 +230,8 @@ and that the JSON or the spreadsheet has each figure under the right name.
 ### Checked by the compiler
 A statement reaches waypoints, routes, stops, passages and overrides only through src/access.stet, whose
 functions give it one signed-in sailor's rows. The library's ways round that, and round its check of the
-session at each write, are forbidden in package.stet. Only src/accounts.stet may use the library's `read`, and
-nothing its `query` or `change_then`, which don't look at a session again. src/reads.stet has ones that do.
+session at each write, are forbidden in package.stet. The library's `read`, `query` and `change_then` don't look
+at a session again, so only the accounts' routes may use the first, and none the others. src/reads.stet replaces them.
 
 ### Checked at run time
 That each distance is finite, and that each course is 0° to 90° off the meridian, which the proof of

@@ -42,12 +42,8 @@ pub fn parse_longitude(text: Str) -> Longitude {
 fn with_plain_spaces(text: Str) -> Text {
   claim result.char_list() == text.char_list().map(c => if is_space_separator(c) { ' ' } else { c })
 
-  chars = text.char_list()
   var plain = ""
-  for at, c in chars {
-    invariant plain.char_list()
-      == chars[..at].map(done => if is_space_separator(done) { ' ' } else { done })
-
+  for c in text.char_list() {
     plain.push_char(if is_space_separator(c) { ' ' } else { c })
   }
 
