@@ -1,38 +1,31 @@
 # Notes
 
-## Open questions about the spec
-- Does rule 16 have to hold across copies of the server? A slow merge only gives way to the saves on its own
-  copy, so some 500 on another can still fill Postgres's table of what's been read, for up to 30 s. For now
-  that's left to Postgres's settings (README.md), since watching the table needs an opt-out in package.stet.
-
 ## Rules that must always hold
 1. My leg never goes the long way round. Its longitude difference, in microdegrees, is above −180°
    and at most 180°, and is the raw difference give or take whole turns.
 2. A position that I mistype is never saved. It's accepted only if its degrees are in range and its
    minutes are below 60, and otherwise I'm told which field is wrong.
 3. No distance is negative, and a leg between identical waypoints has zero distance.
-4. If I hold a leg's course for its distance, I arrive at its waypoint, even on a leg that runs due
-   east or west. A course is rounded to 0.01°, which can put me about 0.1 NM off in 1,000. The
-   spreadsheet shows the same figures.
-5. My route never loses a waypoint, or changes its order, unless I change that route. If I merge one
-   of its waypoints into another, each stop at the first becomes a stop at the second.
-6. No other sailor can see or change my waypoints, routes, passages or sessions.
-7. The tablet stays signed in for a year if I keep using it. It can't stop me from signing it out by
-   keeping the server busy, and once I have, it can do nothing as me.
-8. A save that names a version never replaces a later one, even if two devices save at the same
+4. If I sail a leg as it's shown, I reach its waypoint, give or take rounding (README.md says how much).
+   That goes for holding its course for its distance, even due east or west, and for holding its true
+   heading and speed through its stream from `depart` to `arrive`.
+5. A passage's times never run backward.
+6. A spreadsheet shows the same figures as its route or its passage.
+7. My route never loses a waypoint, or changes its order, unless I change that route. If I merge one
+   waypoint into another, each stop at the first becomes a stop at the second, in all of my routes or in
+   none, and my other routes and waypoints are untouched.
+8. What I gave for one leg is never applied to another, even if two devices save at once. When I change
+   how often I sail a leg, its override never silently moves to another lap.
+9. A save that names a version never replaces a later one, even if two devices save at the same
    moment.
-9. For ten minutes after I sign in, no device that was already signed in can end that session without
-   my password.
-10. Once my password has changed, neither the old one nor any earlier token can do anything as me.
-11. If I hold a leg's true heading and speed through its stream, from `depart` to `arrive`, I reach
-    its waypoint, give or take rounding.
-12. What I gave for one leg is never applied to another, even if two devices save at once. When I change
-    how often I sail a leg, its override never silently moves to another lap.
-13. A passage's times never run backward, and its spreadsheet shows the same figures.
-14. A merge happens in all of my routes that used the duplicate, or in none.
-15. A merge leaves my other routes and waypoints just as they were.
-16. One sailor's merges never stop another from saving, reading or signing in.
-17. Once a device's session has ended, it sees nothing that I save afterward.
+10. No other sailor can see or change my waypoints, routes, passages or sessions.
+11. Within one copy of the server, one sailor's merges never stop another from saving, reading or
+    signing in.
+12. The tablet stays signed in for a year if I keep using it, but it can't stop me from signing it out.
+    Keeping the server busy doesn't, and for ten minutes after I sign in, no device that was already
+    signed in can end that session without my password.
+13. Once a session has ended, its device can do nothing as me, and sees nothing that I save afterward.
+    Changing my password ends every earlier session, and the old password no longer works.
 
 ## Other rules
 - A leg between opposite meridians goes east.
