@@ -809,28 +809,54 @@ fn based_on(version: Int?, body: Str) -> Text {
   "{body.trim_suffix("}")},\"version\":{number}}"
 }
 
-// These are the ids that `set_up_west` gives its waypoints. The route's is 1.
+// These are the ids of Ann's waypoints. Lizard Pt is a duplicate of Lizard.
 const plymouth_id = 1
 const lizard_id = 2
 const newlyn_id = 3
+const lizard_pt_id = 4
 
-fn add_west_country(sailor: TestClient) {
-  expect add_waypoint(sailor, "Plymouth", "50 20.0 N", "4 09.5 W") == plymouth_id
-  expect add_waypoint(sailor, "Lizard", "49 54.0 N", "5 12.0 W") == lizard_id
-  expect add_waypoint(sailor, "Newlyn", "50 06.0 N", "5 32.0 W") == newlyn_id
+const west_stops: List<Int> = [plymouth_id, lizard_id, newlyn_id]
+const direct_stops: List<Int> = [plymouth_id, newlyn_id]
+const laps_stops: List<Int> = [lizard_id, newlyn_id, lizard_id, newlyn_id]
+
+fn ann_with_waypoints() -> TestClient {
+  ann = sign_up("ann")
+  expect add_waypoint(ann, "Plymouth", "50 20.0 N", "4 09.5 W") == plymouth_id
+  expect add_waypoint(ann, "Lizard", "49 54.0 N", "5 12.0 W") == lizard_id
+  expect add_waypoint(ann, "Newlyn", "50 06.0 N", "5 32.0 W") == newlyn_id
+  expect add_waypoint(ann, "Lizard Pt", "49 54.3 N", "5 12.4 W") == lizard_pt_id
+  ann
 }
 
-// Returns Ann's phone and her tablet.
-fn set_up_west() -> (TestClient, TestClient) {
-  (phone, tablet) = (sign_up("ann"), sign_in_on_tablet("ann"))
-  add_west_country(phone)
-  expect add_route(phone, "West", [plymouth_id, newlyn_id]) == 1
-  (phone, tablet)
+// Her route West is 1, has these stops and has version 1.
+fn ann_with_route(ids: [Int] = west_stops) -> TestClient {
+  ann = ann_with_waypoints()
+  expect add_route(ann, "West", ids) == 1
+  ann
+}
+
+// West has a passage too, which gives it version 2.
+fn ann_with_passage(ids: [Int] = west_stops, overrides: Str? = none) -> TestClient {
+  ann = ann_with_route(ids)
+  expect ann.put(passage_path, passage(1, overrides)).status() == 200
+  ann
+}
+
+// West sails from Lizard to Newlyn twice, with another stream each time.
+fn ann_with_laps() -> TestClient {
+  ann_with_passage(laps_stops, streams.on([(1, 90), (3, 270)]))
+}
+
+// West stops at Lizard Pt. Her route Home is 2, and stops at Lizard.
+fn ann_with_duplicate() -> TestClient {
+  ann = ann_with_route([plymouth_id, lizard_pt_id, newlyn_id])
+  expect add_route(ann, "Home", [newlyn_id, lizard_id, plymouth_id]) == 2
+  ann
 }
 
 test "renaming a route on an out-of-date tablet doesn't drop the stop that the phone added" {
   with_server(() => {
-    (phone, tablet) = set_up_west()
+    (phone, tablet) = (ann_with_route(direct_stops), sign_in_on_tablet("ann"))
     opened = tablet.get("/routes/1")
     expect (opened.int_at("version"), opened.json_at("distance_nm")) == (1, "54.812")
     round_the_lizard = [plymouth_id, lizard_id, newlyn_id]
@@ -853,7 +879,7 @@ test "renaming a route on an out-of-date tablet doesn't drop the stop that the p
 
 test "renaming a waypoint on an out-of-date tablet doesn't undo the phone's move" {
   with_server(() => {
-    (phone, tablet) = set_up_west()
+    (phone, tablet) = (ann_with_route(direct_stops), sign_in_on_tablet("ann"))
     path = "/waypoints/{newlyn_id}"
     opened = tablet.get(path).int_at("version")
     expect opened == 1
@@ -886,7 +912,7 @@ test "a save is tried with an earlier, the current and a later version, and with
 
 test "a version that isn't a whole number is refused by its field, and nothing is saved" {
   with_server(() => {
-    (phone, _) = set_up_west()
+    phone = ann_with_route(direct_stops)
     before = saved_rows()
     for (path, body) in [("/waypoints/1", entry("New")), ("/routes/1", route("New", []))] {
       for version in [`"two"`, `"1"`, "1.5", "true", "null", "[1]"] {
@@ -905,7 +931,7 @@ test "a version that isn't a whole number is refused by its field, and nothing i
 
 test "being out of date comes after another sailor's id, and before an unknown waypoint" {
   with_server(() => {
-    ((phone, tablet), bo) = (set_up_west(), sign_up("bo"))
+    (phone, tablet, bo) = (ann_with_route(direct_stops), sign_in_on_tablet("ann"), sign_up("bo"))
     saved = phone.put("/routes/1", based_on(1, route("West", [plymouth_id, lizard_id])))
     expect phone.delete("/waypoints/{newlyn_id}").status() == 204
     for (version, status, code) in [(1, 409, "out_of_date"), (2, 400, "unknown_waypoint")] {
@@ -924,7 +950,7 @@ test "a retry isn't made out of date by its first try, even if that one's reply 
     ("/waypoints/1", based_on(1, entry("Plymouth"))),
   )
   with_server(() => {
-    retry = set_up_west().0.with_header("idempotency-key", "k")
+    retry = ann_with_route(direct_stops).with_header("idempotency-key", "k")
     _ = simulate(only: [:lost_reply], () => retry.put(path, body))
     for _ in 0..2 {
       reply = retry.put(path, body)
@@ -937,7 +963,7 @@ test "a retry isn't made out of date by its first try, even if that one's reply 
 
 test "a retry of a route that's too long to keep is already done, and not out of date" {
   with_server(() => {
-    retry = set_up_west().0.with_header("idempotency-key", "k")
+    retry = ann_with_route(direct_stops).with_header("idempotency-key", "k")
     body = based_on(1, route("West", List.filled(1_000, plymouth_id)))
     expect retry.put("/routes/1", body).status() == 200
     expect retry.put("/routes/1", body).text_at("code") == "already_done"
@@ -960,14 +986,6 @@ test "what was saved before there were versions has version 1" {
 // ## Passages
 
 const passage_path = "/routes/1/passage"
-
-// Returns Ann, whose route West is 1, has all three waypoints and has version 1.
-fn set_up_passage() -> TestClient {
-  ann = sign_up("ann")
-  add_west_country(ann)
-  expect add_route(ann, "West", [plymouth_id, lizard_id, newlyn_id]) == 1
-  ann
-}
 
 // The arguments are JSON, or the insides of its strings and lists, so that they can be faulty.
 fn passage(
@@ -998,7 +1016,7 @@ fn sailings(reply: Reply) -> List<Text> {
 
 test "a passage is saved, outlasts a restart and is deleted, and each raises the route's version" {
   with_server(() => {
-    ann = set_up_passage()
+    ann = ann_with_route()
     sheet = ann.get("/routes/1/legs.csv").body
     expect refusal_of(ann.get(passage_path)) == (404, "no_passage")
 
@@ -1032,7 +1050,7 @@ const tide = `{"leg":2,"speed_kn":6,"variation":"1 15 E","set":45,"drift_kn":1.5
 
 test "an override changes its own leg alone, and follows a waypoint that's moved" {
   with_server(() => {
-    ann = set_up_passage()
+    ann = ann_with_route()
     saved = ann.put(passage_path, passage(1, tide))
     expect sailings(saved)
       == ["237.10 239.60 5.00 06:00:00 15:34:57 null", "298.48 297.23 5.76 16:04:57 19:08:36 null"]
@@ -1050,7 +1068,7 @@ test "an override changes its own leg alone, and follows a waypoint that's moved
 
 test "a save replaces every override, and they're shown in leg order with what was given" {
   with_server(() => {
-    ann = set_up_passage()
+    ann = ann_with_route()
     _ = ann.put(passage_path, passage(1, tide))
     saved =
       ann.put(passage_path, passage(2, `{"leg":2,"wait_minutes":0},{"leg":1,"speed_kn":null}`))
@@ -1065,7 +1083,7 @@ test "a save replaces every override, and they're shown in leg order with what w
 
 test "a stream that's too strong is saved and warned of, and a strong fair one is used" {
   with_server(() => {
-    ann = set_up_passage()
+    ann = ann_with_route()
     for at, stream in [`{"leg":1,"set":57,"drift_kn":5}`, `{"leg":1,"set":147,"drift_kn":6}`] {
       stopped = ann.put(passage_path, passage(at + 1, stream))
       expect (stopped.status(), stopped.json_at("arrive")) == (200, "null")
@@ -1103,7 +1121,7 @@ test "a passage waits at anchor, and then crosses the antimeridian and the new y
 
 test "an out-of-date tablet can't put its tide on another leg, and nor can another sailor" {
   with_server(() => {
-    (phone, tablet, bo) = (set_up_passage(), sign_in_on_tablet("ann"), sign_up("bo"))
+    (phone, tablet, bo) = (ann_with_route(), sign_in_on_tablet("ann"), sign_up("bo"))
     direct = route("West", [plymouth_id, newlyn_id])
     expect phone.put("/routes/1", based_on(1, direct)).status() == 200
     expect refusal_of(tablet.put(passage_path, passage(1, tide))) == (409, "out_of_date")
@@ -1144,7 +1162,7 @@ test "an out-of-date tablet can't put its tide on another leg, and nor can anoth
 
 test "a passage with no legs arrives as it departs, and no time is past the year 9999" {
   with_server(() => {
-    ann = set_up_passage()
+    ann = ann_with_route()
     empty = ann.put("/routes/{add_route(ann, "Draft", [])}/passage", passage(1))
     expect (empty.status(), empty.json_at("legs")) == (200, "[]")
     expect empty.text_at("arrive") == "2027-06-12T06:00:00+01:00"
@@ -1162,7 +1180,7 @@ test "a passage with no legs arrives as it departs, and no time is past the year
 
 test "a faulty passage is refused by its field, whatever its route and version, and isn't saved" {
   with_server(() => {
-    ann = set_up_passage()
+    ann = ann_with_route()
     for (body, field) in [
       (passage(none), "version"),
       (passage(1).replace(`"version":1`, `"version":null`), "version"),
@@ -1210,7 +1228,7 @@ test "a faulty passage is refused by its field, whatever its route and version, 
 
 test "a position or a variation can be pasted from a web page, with its no-break spaces" {
   with_server(() => {
-    ann = set_up_passage()
+    ann = ann_with_route()
     for latitude in [
       "50\u{a0}21.5\u{a0}N",
       "50°\u{202f}21.5′\u{202f}N",
@@ -1244,7 +1262,7 @@ test "a position or a variation can be pasted from a web page, with its no-break
 
 test "a speed can be at either end of its range, in quotes, or padded with zeros" {
   with_server(() => {
-    ann = set_up_passage()
+    ann = ann_with_route()
     for (typed, shown) in [
       ("0.1", "0.10"),
       ("60", "60.00"),
@@ -1260,7 +1278,7 @@ test "a speed can be at either end of its range, in quotes, or padded with zeros
 test "a retry of a passage gets the first reply, until the passage or its route is deleted" {
   deleted = each(passage_path, "/routes/1")
   with_server(() => {
-    ann = set_up_passage()
+    ann = ann_with_route()
     retry = ann.with_header("idempotency-key", "k")
     _ = simulate(only: [:lost_reply], () => retry.put(passage_path, passage(1)))
     first = retry.put(passage_path, passage(1))
@@ -1276,29 +1294,36 @@ test "a retry of a passage gets the first reply, until the passage or its route 
 
 // ## Overrides when the route changes
 
-// Returns overrides that each give a leg a wait.
-fn waits(minutes_by_leg: [(Int, Int)]) -> Text {
-  minutes_by_leg.map(((leg, minutes)) => "\{\"leg\":{leg},\"wait_minutes\":{minutes}}").join(",")
+// A kind of override that differs from leg to leg in one field. `rest` is the JSON of its others.
+data OverrideKind { field: Text, rest: Text = "" }
+
+const waits = OverrideKind { field: "wait_minutes" }
+const streams = OverrideKind { field: "set", rest: `,"drift_kn":1.5` }
+
+// Returns overrides that give each of these legs its value.
+fn OverrideKind.on(self, by_leg: [(Int, Int)]) -> Text {
+  by_leg.map(((leg, value)) => "\{\"leg\":{leg},\"{@field}\":{value}{@rest}}").join(",")
 }
 
-fn waits_in(reply: Reply) -> List<(Int, Int)> {
+// Returns the leg and the value of each of a passage's overrides.
+fn OverrideKind.shown_in(self, reply: Reply) -> List<(Int, Int)> {
   List.filled_by(reply.int_at("overrides.size"), at => {
-    (reply.int_at("overrides.{at}.leg"), reply.int_at("overrides.{at}.wait_minutes"))
+    (reply.int_at("overrides.{at}.leg"), reply.int_at("overrides.{at}.{@field}"))
   })
 }
 
 fn waits_after_saving(sailor: TestClient, route_id: Int, waypoint_ids: [Int]) -> List<(Int, Int)> {
   expect sailor.put("/routes/{route_id}", route("Renamed", waypoint_ids)).status() == 200
-  waits_in(sailor.get("/routes/{route_id}/passage"))
+  waits.shown_in(sailor.get("/routes/{route_id}/passage"))
 }
 
 test "an override follows its leg, and is deleted with it" {
   with_server(() => {
-    ann = set_up_passage()
+    ann = ann_with_route()
     (plymouth, lizard, newlyn) = (plymouth_id, lizard_id, newlyn_id)
-    _ = ann.put(passage_path, passage(1, waits([(1, 10), (2, 20)])))
+    _ = ann.put(passage_path, passage(1, waits.on([(1, 10), (2, 20)])))
     other = add_route(ann, "Twice", [plymouth, lizard, plymouth, lizard])
-    _ = ann.put("/routes/{other}/passage", passage(1, waits([(1, 10), (3, 30)])))
+    _ = ann.put("/routes/{other}/passage", passage(1, waits.on([(1, 10), (3, 30)])))
 
     expect waits_after_saving(ann, 1, [plymouth, lizard, newlyn]) == [(1, 10), (2, 20)]
     eddystone = add_waypoint(ann, "Eddystone", "50 10.0 N", "4 16.0 W")
@@ -1395,7 +1420,7 @@ fn Voyage.take_step(edit self, ann: TestClient, step: PassageStep) {
     :save(by_leg) => {
       given = numbered(by_leg)
       fits = given.all(((leg, _)) => leg <= @legs.size)
-      reply = ann.put("{path}/passage", passage(@version, waits(given.reversed())))
+      reply = ann.put("{path}/passage", passage(@version, waits.on(given.reversed())))
       expect reply.status() == if fits { 200 } else { 400 }
       if fits {
         @waits = List.filled_by(@legs.size, at => if at < by_leg.size { by_leg[at] } else { none })
@@ -1403,7 +1428,7 @@ fn Voyage.take_step(edit self, ann: TestClient, step: PassageStep) {
       }
     }
     :stale_save(by_leg) => {
-      expect ann.put("{path}/passage", passage(@version - 1, waits(numbered(by_leg)))).status()
+      expect ann.put("{path}/passage", passage(@version - 1, waits.on(numbered(by_leg)))).status()
         == 409
     }
     :delete => {
@@ -1421,7 +1446,7 @@ fn Voyage.expect_shown_to(self, ann: TestClient) {
     return
   }
 
-  expect waits_in(shown) == numbered(by_leg) and shown.int_at("legs.size") == by_leg.size
+  expect waits.shown_in(shown) == numbered(by_leg) and shown.int_at("legs.size") == by_leg.size
   var ready = shown.text_at("depart")
   for at, wait in by_leg {
     (some(arrived), some(left)) = (time.parse(ready), time.parse(shown.text_at("legs.{at}.depart")))
@@ -1434,8 +1459,7 @@ fn Voyage.expect_shown_to(self, ann: TestClient) {
 test "each leg keeps its own wait, whatever is done to its route or another" (steps: PassageSteps) {
   set_time_limit(120s)
   with_server(() => {
-    ann = sign_up("ann")
-    add_west_country(ann)
+    ann = ann_with_waypoints()
     var voyages = List<Voyage>()
     for _ in 0..2 {
       id = add_route(ann, "Trip", [1, 2, 1, 2, 2, 2])
@@ -1454,32 +1478,6 @@ test "each leg keeps its own wait, whatever is done to its route or another" (st
 
 // ## Laps
 
-const laps_stops: List<Int> = [lizard_id, newlyn_id, lizard_id, newlyn_id]
-
-// Returns overrides that each give a leg a stream of 1.5 knots.
-fn streams(sets_by_leg: [(Int, Int)]) -> Text {
-  sets_by_leg.map(((leg, set)) => "\{\"leg\":{leg},\"set\":{set},\"drift_kn\":1.5}").join(",")
-}
-
-fn streams_in(reply: Reply) -> List<(Int, Int)> {
-  List.filled_by(reply.int_at("overrides.size"), at => {
-    (reply.int_at("overrides.{at}.leg"), reply.int_at("overrides.{at}.set"))
-  })
-}
-
-// Returns Ann, whose route Laps is 1. Its passage has these streams, and gives it version 2.
-fn set_up_laps(
-  ids: [Int] = laps_stops,
-  sets_by_leg: [(Int, Int)] = [(1, 90), (3, 270)],
-) -> TestClient {
-  ann = sign_up("ann")
-  add_west_country(ann)
-  expect add_waypoint(ann, "Lizard Pt", "49 54.3 N", "5 12.4 W") == lizard_pt_id
-  expect add_route(ann, "Laps", ids) == 1
-  expect ann.put(passage_path, passage(1, streams(sets_by_leg))).status() == 200
-  ann
-}
-
 fn expect_ambiguous(reply: Reply, leg: Int) {
   expect reply.status() == 409 and reply.text_at("code") == "ambiguous_overrides"
   expect reply.contains("take the override on leg {leg} out first")
@@ -1487,7 +1485,7 @@ fn expect_ambiguous(reply: Reply, leg: Int) {
 
 test "dropping a route's first stop doesn't give the last lap the first one's stream" {
   with_server(() => {
-    ann = set_up_laps()
+    ann = ann_with_laps()
     (plan, planned) = (ann.get("/routes/1"), ann.get(passage_path))
     shorter = route("Shorter", laps_stops[1..])
     for body in [based_on(2, shorter), shorter] { expect_ambiguous(ann.put("/routes/1", body), 1) }
@@ -1500,7 +1498,7 @@ test "dropping a route's first stop doesn't give the last lap the first one's st
 
     expect ann.put(passage_path, passage(2)).status() == 200
     expect ann.put("/routes/1", shorter).status() == 200
-    saved = ann.put(passage_path, passage(4, streams([(2, 270)])))
+    saved = ann.put(passage_path, passage(4, streams.on([(2, 270)])))
     expect saved.json_at("legs.1.true_heading") == "324.74"
     expect saved.text_at("arrive") == "2027-06-12T12:28:10+01:00"
   })
@@ -1513,10 +1511,10 @@ test "laps can be moved together, added to at the end, or all dropped" {
     ([newlyn_id, lizard_id, plymouth_id], []),
   )
   with_server(() => {
-    ann = set_up_laps()
+    ann = ann_with_laps()
     expect ann.put("/routes/1", route("Laps", ids)).status() == 200
     shown = ann.get(passage_path)
-    expect streams_in(shown) == kept
+    expect streams.shown_in(shown) == kept
     if ids[0] == plymouth_id {
       expect shown.text_at("arrive") == "2027-06-13T02:41:29+01:00"
     }
@@ -1525,19 +1523,19 @@ test "laps can be moved together, added to at the end, or all dropped" {
 
 test "a lap can only be added in front if its leg has no override" {
   with_server(() => {
-    ann = set_up_laps(west_stops, [(1, 90), (2, 270)])
+    ann = ann_with_passage(west_stops, streams.on([(1, 90), (2, 270)]))
     longer = route("Laps", [lizard_id, newlyn_id] + west_stops)
     expect_ambiguous(ann.put("/routes/1", longer), 2)
-    expect ann.put(passage_path, passage(2, streams([(1, 90)]))).status() == 200
+    expect ann.put(passage_path, passage(2, streams.on([(1, 90)]))).status() == 200
     expect ann.put("/routes/1", longer).status() == 200
-    expect streams_in(ann.get(passage_path)) == [(3, 90)]
+    expect streams.shown_in(ann.get(passage_path)) == [(3, 90)]
   })
 }
 
 test "a merge can make a leg recur, and then a lap of it can't be dropped" {
   with_server(() => {
-    ann = set_up_laps([lizard_pt_id, newlyn_id, lizard_id, newlyn_id], [(3, 270)])
-    expect merge(ann).status() == 200 and streams_in(ann.get(passage_path)) == [(3, 270)]
+    ann = ann_with_passage([lizard_pt_id, newlyn_id, lizard_id, newlyn_id], streams.on([(3, 270)]))
+    expect merge(ann).status() == 200 and streams.shown_in(ann.get(passage_path)) == [(3, 270)]
     expect_ambiguous(ann.put("/routes/1", route("Laps", [lizard_id, newlyn_id])), 3)
   })
 }
@@ -1559,13 +1557,13 @@ fn Splice.expect_no_wait_to_stray(self, ann: TestClient) {
   (old_legs, new_legs) = (legs_of(before), legs_of(after))
   path = "/routes/{add_route(ann, "Laps", before)}"
   given = List.filled_by(old_legs.size, at => (at + 1, at + 1))
-  planned = ann.put("{path}/passage", passage(1, waits(given)))
+  planned = ann.put("{path}/passage", passage(1, waits.on(given)))
   reply = ann.put(path, route("Laps", after))
   shown = ann.get("{path}/passage")
   if after.first_items(before.size) == before {
-    expect reply.status() == 200 and waits_in(shown) == given
+    expect reply.status() == 200 and waits.shown_in(shown) == given
   } else if reply.status() == 200 {
-    for (number, meant_for) in waits_in(shown) {
+    for (number, meant_for) in waits.shown_in(shown) {
       pair = new_legs[number - 1]
       expect pair == old_legs[meant_for - 1]
       if new_legs.count(leg => leg == pair) == old_legs.count(leg => leg == pair) { continue }
@@ -1580,8 +1578,7 @@ fn Splice.expect_no_wait_to_stray(self, ann: TestClient) {
 test "however a lap is added or dropped, no override moves to another lap" (splices: Splices) {
   set_time_limit(120s)
   with_server(() => {
-    ann = sign_up("ann")
-    add_west_country(ann)
+    ann = ann_with_waypoints()
     for splice in splices { splice.expect_no_wait_to_stray(ann) }
   })
 }
@@ -1590,8 +1587,7 @@ test "nor in any splice of a few short laps" {
   set_time_limit(120s)
   stretches: List<Stretch> = [[], [1], [1, 2]]
   with_server(() => {
-    ann = sign_up("ann")
-    add_west_country(ann)
+    ann = ann_with_waypoints()
     pairs = stretches.flat_map(a => stretches.map(b => (a, b)))
     for (head, tail) in pairs {
       for (removed, added) in pairs {
@@ -1602,18 +1598,6 @@ test "nor in any splice of a few short laps" {
 }
 
 // ## Merging
-
-const lizard_pt_id = 4
-
-// Returns Ann. Her route West is 1 and stops at Lizard Pt, and Home is 2 and stops at Lizard.
-fn set_up_duplicate() -> TestClient {
-  ann = sign_up("ann")
-  add_west_country(ann)
-  expect add_waypoint(ann, "Lizard Pt", "49 54.3 N", "5 12.4 W") == lizard_pt_id
-  expect add_route(ann, "West", [plymouth_id, lizard_pt_id, newlyn_id]) == 1
-  expect add_route(ann, "Home", [newlyn_id, lizard_id, plymouth_id]) == 2
-  ann
-}
 
 fn merge(sailor: TestClient, duplicate: Int = lizard_pt_id, into: Int = lizard_id) -> Reply {
   sailor.post("/waypoints/{duplicate}/merge", json.object().put("into", into).finish())
@@ -1627,7 +1611,7 @@ fn courses_and_distances(plan: Reply) -> List<Text> {
 
 test "a merge moves a route's stop to the kept waypoint, and leaves the rest as they were" {
   with_server(() => {
-    ann = set_up_duplicate()
+    ann = ann_with_duplicate()
     others = [plymouth_id, lizard_id, newlyn_id].map(id => ann.get("/waypoints/{id}").body)
     home = ann.get("/routes/2").body
     expect courses_and_distances(ann.get("/routes/1")) == ["237.57 47.965", "312.80 17.236"]
@@ -1649,7 +1633,7 @@ test "a merge moves a route's stop to the kept waypoint, and leaves the rest as 
 
 test "a merge changes each route once, and drops no stop even if a leg then goes nowhere" {
   with_server(() => {
-    ann = set_up_duplicate()
+    ann = ann_with_duplicate()
     race = add_route(ann, "Race", [lizard_pt_id, newlyn_id, lizard_pt_id])
     inshore = add_route(ann, "Inshore", [plymouth_id, lizard_pt_id, lizard_id, newlyn_id])
     expect merge(ann).json_at("route_ids") == "[1,{race},{inshore}]"
@@ -1663,7 +1647,7 @@ test "a merge changes each route once, and drops no stop even if a leg then goes
 
 test "waypoints can be merged if they're shown as a mile apart, even across the antimeridian" {
   with_server(() => {
-    ann = set_up_duplicate()
+    ann = ann_with_duplicate()
     far = add_waypoint(ann, "Far", "49 55.0 N", "5 12.0 W")
     expect refusal_of(merge(ann, far)) == (409, "too_far_apart")
     expect ann.put("/waypoints/{far}", entry("Far", "49 54.999 N", "5 12.0 W")).status() == 200
@@ -1681,7 +1665,7 @@ test "waypoints can be merged if they're shown as a mile apart, even across the 
 
 test "a merge's refusals come in order, and change nothing" {
   with_server(() => {
-    ann = set_up_duplicate()
+    ann = ann_with_duplicate()
     before = saved_rows()
     faulty = [`"Lizard"`, `"2"`, "2.5", "null", "true", "[2]", "9223372036854775808"]
     for body in faulty.map(into => "\{\"into\":{into}}") + ["\{}"] {
@@ -1709,7 +1693,7 @@ test "a merge's refusals come in order, and change nothing" {
 
 test "a merge takes another sailor's waypoint for one that doesn't exist" {
   with_server(() => {
-    (ann, bo) = (set_up_duplicate(), sign_up("bo"))
+    (ann, bo) = (ann_with_duplicate(), sign_up("bo"))
     his = add_waypoint(bo, "Lizard", "49 54.0 N", "5 12.0 W")
     before = saved_rows()
     into_his = merge(ann, into: his)
@@ -1724,7 +1708,7 @@ test "a merge takes another sailor's waypoint for one that doesn't exist" {
 
 test "a retry of a merge gets the first reply, until one of its routes is deleted" {
   with_server(() => {
-    ann = set_up_duplicate()
+    ann = ann_with_duplicate()
     retry = ann.with_header("idempotency-key", "k")
     _ = simulate(only: [:lost_reply], () => merge(retry))
     for _ in 0..2 {
@@ -1741,7 +1725,7 @@ test "a retry of a merge gets the first reply, until one of its routes is delete
 test "a retry of a passage is already done once one of its waypoints is merged away or deleted" {
   is_merged = each(true, false)
   with_server(() => {
-    ann = set_up_duplicate()
+    ann = ann_with_duplicate()
     retry = ann.with_header("idempotency-key", "k")
     first = retry.put(passage_path, passage(1))
     expect first.status() == 200 and retry.put(passage_path, passage(1)).body == first.body
@@ -1760,7 +1744,7 @@ test "a retry of a passage is already done once one of its waypoints is merged a
 
 test "but not once a waypoint that it doesn't use is deleted" {
   with_server(() => {
-    ann = set_up_duplicate()
+    ann = ann_with_duplicate()
     retry = ann.with_header("idempotency-key", "k")
     first = retry.put(passage_path, passage(1))
     for path in ["/routes/2", "/waypoints/{lizard_id}"] { expect ann.delete(path).status() == 204 }
@@ -1809,7 +1793,7 @@ test "whatever was saved, its retry is already done just if its reply has the de
 
 test "a merge keeps a passage and its overrides, and works it out from the new stops" {
   with_server(() => {
-    ann = set_up_duplicate()
+    ann = ann_with_duplicate()
     before =
       ann.put(passage_path, passage(1, `{"leg":2,"set":45,"drift_kn":1.5,"wait_minutes":30}`))
     expect before.text_at("arrive") == "2027-06-12T19:45:09+01:00"
@@ -1827,13 +1811,13 @@ test "a merge keeps a passage and its overrides, and works it out from the new s
 
 test "legs that a merge makes alike keep their own overrides, which follow them from then on" {
   with_server(() => {
-    ann = set_up_duplicate()
+    ann = ann_with_duplicate()
     (plymouth, lizard, point) = (plymouth_id, lizard_id, lizard_pt_id)
     id = add_route(ann, "Laps", [plymouth, point, plymouth, lizard, point, lizard, plymouth, point])
     given = [(1, 10), (3, 30), (4, 40), (5, 50), (6, 60), (7, 70)]
-    expect ann.put("/routes/{id}/passage", passage(1, waits(given))).status() == 200
+    expect ann.put("/routes/{id}/passage", passage(1, waits.on(given))).status() == 200
     expect merge(ann).status() == 200
-    expect waits_in(ann.get("/routes/{id}/passage")) == given
+    expect waits.shown_in(ann.get("/routes/{id}/passage")) == given
 
     fewer: List<Int> = [newlyn_id, plymouth, lizard, plymouth, lizard, lizard]
     expect_ambiguous(ann.put("/routes/{id}", route("Laps", fewer)), 1)
@@ -1845,15 +1829,15 @@ test "legs that a merge makes alike keep their own overrides, which follow them 
 test "a merge doesn't bring back an override that an old copy of the server only hid" {
   stop = each(lizard_id, lizard_pt_id)
   with_server(() => {
-    ann = set_up_duplicate()
-    _ = ann.put(passage_path, passage(1, waits([(2, 20)])))
+    ann = ann_with_duplicate()
+    _ = ann.put(passage_path, passage(1, waits.on([(2, 20)])))
     _ = send("""
       insert into leg_override (sailor_id, route_id, from_id, to_id, repeat, wait_minutes)
       select sailor_id, route_id, {stop}, {newlyn_id}, 1, 99 from passage
       union all select sailor_id, route_id, {plymouth_id}, {lizard_id}, 0, 99 from passage
       """)
     expect merge(ann).status() == 200
-    expect waits_in(ann.get(passage_path)) == [(2, 20)]
+    expect waits.shown_in(ann.get(passage_path)) == [(2, 20)]
     expect test_db.rows("select * from leg_override").size == 1
   })
 }
@@ -1867,7 +1851,7 @@ type Cruises = List<Calls> where it.size <= 3
 fn add_cruise(ann: TestClient, calls: Calls) -> Text {
   path = "/routes/{add_route(ann, "Cruise", calls.map(call => Int(call.0)))}"
   given = numbered(calls.map(call => call.1)).filter(((leg, _)) => leg < calls.size)
-  expect ann.put("{path}/passage", passage(1, waits(given))).status() == 200
+  expect ann.put("{path}/passage", passage(1, waits.on(given))).status() == 200
   path
 }
 
@@ -1879,7 +1863,7 @@ test "a merged route and its passage are just as if they'd been typed with the k
   (duplicate, kept): (WestCountryId, WestCountryId) = if is_reversed { (2, 4) } else { (4, 2) }
   cruises = generated + [[(1, 1), (2, 2), (3, none)], [(1, 3), (4, 4), (3, none)]]
   with_server(() => {
-    ann = set_up_duplicate()
+    ann = ann_with_duplicate()
     paths = cruises.map(calls => add_cruise(ann, calls))
     retyped = cruises.map(calls => {
       add_cruise(ann, calls.map(((id, wait)) => (if id == duplicate { kept } else { id }, wait)))
@@ -1946,7 +1930,7 @@ test "an odd name can't run as a formula, shift the columns or break the file's 
 
 test "a passage's spreadsheet has the route's columns, and then each leg's tide, headings and times" {
   with_server(() => {
-    ann = set_up_passage()
+    ann = ann_with_route()
     expect refusal_of(ann.get("{passage_path}.csv")) == (404, "no_passage")
     _ = ann.put(passage_path, passage(1, tide))
     download = ann.get("{passage_path}.csv")
@@ -1966,7 +1950,7 @@ test "a passage's spreadsheet has the route's columns, and then each leg's tide,
 
 test "a passage's spreadsheet leaves nulls blank, and can't run a name as a formula" {
   with_server(() => {
-    ann = set_up_passage()
+    ann = ann_with_route()
     _ = ann.put("/waypoints/{plymouth_id}", entry("=1+1", "50 20.0 N", "4 09.5 W"))
     _ = ann.put("/routes/1", route("West", [plymouth_id, plymouth_id, lizard_id, newlyn_id]))
     _ = ann.put(
@@ -2069,7 +2053,7 @@ test "a sailor who makes thousands of changes at once has to wait, but can still
 test "a merge counts as one change, however many routes it changes" {
   set_time_limit(120s)
   with_server(() => {
-    ann = set_up_duplicate()
+    ann = ann_with_duplicate()
     _ = add_route(ann, "Race", [lizard_pt_id])
     for _ in 0..3_000 {
       if ann.delete("/routes/9").status() == 429 { break }
@@ -2102,7 +2086,7 @@ test "saving a long route doesn't leave its whole plan in the database" {
 
 test "a passage can override all 999 legs, and its retry is already done, with little kept for it" {
   with_server(() => {
-    ann = set_up_passage()
+    ann = ann_with_route()
     _ = ann.put("/routes/1", route("Long", List.filled_by(1_000, at => at % 3 + 1)))
     body =
       passage(2, List.filled_by(999, at => tide.replace(`"leg":2`, "\"leg\":{at + 1}")).join(","))
@@ -2654,13 +2638,10 @@ test "whatever fails as a route is reordered, it's the old one or the new one" {
 // Returns Ann's phone and her tablet, on two copies of the server. Her route has a passage.
 fn passage_on_two_copies() -> (TestClient, TestClient) {
   start_second_copy()
-  phone = set_up_passage()
-  expect phone.put(passage_path, passage(1)).status() == 200
-  (phone, sign_in_on_tablet("ann").with_port(second_port))
+  (ann_with_passage(), sign_in_on_tablet("ann").with_port(second_port))
 }
 
-// West's stops, and the same with one more in front, which makes its first leg the second.
-const west_stops: List<Int> = [plymouth_id, lizard_id, newlyn_id]
+// This makes West's first leg its second.
 const longer_stops: List<Int> = [newlyn_id, plymouth_id, lizard_id, newlyn_id]
 
 test "whenever a passage is saved as its route is reordered, its wait is on the leg it was meant for" {
@@ -2675,12 +2656,12 @@ test "whenever a passage is saved as its route is reordered, its wait is on the 
       longer = based_on(if names_version { opened } else { none }, route("West", longer_stops))
       (saved, reordered) = staggered(
         lag,
-        () => tablet.put(passage_path, passage(opened, waits([(1, 10)]))),
+        () => tablet.put(passage_path, passage(opened, waits.on([(1, 10)]))),
         () => phone.put("/routes/1", longer),
       )
       outcome = (saved.status(), reordered.status())
       outcomes.add(outcome)
-      expect waits_in(phone.get(passage_path)) == match outcome {
+      expect waits.shown_in(phone.get(passage_path)) == match outcome {
         (200, 200) => [(2, 10)]
         (200, 409) => [(1, 10)]
         else => []
@@ -2700,13 +2681,13 @@ test "whenever two devices save a passage on the same version, one is kept whole
       opened = version_of_west(phone)
       (first, second) = staggered(
         lag,
-        () => phone.put(passage_path, passage(opened, waits([(1, 10)]), speed: "4")),
-        () => tablet.put(passage_path, passage(opened, waits([(2, 20)]), speed: "7")),
+        () => phone.put(passage_path, passage(opened, waits.on([(1, 10)]), speed: "4")),
+        () => tablet.put(passage_path, passage(opened, waits.on([(2, 20)]), speed: "7")),
       )
       won = first.status() == 200
       (saved, refused) = if won { (first, second) } else { (second, first) }
       expect refusal_of(refused) == (409, "out_of_date")
-      expect waits_in(saved) == [if won { (1, 10) } else { (2, 20) }]
+      expect waits.shown_in(saved) == [if won { (1, 10) } else { (2, 20) }]
       expect phone.get(passage_path).body == saved.body and saved.int_at("version") == opened + 1
       phone_won.add(won)
     }
@@ -2722,7 +2703,7 @@ test "whenever a passage is read as its route is reordered, it's the old one or 
     var saw_new = Set<Bool>()
     for lag in -max_lag..=max_lag {
       opened = phone.put("/routes/1", route("West", west_stops)).int_at("version")
-      before = phone.put(passage_path, passage(opened, waits([(1, 10), (2, 20)])))
+      before = phone.put(passage_path, passage(opened, waits.on([(1, 10), (2, 20)])))
       (_, seen) = staggered(
         lag,
         () => phone.put("/routes/1", route("West", [lizard_id, newlyn_id])),
@@ -2763,18 +2744,18 @@ test "whenever a passage is saved as it or its route is deleted, nothing of it i
 test "whatever fails as a passage or its route is saved, the passage is the old one or the new one" {
   set_time_limit(120s)
   (path, body, new_waits): (Text, Text, List<(Int, Int)>) = each(
-    (passage_path, passage(2, waits([(2, 30)])), [(2, 30)]),
+    (passage_path, passage(2, waits.on([(2, 30)])), [(2, 30)]),
     ("/routes/1", route("West", [lizard_id, newlyn_id]), [(1, 20)]),
   )
   with_server(() => {
-    ann = set_up_passage()
-    before = ann.put(passage_path, passage(1, waits([(1, 10), (2, 20)])))
+    ann = ann_with_route()
+    before = ann.put(passage_path, passage(1, waits.on([(1, 10), (2, 20)])))
     reply = simulate(() => ann.put(path, body))
     after = ann.get(passage_path)
     if after.body == before.body {
       expect reply.end is not :status(200)
     } else {
-      expect after.int_at("version") == 3 and waits_in(after) == new_waits
+      expect after.int_at("version") == 3 and waits.shown_in(after) == new_waits
     }
   })
 }
@@ -2786,7 +2767,7 @@ test "whatever fails as a passage or its route is saved, the passage is the old 
 fn add_twins(ann: TestClient) -> (Int, Int, Int) {
   (duplicate, kept) = (add_waypoint(ann, "Duplicate"), add_waypoint(ann, "Kept"))
   id = add_route(ann, "Trip", [plymouth_id, duplicate, plymouth_id, kept])
-  expect ann.put("/routes/{id}/passage", passage(1, waits([(1, 10), (3, 30)]))).status() == 200
+  expect ann.put("/routes/{id}/passage", passage(1, waits.on([(1, 10), (3, 30)]))).status() == 200
   (duplicate, kept, id)
 }
 
@@ -2824,11 +2805,11 @@ test "whenever a passage is saved as a merge changes its route, each wait is on 
       (merged, saved) = staggered(
         lag,
         () => merge(phone, duplicate, kept),
-        () => tablet.put(path, passage(2, waits([(2, 20), (3, 40)]))),
+        () => tablet.put(path, passage(2, waits.on([(2, 20), (3, 40)]))),
       )
       after = phone.get(path)
       expect merged.status() == 200 and after.int_at("legs.0.to_id") == kept
-      expect (after.int_at("version"), waits_in(after))
+      expect (after.int_at("version"), waits.shown_in(after))
         == if saved.status() == 200 { (4, [(2, 20), (3, 40)]) } else { (3, [(1, 10), (3, 30)]) }
       statuses.add(saved.status())
     }
@@ -2850,7 +2831,7 @@ test "whenever two waypoints are merged into each other at once, one is kept" {
       expect saved.json_at("route_ids") == "[{id}]"
       expect refusal_of(refused) == (400, "unknown_waypoint")
       expect stops(phone.get("/routes/{id}")) == [plymouth_id, kept, plymouth_id, kept]
-      expect waits_in(phone.get("/routes/{id}/passage")) == [(1, 10), (3, 30)]
+      expect waits.shown_in(phone.get("/routes/{id}/passage")) == [(1, 10), (3, 30)]
       phone_won.add(won)
     }
 
@@ -2883,9 +2864,9 @@ test "whenever the kept waypoint is deleted as it's merged into, only one of the
 test "whatever fails in a merge, it happens in all of the routes or in none" {
   set_time_limit(120s)
   with_server(() => {
-    ann = set_up_duplicate()
+    ann = ann_with_duplicate()
     race = add_route(ann, "Race", [lizard_pt_id, newlyn_id, lizard_id])
-    _ = ann.put(passage_path, passage(1, waits([(1, 10), (2, 20)])))
+    _ = ann.put(passage_path, passage(1, waits.on([(1, 10), (2, 20)])))
     (before, home) = (saved_rows(), ann.get("/routes/2").body)
     reply = simulate(() => merge(ann))
     if saved_rows() == before {
@@ -2896,7 +2877,7 @@ test "whatever fails in a merge, it happens in all of the routes or in none" {
       expect ann.get("/waypoints/{lizard_pt_id}").status() == 404
     }
 
-    expect waits_in(ann.get(passage_path)) == [(1, 10), (2, 20)]
+    expect waits.shown_in(ann.get(passage_path)) == [(1, 10), (2, 20)]
     expect ann.get("/routes/2").body == home
   })
 }
@@ -2930,7 +2911,7 @@ fn Stranger.new(name: Str) -> Stranger {
 // large one. Then each sends this request on 100 connections, while Ann goes about her business.
 fn sail_beside_strangers(request: concurrent fn(Stranger, TestClient) -> Reply) {
   with_server(() => {
-    ann = set_up_laps()
+    ann = ann_with_laps()
     strangers = [Stranger("bo"), Stranger("cy")]
     _ = tasks.all(
       () => hold_locks(20s, "select from stop where route_id > 1 for update"),
@@ -3009,7 +2990,7 @@ test "nor do their sign-ins, behind a sign-out or a new password that's waiting 
 test "a sailor's merges take turns, and one that would wait long is refused and changes nothing" {
   (time, second_status) = each((2s, 200), (8s, 503))
   with_server(() => {
-    ann = set_up_duplicate()
+    ann = ann_with_duplicate()
     twin = add_waypoint(ann, "Twin", "49 54.0 N", "5 12.0 W")
     (_, (first, second)) = tasks.all(
       () => hold_locks(time, "select from stop for update"),
@@ -3028,7 +3009,7 @@ test "a slow merge gives way to hundreds of other saves, and changes nothing" {
   set_time_limit(120s)
   (saves, status) = each((150, 200), (250, 503))
   with_server(() => {
-    (ann, bo) = (set_up_duplicate(), sign_up("bo"))
+    (ann, bo) = (ann_with_duplicate(), sign_up("bo"))
     (id, before) = (add_waypoint(bo, "Mark"), ann.get("/routes/1").body)
     (_, merged, _) = tasks.all(
       () => hold_locks(20s, "select from stop for update"),
@@ -3057,7 +3038,7 @@ test "a tablet that's slow to send its writes doesn't keep the phone's waiting" 
     ("PUT", "/password", passwords("a wrong guess")),
   )
   with_server(() => {
-    (phone, tablet) = (set_up_duplicate(), sign_in_on_tablet("ann"))
+    (phone, tablet) = (ann_with_duplicate(), sign_in_on_tablet("ann"))
     _ = tasks.all(
       () => tasks.map_index(4, _ => tablet.with_slow_body(20s).call(method, path, body)),
       () => {
@@ -3072,7 +3053,7 @@ test "a tablet that's slow to send its writes doesn't keep the phone's waiting" 
 
 test "only a passage can have over 64 KiB" {
   with_server(() => {
-    ann = set_up_passage()
+    ann = ann_with_route()
     for (path, body) in [("/waypoints", entry("A")), ("/sessions", credentials("ann"))] {
       expect ann.post(path, body.pad_end(65_536)).status() == 201
       expect ann.post(path, body.pad_end(65_537)).status() == 413
@@ -3098,7 +3079,7 @@ fn signs_in_with(password: Str) -> Bool {
 
 test "a new password shuts out a crew that knew the old one, and the routes stay" {
   with_server(() => {
-    ((phone, tablet), bo) = (set_up_west(), sign_up("bo"))
+    (phone, tablet, bo) = (ann_with_route(direct_stops), sign_in_on_tablet("ann"), sign_up("bo"))
     west = phone.get("/routes/1").body
     sign_in_reply = anonymous().post("/sessions", credentials("ann"))
     wait(1m)
@@ -3330,7 +3311,7 @@ fn save_secrets(phone: TestClient) {
 test "a tablet that holds back a read's body can't finish it once it has been shut out" {
   changes_password = each(false, true)
   with_server(() => {
-    (tablet, phone) = (set_up_laps(), sign_in("ann"))
+    (tablet, phone) = (ann_with_laps(), sign_in("ann"))
     session = session_id(tablet)
     (replies, _) = tasks.all(
       () => tasks.map(reads_of_laps, path => tablet.with_slow_body(2s).call("GET", path, "  ")),
@@ -3352,7 +3333,7 @@ test "a tablet that holds back a read's body can't finish it once it has been sh
 // in an iPad.
 fn nothing_later_is_shown(success: Int, request: concurrent fn(TestClient, Int) -> Reply) {
   with_server(() => {
-    (_, machine) = (set_up_laps(), scenarios.host("frozen"))
+    (_, machine) = (ann_with_laps(), scenarios.host("frozen"))
     start_copy_on(machine)
     var statuses = Set<Int>()
     for lag in 0..=max_lag * 2 by 2 {
@@ -3448,7 +3429,7 @@ test "no reply to another sailor depends on what I've saved" {
       () => {
         ports = [add_waypoint(ann, "Plymouth"), add_waypoint(ann, "Wreck", "49 40 N", "1 37 W")]
         _ = ann.post("/routes", route("Home", ports))
-        ann.put("/routes/2/passage", passage(1, waits([(1, 10)])))
+        ann.put("/routes/2/passage", passage(1, waits.on([(1, 10)])))
       },
       () => {
         for name in ["Reef", "Cove"] { _ = add_waypoint(ann, name, "33 51 S", "151 12 E") }
@@ -3466,7 +3447,7 @@ test "no reply to another sailor depends on what I've saved" {
 
     // And these whether her route has a passage.
     _ = bo.get("/routes/2/passage")
-    _ = bo.put("/routes/2/passage", passage(1, waits([(1, 10)])))
+    _ = bo.put("/routes/2/passage", passage(1, waits.on([(1, 10)])))
     _ = bo.delete("/routes/2/passage")
     worlds.also_get(["/waypoints?limit=1", "/routes?limit=1"])
   })
