@@ -2130,13 +2130,13 @@ test "a change of any size keeps little for its retry, and the retry saves nothi
     set_up_changes(ann)
     for change in Change.all {
       device = ann.with_header("idempotency-key", change.name)
-      kept = kept_for_retries()
-      first = change.send_from(device, name, List.filled(stop_count, 1))
+      (kept, version) = (kept_for_retries(), version_of_west(ann))
+      first = change.send_from(device, name, List.filled(stop_count, 1), version)
       expect first.status() == change.success
       expect kept_for_retries() - kept <= max_kept_per_change
 
       saved = saved_rows()
-      retry = change.send_from(device, name, List.filled(stop_count, 1))
+      retry = change.send_from(device, name, List.filled(stop_count, 1), version)
       expect saved_rows() == saved
 
       // Only the reply has a new row's id, so that's always given again.
@@ -2162,18 +2162,23 @@ fn start_second_copy() {
   )
 }
 
+// Returns all the waypoints, routes and passages, with their stops and overrides.
 fn saved_rows() -> List<List<Text?>> {
   test_db.rows("select * from waypoint order by id")
     + test_db.rows("select * from route order by id")
     + test_db.rows("select * from stop order by route_id, number")
+    + test_db.rows("select * from passage order by id")
+    + test_db.rows("select * from leg_override order by route_id, from_id, to_id, repeat")
 }
 
-// Saves the rows that each of `changes` needs.
+// Saves the rows that each Change and each of `reads` needs. The route then has version 2.
 fn set_up_changes(sailor: TestClient) {
   _ = add_route(sailor, "Home", [add_waypoint(sailor, "Used")])
   for name in ["Spare", "Twin"] { _ = add_waypoint(sailor, name) }
+  expect sailor.put(passage_path, passage(1)).status() == 200
 }
 
+// Each request that changes a waypoint, a route or a passage. They can be sent in this order.
 table Change      | method: Str | path: Str            | success: Int {
   add_waypoint    | "POST"      | "/waypoints"         | 201
   move_waypoint   | "PUT"       | "/waypoints/1"       | 200
@@ -2181,18 +2186,34 @@ table Change      | method: Str | path: Str            | success: Int {
   merge_waypoint  | "POST"      | "/waypoints/3/merge" | 200
   add_route       | "POST"      | "/routes"            | 201
   reorder_route   | "PUT"       | "/routes/1"          | 200
+  save_passage    | "PUT"       | "/routes/1/passage"  | 200
+  delete_passage  | "DELETE"    | "/routes/1/passage"  | 204
   delete_route    | "DELETE"    | "/routes/1"          | 204
 }
 
-fn Change.send_from(self, device: TestClient, name: Str = "New", ids: [Int] = [2, 1]) -> Reply {
-  if @method == "DELETE" { return device.delete(@path) }
-  if self is :merge_waypoint { return device.post(@path, `{"into":1}`) }
-  body = if @path.starts_with("/routes") { route(name, ids) } else { entry(name) }
+// `ids` are a route's stops, and `version` is the one that a passage is based on.
+fn Change.send_from(
+  self,
+  device: TestClient,
+  name: Str = "New",
+  ids: [Int] = [2, 1],
+  version: Int = 2,
+) -> Reply {
+  body = match self {
+    :add_waypoint | :move_waypoint => entry(name)
+    :merge_waypoint => `{"into":1}`
+    :add_route | :reorder_route => route(name, ids)
+    :save_passage => passage(version, speed: "6")
+    :delete_waypoint | :delete_passage | :delete_route => return device.delete(@path)
+  }
+
   device.call(@method, @path, body)
 }
 
+// Each request that only reads a sailor's data.
 const reads: List<Text> = [
-  "/sessions", "/waypoints", "/waypoints/1", "/routes", "/routes/1", "/routes/1/legs.csv",
+  "/sessions", "/waypoints", "/waypoints/2", "/routes", "/routes/1", "/routes/1/legs.csv",
+  "/routes/1/passage", "/routes/1/passage.csv",
 ]
 
 test "a tablet that's signed out on one copy of the server can do nothing on another" {
@@ -2559,14 +2580,14 @@ test "whenever a retry overlaps its first try on another copy, both get the one 
     set_up_changes(phone)
     for lag in 0..=max_lag {
       retry = phone.with_header("idempotency-key", "k{lag}")
-      body = based_on(lag + 1, route("{lag}", [2, 1]))
+      body = based_on(lag + 2, route("{lag}", [2, 1]))
       (first, second) = staggered(
         lag,
         () => retry.put("/routes/1", body),
         () => retry.with_port(second_port).put("/routes/1", body),
       )
       expect (first.status(), second.status()) == (200, 200)
-      expect second.body == first.body and first.int_at("version") == lag + 2
+      expect second.body == first.body and first.int_at("version") == lag + 3
     }
   })
 }
@@ -3287,11 +3308,6 @@ test "a tablet that floods the server with guesses can't keep a phone at its add
 
 // ## Requests that outlast their session
 
-const reads_of_laps: List<Text> = [
-  "/waypoints", "/waypoints/2", "/routes", "/routes/1", "/routes/1/legs.csv", "/routes/1/passage",
-  "/routes/1/passage.csv",
-]
-
 // The phone ends the tablet's session. Returns the phone, which a new password gives a new token.
 fn end_session_from(phone: TestClient, session: Str, changes_password: Bool) -> TestClient {
   if changes_password {
@@ -3314,7 +3330,7 @@ test "a tablet that holds back a read's body can't finish it once it has been sh
     (tablet, phone) = (ann_with_laps(), sign_in("ann"))
     session = session_id(tablet)
     (replies, _) = tasks.all(
-      () => tasks.map(reads_of_laps, path => tablet.with_slow_body(2s).call("GET", path, "  ")),
+      () => tasks.map(reads, path => tablet.with_slow_body(2s).call("GET", path, "  ")),
       () => {
         sim.sleep(500ms)
         save_secrets(end_session_from(phone, session, changes_password))
@@ -3368,7 +3384,7 @@ fn nothing_later_is_shown(success: Int, request: concurrent fn(TestClient, Int) 
 
 test "wherever a read is held up, it shows nothing from after its session ended" {
   set_time_limit(5m)
-  path = each(reads_of_laps + ["/sessions", "/routes/:spare"])
+  path = each(reads + ["/routes/:spare"])
   nothing_later_is_shown(200, (tablet, spare) => tablet.get(path.replace(":spare", "{spare}")))
 }
 
