@@ -35,7 +35,7 @@ test "any two positions have a leg" (from: Position, to: Position) {
   expect between(from, to).distance < 12_000
 }
 
-test "so do the corners of the chart" {
+test "any two corners of the chart have a leg" {
   latitudes: List<Latitude> = [-90_000_000, -89_999_999, 0, 1, 89_999_999, 90_000_000]
   longitudes: List<Longitude> = [-180_000_000, 0, 1, 180_000_000]
   for a in latitudes {

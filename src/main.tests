@@ -1583,7 +1583,7 @@ test "however a lap is added or dropped, no override moves to another lap" (spli
   })
 }
 
-test "nor in any splice of a few short laps" {
+test "no splice of a few short laps moves an override to another lap" {
   set_time_limit(120s)
   stretches: List<Stretch> = [[], [1], [1, 2]]
   with_server(() => {
@@ -1742,7 +1742,7 @@ test "a retry of a passage is already done once one of its waypoints is merged a
   })
 }
 
-test "but not once a waypoint that it doesn't use is deleted" {
+test "a retry of a passage still gets the first reply once a waypoint that it doesn't use is deleted" {
   with_server(() => {
     ann = ann_with_duplicate()
     retry = ann.with_header("idempotency-key", "k")
@@ -2238,7 +2238,7 @@ test "a tablet that's signed out on one copy of the server can do nothing on ano
   })
 }
 
-test "nor can it read or change a passage" {
+test "a tablet that's signed out on one copy can't read, change or retry a passage on another" {
   with_server(() => {
     (phone, tablet) = passage_on_two_copies()
     repeater = tablet.with_header("idempotency-key", "k")
@@ -2416,12 +2416,12 @@ test "a tablet can't stay signed in by downloading a route over and over" {
   sign_out_under_flood(tablet => tablet.get("/routes/1/legs.csv"))
 }
 
-test "nor if neither device had been used for ten minutes" {
+test "a tablet can't stay signed in by downloading, even if both devices had been idle for ten minutes" {
   set_time_limit(120s)
   sign_out_under_flood(tablet => tablet.get("/routes/1/legs.csv"), is_idle: true)
 }
 
-test "nor by a flood of other reads, changes or sign-outs" {
+test "a tablet can't stay signed in by a flood of lists, changes or sign-outs" {
   set_time_limit(5m)
   (method, path, body) = each(
     ("GET", "/sessions", ""),
@@ -2437,7 +2437,7 @@ test "nor by a flood of other reads, changes or sign-outs" {
 // A sign-out waits for the merges that have begun. If the tablet's use is recorded meanwhile, as it
 // is once a minute, the sign-out starts again behind the next ones. Here they're held up, so that
 // each takes all of its time as the largest would.
-test "nor by sending merges that run out of time, which can't hold off a new password either" {
+test "a tablet can't hold off its sign-out or a new password with merges that run out of time" {
   set_time_limit(120s)
   (begins_after, changes_password) = (each(10s, 40s), each(false, true))
   with_server(() => {
@@ -2963,7 +2963,7 @@ test "two strangers who keep sending slow merges don't hold another sailor up" {
   sail_beside_strangers((stranger, device) => merge(device, stranger.duplicate, stranger.kept))
 }
 
-test "nor does anything else that they send, which might wait behind their merges" {
+test "no request that waits behind two strangers' merges holds another sailor up" {
   set_time_limit(5m)
   (method, path) = each(
     ("POST", "/waypoints"),
@@ -2994,7 +2994,7 @@ test "nor does anything else that they send, which might wait behind their merge
   })
 }
 
-test "nor do their sign-ins, behind a sign-out or a new password that's waiting for the merge" {
+test "strangers' sign-ins hold nobody up behind a sign-out or a new password that waits for a merge" {
   set_time_limit(120s)
   changes_password = each(false, true)
   sail_beside_strangers((stranger, device) => {
@@ -3388,7 +3388,7 @@ test "wherever a read is held up, it shows nothing from after its session ended"
   nothing_later_is_shown(200, (tablet, spare) => tablet.get(path.replace(":spare", "{spare}")))
 }
 
-test "nor does a change's reply, or its retry's" {
+test "wherever a route's save or its retry is held up, it shows nothing from after its session ended" {
   set_time_limit(5m)
   (method, path, success, is_retried) = each(
     ("POST", "/routes", 201, false),

@@ -100,7 +100,7 @@ test "holding the course for the distance reaches the waypoint" (
   expect miss_after_sailing(at(a, from), at(b, to)) < 0.01
 }
 
-test "so does a leg that's nearly due east or west" (
+test "a leg that's nearly due east or west reaches its waypoint too" (
   a: Navigable,
   drift: Drift,
   from: Longitude,

@@ -96,7 +96,7 @@ test "the heading and the speed are the nearest to those that hold the course" (
   expect_as_searched(course, speed, stream)
 }
 
-test "so they are for each set, with a stream that's slower, as fast or faster" {
+test "the heading and the speed are the nearest for each set, in a slower, equal or faster stream" {
   course: Course = each(0.00, 0.01, 237.10, 359.99)
   (speed, drift): (Speed, Drift) =
     each((5.00, 1.50), (5.00, 4.95), (5.00, 5.00), (0.10, 20.00), (4.00, 6.00))
