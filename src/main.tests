@@ -1,9 +1,6 @@
 // These tests run the real server beside an empty database, on a simulated network and clock.
-import csv
 import error
 import json
-import keys { FakeKeys }
-import net
 import sim
 import sql
 import tasks
@@ -11,27 +8,35 @@ import time
 import server/access_test { Customer }
 import server/db { Schema }
 import server/request_search
-import server/scenarios { Reply, TestClient, anonymous, as_user, day, kill, start, wait }
+import server/scenarios { Reply, TestClient, anonymous, as_user, kill, start, wait }
 import server/test_db
 import server/two_worlds
 import ./coordinate
 import ./legs
 import ./position { Position }
+import ./scenes/helpers/changes { Change, reads, set_up_changes }
+import ./scenes/helpers/requests {
+  Minutes, add_route, add_waypoint, based_on, courses_and_distances, entry, expect_ambiguous,
+  legs_of, numbered, passage, passage_path, refusal_of, route, sailings, sheet_rows, stops, streams,
+  tide, waits, waits_after_saving,
+}
+import ./scenes/helpers/sailors {
+  credentials, devices_on_two_copies, first_password, ipad, is_signed_in, let_ten_minutes_pass,
+  passwords, second_password, session_id, sign_in, sign_in_on_tablet, sign_up,
+}
+import ./scenes/helpers/server {
+  hold_locks, hold_up_writes, max_lag, restart_after, saved_rows, second_port, send, staggered,
+  start_copy_on, start_second_copy,
+}
+import ./scenes/helpers/west_country {
+  ann_with_duplicate, ann_with_laps, ann_with_passage, ann_with_route, ann_with_waypoints,
+  direct_stops, laps_stops, lizard_id, lizard_pt_id, merge, newlyn_id, passage_on_two_copies,
+  plymouth_id, version_of_west, west_stops,
+}
 
-with scenarios
-
-// The test database accepts any client, so its password is empty.
-with Keys, KeyChecks = FakeKeys.with_keys([("DATABASE_URL", "".bytes)])
-
-fn with_server(scene: fn()) { test_db.run(main, database.Migrations.steps, scene) }
+with main
 
 // ## Accounts
-
-const first_password = "fair winds, following seas"
-
-fn credentials(name: Str, password: Str = first_password) -> Text {
-  json.object().put("name", name).put("password", password).finish()
-}
 
 test "a sailor signs up under a free name, with a password that's hard to guess" {
   with_server(() => {
@@ -50,36 +55,6 @@ test "when two sailors ask for one name at once, only one gets it" {
     expect statuses.sorted() == [201, 409]
   })
 }
-
-fn sign_up(name: Str) -> TestClient {
-  as_user(name).with_login(anonymous().post("/accounts", credentials(name)))
-}
-
-fn sign_in(name: Str, password: Str = first_password) -> TestClient {
-  as_user(name).with_login(anonymous().post("/sessions", credentials(name, password)))
-}
-
-const ipad =
-  "Mozilla/5.0 (iPad; CPU OS 17_0 like Mac OS X) AppleWebKit/605.1.15 Version/17.0 Safari/604.1"
-
-fn sign_in_on_tablet(name: Str) -> TestClient {
-  tablet = as_user(name).with_header("user-agent", ipad)
-  tablet.with_login(tablet.post("/sessions", credentials(name)))
-}
-
-fn session_id(device: TestClient) -> Text {
-  sessions = device.get("/sessions")
-  for at in 0..sessions.int_at("items.size") {
-    if sessions.json_at("items.{at}.is_current") == "true" {
-      return sessions.text_at("items.{at}.id")
-    }
-  }
-
-  panic("a device that's signed in has a session")
-}
-
-// After this, any of a sailor's devices can sign out any other.
-fn let_ten_minutes_pass() { scenarios.move_clock(10m) }
 
 test "signing in takes the right password" {
   with_server(() => {
@@ -147,13 +122,6 @@ test "signing out on the tablet leaves the phone and the crew signed in" {
   })
 }
 
-// Time passes quickest while the server is off.
-fn restart_after(days: Int) {
-  kill()
-  wait(day * days)
-  start([])
-}
-
 test "a tablet stays signed in for a year, unless it's unused for 90 days" {
   with_server(() => {
     (unused, tablet) = (sign_up("ann"), sign_in_on_tablet("ann"))
@@ -170,8 +138,6 @@ test "a tablet stays signed in for a year, unless it's unused for 90 days" {
     expect tablet.get("/sessions").status() == 401
   })
 }
-
-fn is_signed_in(device: TestClient) -> Bool { device.get("/waypoints").status() == 200 }
 
 test "a sailor's 101st session ends the one that was used least recently" {
   set_time_limit(120s)
@@ -288,13 +254,6 @@ test "of sessions that began at one moment, the one that's listed last is the la
   })
 }
 
-fn start_copy_on(machine: scenarios.TestHost) {
-  url = test_db.url.replace("127.0.0.1", scenarios.main_host().address())
-  _ = machine.start_command("HOST=0.0.0.0 PORT={scenarios.port} DATABASE_URL={url}")
-  guest = anonymous().with_host(machine.address())
-  expect scenarios.becomes_true(10s, () => guest.get("/healthz").end is :status(200))
-}
-
 test "a copy of the server whose clock is wrong gives a session the same ten minutes" {
   skew = each(1h, -1h)
   with_server(() => {
@@ -311,7 +270,6 @@ test "a copy of the server whose clock is wrong gives a session the same ten min
   })
 }
 
-type Minutes = Int where 1 <= it <= 10
 type DeviceNumber = Int where 0 <= it <= 3
 type SessionStep = sign_in | wait(Minutes) | end(by: DeviceNumber, ended: DeviceNumber)
 type SessionSteps = List<SessionStep> where it.size <= 12
@@ -370,19 +328,6 @@ test "each device tries to end each, with sessions on both sides of ten minutes"
 }
 
 // ## Waypoints
-
-fn entry(name: Str, latitude: Str = "50 21.5 N", longitude: Str = "4 09 W") -> Text {
-  json.object().put("name", name).put("latitude", latitude).put("longitude", longitude).finish()
-}
-
-fn add_waypoint(
-  sailor: TestClient,
-  name: Str,
-  latitude: Str = "50 21.5 N",
-  longitude: Str = "4 09 W",
-) -> Int {
-  sailor.post("/waypoints", entry(name, latitude, longitude)).int_at("id")
-}
 
 test "a waypoint is saved, outlasts a restart, and can be moved and deleted" {
   with_server(() => {
@@ -461,18 +406,6 @@ test "a tablet that's been signed out can't read or change a waypoint" {
 }
 
 // ## Routes
-
-fn route(name: Str, waypoint_ids: [Int]) -> Text {
-  json.object().put("name", name).put("waypoint_ids", waypoint_ids).finish()
-}
-
-fn add_route(sailor: TestClient, name: Str, waypoint_ids: [Int]) -> Int {
-  sailor.post("/routes", route(name, waypoint_ids)).int_at("id")
-}
-
-fn stops(plan: Reply) -> List<Int> {
-  List.filled_by(plan.int_at("waypoints.size"), at => plan.int_at("waypoints.{at}.id"))
-}
 
 test "a route has a leg from each waypoint to the next" {
   with_server(() => {
@@ -803,57 +736,6 @@ test "a merge, and another after it, change just the routes that used their dupl
 
 // ## Versions
 
-// Adds a `version` to the JSON of a waypoint or a route.
-fn based_on(version: Int?, body: Str) -> Text {
-  number = version else return body
-  "{body.trim_suffix("}")},\"version\":{number}}"
-}
-
-// These are the ids of Ann's waypoints. Lizard Pt is a duplicate of Lizard.
-const plymouth_id = 1
-const lizard_id = 2
-const newlyn_id = 3
-const lizard_pt_id = 4
-
-const west_stops: List<Int> = [plymouth_id, lizard_id, newlyn_id]
-const direct_stops: List<Int> = [plymouth_id, newlyn_id]
-const laps_stops: List<Int> = [lizard_id, newlyn_id, lizard_id, newlyn_id]
-
-fn ann_with_waypoints() -> TestClient {
-  ann = sign_up("ann")
-  expect add_waypoint(ann, "Plymouth", "50 20.0 N", "4 09.5 W") == plymouth_id
-  expect add_waypoint(ann, "Lizard", "49 54.0 N", "5 12.0 W") == lizard_id
-  expect add_waypoint(ann, "Newlyn", "50 06.0 N", "5 32.0 W") == newlyn_id
-  expect add_waypoint(ann, "Lizard Pt", "49 54.3 N", "5 12.4 W") == lizard_pt_id
-  ann
-}
-
-// Her route West is 1, has these stops and has version 1.
-fn ann_with_route(ids: [Int] = west_stops) -> TestClient {
-  ann = ann_with_waypoints()
-  expect add_route(ann, "West", ids) == 1
-  ann
-}
-
-// West has a passage too, which gives it version 2.
-fn ann_with_passage(ids: [Int] = west_stops, overrides: Str? = none) -> TestClient {
-  ann = ann_with_route(ids)
-  expect ann.put(passage_path, passage(1, overrides)).status() == 200
-  ann
-}
-
-// West sails from Lizard to Newlyn twice, with another stream each time.
-fn ann_with_laps() -> TestClient {
-  ann_with_passage(laps_stops, streams.on([(1, 90), (3, 270)]))
-}
-
-// West stops at Lizard Pt. Her route Home is 2, and stops at Lizard.
-fn ann_with_duplicate() -> TestClient {
-  ann = ann_with_route([plymouth_id, lizard_pt_id, newlyn_id])
-  expect add_route(ann, "Home", [newlyn_id, lizard_id, plymouth_id]) == 2
-  ann
-}
-
 test "renaming a route on an out-of-date tablet doesn't drop the stop that the phone added" {
   with_server(() => {
     (phone, tablet) = (ann_with_route(direct_stops), sign_in_on_tablet("ann"))
@@ -985,35 +867,6 @@ test "what was saved before there were versions has version 1" {
 
 // ## Passages
 
-const passage_path = "/routes/1/passage"
-
-// The arguments are JSON, or the insides of its strings and lists, so that they can be faulty.
-fn passage(
-  version: Int?,
-  overrides: Str? = none,
-  depart: Str = "2027-06-12T06:00:00+01:00",
-  speed: Str = "5",
-  variation: Str = "2 30 W",
-) -> Text {
-  listed = if overrides is some(items) { ",\"overrides\":[{items}]" } else { "" }
-  based_on(
-    version,
-    "\{\"depart\":\"{depart}\",\"speed_kn\":{speed},\"variation\":\"{variation}\"{listed}}",
-  )
-}
-
-fn version_of_west(ann: TestClient) -> Int { ann.get("/routes/1").int_at("version") }
-fn refusal_of(reply: Reply) -> (Int, Text) { (reply.status(), reply.text_at("code")) }
-
-// Returns what the passage adds to each leg. A time on 2027-06-12 at +01:00 is cut to its clock.
-fn sailings(reply: Reply) -> List<Text> {
-  fields = ["true_heading", "magnetic_heading", "ground_speed_kn", "depart", "arrive", "warning"]
-  List.filled_by(reply.int_at("legs.size"), at => {
-    line = fields.map(field => reply.json_at("legs.{at}.{field}")).join(" ")
-    line.replace("\"", "").replace("2027-06-12T", "").replace("+01:00", "")
-  })
-}
-
 test "a passage is saved, outlasts a restart and is deleted, and each raises the route's version" {
   with_server(() => {
     ann = ann_with_route()
@@ -1045,8 +898,6 @@ test "a passage is saved, outlasts a restart and is deleted, and each raises the
     expect version_of_west(ann) == 3
   })
 }
-
-const tide = `{"leg":2,"speed_kn":6,"variation":"1 15 E","set":45,"drift_kn":1.5,"wait_minutes":30}`
 
 test "an override changes its own leg alone, and follows a waypoint that's moved" {
   with_server(() => {
@@ -1294,29 +1145,6 @@ test "a retry of a passage gets the first reply, until the passage or its route 
 
 // ## Overrides when the route changes
 
-// A kind of override that differs from leg to leg in one field. `rest` is the JSON of its others.
-data OverrideKind { field: Text, rest: Text = "" }
-
-const waits = OverrideKind { field: "wait_minutes" }
-const streams = OverrideKind { field: "set", rest: `,"drift_kn":1.5` }
-
-// Returns overrides that give each of these legs its value.
-fn OverrideKind.on(self, by_leg: [(Int, Int)]) -> Text {
-  by_leg.map(((leg, value)) => "\{\"leg\":{leg},\"{@field}\":{value}{@rest}}").join(",")
-}
-
-// Returns the leg and the value of each of a passage's overrides.
-fn OverrideKind.shown_in(self, reply: Reply) -> List<(Int, Int)> {
-  List.filled_by(reply.int_at("overrides.size"), at => {
-    (reply.int_at("overrides.{at}.leg"), reply.int_at("overrides.{at}.{@field}"))
-  })
-}
-
-fn waits_after_saving(sailor: TestClient, route_id: Int, waypoint_ids: [Int]) -> List<(Int, Int)> {
-  expect sailor.put("/routes/{route_id}", route("Renamed", waypoint_ids)).status() == 200
-  waits.shown_in(sailor.get("/routes/{route_id}/passage"))
-}
-
 test "an override follows its leg, and is deleted with it" {
   with_server(() => {
     ann = ann_with_route()
@@ -1356,22 +1184,13 @@ type PassageStep =
 type PassageSteps = List<(OneOrTwo, PassageStep)> where it.size <= 10
 
 // One route, and if it has a passage, each leg's wait.
-data Voyage { id: Int, version: Int = 1, legs: List<(Int, Int)>, waits: List<Minutes?>? = none }
-
-fn numbered(by_leg: [Minutes?]) -> List<(Int, Int)> {
-  var given = List<(Int, Int)>()
-  for at, wait in by_leg {
-    if wait is some(minutes) { given.push((at + 1, minutes)) }
-  }
-
-  given
-}
+data Voyage { id: Int, version: Int = 1, legs: List<(Int, Int)>, leg_waits: List<Minutes?>? = none }
 
 // Returns the number of the first leg whose wait keeps the route from having these stops.
 fn Voyage.leg_in_the_way(self, ids: [Int]) -> Int? {
   new_legs = legs_of(ids)
   if new_legs.first_items(@legs.size) == @legs { return none }
-  for (number, _) in numbered(try @waits) {
+  for (number, _) in numbered(try @leg_waits) {
     pair = @legs[number - 1]
     if new_legs.has(pair)
         and new_legs.count(leg => leg == pair) != @legs.count(leg => leg == pair) {
@@ -1385,7 +1204,7 @@ fn Voyage.leg_in_the_way(self, ids: [Int]) -> Int? {
 // Each new leg takes over the first old one like it that's still free.
 fn Voyage.reorder(edit self, ids: [Int]) {
   new_legs = legs_of(ids)
-  if @waits is some(by_leg) {
+  if @leg_waits is some(by_leg) {
     var free = List.filled_by(@legs.size, at => (@legs[at], by_leg[at])), kept = List<Minutes?>()
     for leg in new_legs {
       kept.push(
@@ -1397,7 +1216,7 @@ fn Voyage.reorder(edit self, ids: [Int]) {
       )
     }
 
-    @waits = kept
+    @leg_waits = kept
   }
 
   @legs = new_legs
@@ -1423,7 +1242,8 @@ fn Voyage.take_step(edit self, ann: TestClient, step: PassageStep) {
       reply = ann.put("{path}/passage", passage(@version, waits.on(given.reversed())))
       expect reply.status() == if fits { 200 } else { 400 }
       if fits {
-        @waits = List.filled_by(@legs.size, at => if at < by_leg.size { by_leg[at] } else { none })
+        @leg_waits =
+          List.filled_by(@legs.size, at => if at < by_leg.size { by_leg[at] } else { none })
         @version += 1
       }
     }
@@ -1432,8 +1252,8 @@ fn Voyage.take_step(edit self, ann: TestClient, step: PassageStep) {
         == 409
     }
     :delete => {
-      expect ann.delete("{path}/passage").status() == if @waits is none { 404 } else { 204 }
-      if @waits.take() is not none { @version += 1 }
+      expect ann.delete("{path}/passage").status() == if @leg_waits is none { 404 } else { 204 }
+      if @leg_waits.take() is not none { @version += 1 }
     }
   }
 }
@@ -1441,7 +1261,7 @@ fn Voyage.take_step(edit self, ann: TestClient, step: PassageStep) {
 fn Voyage.expect_shown_to(self, ann: TestClient) {
   expect ann.get("/routes/{@id}").int_at("version") == @version
   shown = ann.get("/routes/{@id}/passage")
-  by_leg = @waits else {
+  by_leg = @leg_waits else {
     expect refusal_of(shown) == (404, "no_passage")
     return
   }
@@ -1477,11 +1297,6 @@ test "each leg keeps its own wait, whatever is done to its route or another" (st
 }
 
 // ## Laps
-
-fn expect_ambiguous(reply: Reply, leg: Int) {
-  expect reply.status() == 409 and reply.text_at("code") == "ambiguous_overrides"
-  expect reply.contains("take the override on leg {leg} out first")
-}
 
 test "dropping a route's first stop doesn't give the last lap the first one's stream" {
   with_server(() => {
@@ -1540,10 +1355,6 @@ test "a merge can make a leg recur, and then a lap of it can't be dropped" {
   })
 }
 
-fn legs_of(ids: [Int]) -> List<(Int, Int)> {
-  List.filled_by(max(ids.size - 1, 0), at => (ids[at], ids[at + 1]))
-}
-
 type Stretch = List<OneOrTwo> where it.size <= 3
 
 // Ann replaces one stretch of a route with another, so she knows which leg is which afterward.
@@ -1598,16 +1409,6 @@ test "no splice of a few short laps moves an override to another lap" {
 }
 
 // ## Merging
-
-fn merge(sailor: TestClient, duplicate: Int = lizard_pt_id, into: Int = lizard_id) -> Reply {
-  sailor.post("/waypoints/{duplicate}/merge", json.object().put("into", into).finish())
-}
-
-fn courses_and_distances(plan: Reply) -> List<Text> {
-  List.filled_by(plan.int_at("legs.size"), at => {
-    ["true_course", "distance_nm"].map(field => plan.json_at("legs.{at}.{field}")).join(" ")
-  })
-}
 
 test "a merge moves a route's stop to the kept waypoint, and leaves the rest as they were" {
   with_server(() => {
@@ -1889,11 +1690,6 @@ test "a merged route and its passage are just as if they'd been typed with the k
 
 // ## Spreadsheets
 
-// Returns each row's cells, with a | between them.
-fn sheet_rows(download: Reply) -> List<Text> {
-  csv.rows(download.body.trim_prefix("\u{feff}"), ',').map(cells => cells.join("|"))
-}
-
 test "a spreadsheet has a row for each leg, with the distance so far" {
   with_server(() => {
     ann = sign_up("ann")
@@ -1969,11 +1765,6 @@ test "a passage's spreadsheet leaves nulls blank, and can't run a name as a form
 }
 
 // ## Limits
-
-// Sends a statement straight to the database, as another program might.
-fn send(statement: sql.Statement) -> Int {
-  with db.Pool = db.new_pool(), db.Db = test_db.of_scene() { db.execute(statement) }
-}
 
 test "the database itself refuses an impossible position, a stranger's stop and the loss of a stop" {
   with_server(() => {
@@ -2151,71 +1942,6 @@ test "a change of any size keeps little for its retry, and the retry saves nothi
 
 // ## Signing out, on two copies of the server and in the middle of a change
 
-const second_port: net.Port = 9000
-
-// Starts another copy of the server, on the same database.
-fn start_second_copy() {
-  _ = scenarios.start_command("PORT={second_port}")
-  expect scenarios.becomes_true(
-    10s,
-    () => anonymous().with_port(second_port).get("/healthz").end is :status(200),
-  )
-}
-
-// Returns all the waypoints, routes and passages, with their stops and overrides.
-fn saved_rows() -> List<List<Text?>> {
-  test_db.rows("select * from waypoint order by id")
-    + test_db.rows("select * from route order by id")
-    + test_db.rows("select * from stop order by route_id, number")
-    + test_db.rows("select * from passage order by id")
-    + test_db.rows("select * from leg_override order by route_id, from_id, to_id, repeat")
-}
-
-// Saves the rows that each Change and each of `reads` needs. The route then has version 2.
-fn set_up_changes(sailor: TestClient) {
-  _ = add_route(sailor, "Home", [add_waypoint(sailor, "Used")])
-  for name in ["Spare", "Twin"] { _ = add_waypoint(sailor, name) }
-  expect sailor.put(passage_path, passage(1)).status() == 200
-}
-
-// Each request that changes a waypoint, a route or a passage. They can be sent in this order.
-table Change      | method: Str | path: Str            | success: Int {
-  add_waypoint    | "POST"      | "/waypoints"         | 201
-  move_waypoint   | "PUT"       | "/waypoints/1"       | 200
-  delete_waypoint | "DELETE"    | "/waypoints/2"       | 204
-  merge_waypoint  | "POST"      | "/waypoints/3/merge" | 200
-  add_route       | "POST"      | "/routes"            | 201
-  reorder_route   | "PUT"       | "/routes/1"          | 200
-  save_passage    | "PUT"       | "/routes/1/passage"  | 200
-  delete_passage  | "DELETE"    | "/routes/1/passage"  | 204
-  delete_route    | "DELETE"    | "/routes/1"          | 204
-}
-
-// `ids` are a route's stops, and `version` is the one that a passage is based on.
-fn Change.send_from(
-  self,
-  device: TestClient,
-  name: Str = "New",
-  ids: [Int] = [2, 1],
-  version: Int = 2,
-) -> Reply {
-  body = match self {
-    :add_waypoint | :move_waypoint => entry(name)
-    :merge_waypoint => `{"into":1}`
-    :add_route | :reorder_route => route(name, ids)
-    :save_passage => passage(version, speed: "6")
-    :delete_waypoint | :delete_passage | :delete_route => return device.delete(@path)
-  }
-
-  device.call(@method, @path, body)
-}
-
-// Each request that only reads a sailor's data.
-const reads: List<Text> = [
-  "/sessions", "/waypoints", "/waypoints/2", "/routes", "/routes/1", "/routes/1/legs.csv",
-  "/routes/1/passage", "/routes/1/passage.csv",
-]
-
 test "a tablet that's signed out on one copy of the server can do nothing on another" {
   with_server(() => {
     start_second_copy()
@@ -2287,25 +2013,6 @@ test "a change that's still being sent when the tablet is signed out isn't saved
     // It was the sign-out that stopped it, and not its slowness.
     expect change.send_from(phone.with_slow_body(time)).status() == change.success
   })
-}
-
-// Holds up every write to waypoints or routes for a while, as a busy database might.
-fn hold_up_writes(time: Duration) {
-  hold_locks(time, "lock table waypoint, route in exclusive mode")
-}
-
-// The database ends a transaction that's idle for long, so this one keeps sending statements.
-fn hold_locks(time: Duration, statement: sql.Statement) {
-  until = Clock.now() + time
-  with db.Pool = db.new_pool(), db.Db = test_db.of_scene() {
-    db.transaction_no_retry(tx => {
-      tx.execute(statement)
-      while Clock.now() < until {
-        _ = tx.one<Int>("select 1")
-        sim.sleep(50ms)
-      }
-    })
-  }
 }
 
 // While the tablet's change is held up, `shut_out` is given the phone and the tablet's session's
@@ -2469,34 +2176,6 @@ test "a tablet can't hold off its sign-out or a new password with merges that ru
 }
 
 // ## Races between two copies of the server
-// A simulation of the whole server only has time for a few orders. So these run each race again and
-// again in one scene, with the second request starting at each point of the first.
-
-// Starts `second` this many milliseconds after `first`, or before it if that's negative.
-fn staggered(
-  lag: Int,
-  first: concurrent fn() -> Reply,
-  second: concurrent fn() -> Reply,
-) -> (Reply, Reply) {
-  tasks.all(
-    () => {
-      sim.sleep(1ms * max(-lag, 0))
-      first()
-    },
-    () => {
-      sim.sleep(1ms * max(lag, 0))
-      second()
-    },
-  )
-}
-
-// This is longer than any one request takes.
-const max_lag = 60
-
-fn devices_on_two_copies() -> (TestClient, TestClient) {
-  start_second_copy()
-  (sign_up("ann"), sign_in_on_tablet("ann").with_port(second_port))
-}
 
 test "whenever a waypoint is deleted as it's put in a route, the route keeps it or never had it" {
   set_time_limit(120s)
@@ -2654,12 +2333,6 @@ test "whatever fails as a route is reordered, it's the old one or the new one" {
     expect stops(plan) == if is_new { [b, a] } else { [a, b, a] }
     expect is_new or reply.end is not :status(200)
   })
-}
-
-// Returns Ann's phone and her tablet, on two copies of the server. Her route has a passage.
-fn passage_on_two_copies() -> (TestClient, TestClient) {
-  start_second_copy()
-  (ann_with_passage(), sign_in_on_tablet("ann").with_port(second_port))
 }
 
 // This makes West's first leg its second.
@@ -3085,12 +2758,6 @@ test "only a passage can have over 64 KiB" {
 }
 
 // ## Changing a password
-
-const second_password = "red sky at night, sailor"
-
-fn passwords(password: Str = first_password, new_password: Str = second_password) -> Text {
-  json.object().put("password", password).put("new_password", new_password).finish()
-}
 
 fn signs_in_with(password: Str) -> Bool {
   status = anonymous().post("/sessions", credentials("ann", password)).status()
