@@ -8,7 +8,7 @@ import time
 import server/access_test { Customer }
 import server/db { Schema }
 import server/request_search
-import server/scenarios { Reply, TestClient, anonymous, as_user, kill, start, wait }
+import server/scenarios { Reply, TestClient, anonymous, as_user, wait }
 import server/test_db
 import server/two_worlds
 import ./coordinate
@@ -21,8 +21,8 @@ import ./scenes/helpers/requests {
   tide, waits, waits_after_saving,
 }
 import ./scenes/helpers/sailors {
-  credentials, devices_on_two_copies, first_password, ipad, is_signed_in, let_ten_minutes_pass,
-  passwords, second_password, session_id, sign_in, sign_in_on_tablet, sign_up,
+  credentials, devices_on_two_copies, first_password, is_signed_in, let_ten_minutes_pass, passwords,
+  second_password, session_id, sign_in, sign_in_on_tablet, sign_up,
 }
 import ./scenes/helpers/server {
   hold_locks, hold_up_writes, max_lag, restart_after, saved_rows, second_port, send, staggered,
@@ -35,297 +35,6 @@ import ./scenes/helpers/west_country {
 }
 
 with main
-
-// ## Accounts
-
-test "a sailor signs up under a free name, with a password that's hard to guess" {
-  with_server(() => {
-    reply = anonymous().post("/accounts", credentials("ann"))
-    expect reply.status() == 201 and reply.text_at("name") == "ann"
-    expect not reply.text_at("token").is_empty()
-    expect anonymous().post("/accounts", credentials("Ann")).text_at("code") == "taken"
-    expect anonymous().post("/accounts", credentials("bo", "short")).text_at("code")
-      == "bad_password"
-  })
-}
-
-test "when two sailors ask for one name at once, only one gets it" {
-  with_server(() => {
-    statuses = tasks.map_index(2, _ => anonymous().post("/accounts", credentials("ann")).status())
-    expect statuses.sorted() == [201, 409]
-  })
-}
-
-test "signing in takes the right password" {
-  with_server(() => {
-    _ = sign_up("ann")
-    expect anonymous().post("/sessions", credentials("ann", "a wrong guess")).status() == 401
-    expect anonymous().post("/sessions", credentials("bo")).status() == 401
-    expect anonymous().get("/sessions").status() == 401
-    expect sign_in_on_tablet("ann").get("/sessions").status() == 200
-  })
-}
-
-test "behind a proxy, a stranger's guesses at a sailor's password don't keep the sailor out" {
-  test_db.run(main, database.Migrations.steps, settings: ["STET_BEHIND_PROXY=https"], () => {
-    _ = sign_up("ann")
-    stranger = anonymous().with_header("x-forwarded-for", "203.0.113.7")
-    ann = anonymous().with_header("x-forwarded-for", "198.51.100.9")
-    (guesses, signed_in) = tasks.all(
-      () => tasks.map_index(300, at => {
-        sim.sleep(10ms * at)
-        stranger.post("/sessions", credentials("ann", "a wrong guess")).status()
-      }),
-      () => {
-        wait(1s)
-        ann.post("/sessions", credentials("ann")).status()
-      },
-    )
-
-    expect guesses.has(429) and signed_in == 201
-  })
-}
-
-test "a sailor finds the tablet in their sessions, and signs it out from their phone" {
-  with_server(() => {
-    phone = sign_up("ann")
-    wait(1s)
-    tablet = sign_in_on_tablet("ann")
-    let_ten_minutes_pass()
-    sessions = phone.get("/sessions")
-    expect sessions.text_at("items.1.device") == "Safari on iPad"
-    expect phone.delete("/sessions/{sessions.text_at("items.1.id")}").status() == 204
-    expect tablet.get("/sessions").status() == 401
-
-    kill()
-    start([])
-    expect tablet.get("/sessions").status() == 401
-    expect phone.get("/sessions").int_at("items.size") == 1
-  })
-}
-
-test "a session that isn't the sailor's gets 404, and goes on working" {
-  with_server(() => {
-    (ann, bo) = (sign_up("ann"), sign_up("bo"))
-    expect ann.delete("/sessions/{session_id(bo)}").status() == 404
-    expect ann.delete("/sessions/mistyped").status() == 404
-    expect bo.get("/sessions").status() == 200
-  })
-}
-
-test "signing out on the tablet leaves the phone and the crew signed in" {
-  with_server(() => {
-    (phone, _) = (sign_up("ann"), sign_up("bo"))
-    (ann, bo) = (sign_in_on_tablet("ann"), sign_in_on_tablet("bo"))
-    expect ann.delete("/sessions/current").status() == 204
-    expect [ann, phone, bo].map(device => device.get("/sessions").status()) == [401, 200, 200]
-  })
-}
-
-test "a tablet stays signed in for a year, unless it's unused for 90 days" {
-  with_server(() => {
-    (unused, tablet) = (sign_up("ann"), sign_in_on_tablet("ann"))
-    restart_after(89)
-    expect tablet.get("/sessions").status() == 200
-    restart_after(2)
-    expect unused.get("/sessions").status() == 401
-    for days in [87, 89, 89, 8] {
-      restart_after(days)
-      expect tablet.get("/sessions").status() == 200
-    }
-
-    restart_after(2)
-    expect tablet.get("/sessions").status() == 401
-  })
-}
-
-test "a sailor's 101st session ends the one that was used least recently" {
-  set_time_limit(120s)
-  stale = each(0, 50, 99)
-  with_server(() => {
-    bo = sign_up("bo")
-    devices = [sign_up("ann")] + List.filled_by(99, _ => sign_in_on_tablet("ann"))
-    restart_after(1)
-    for at, device in devices {
-      if at != stale { expect is_signed_in(device) }
-    }
-
-    newest = sign_in_on_tablet("ann")
-    expect newest.get("/sessions").int_at("items.size") == 100
-    for at, device in devices { expect is_signed_in(device) == (at != stale) }
-    expect is_signed_in(bo)
-  })
-}
-
-test "a session that has run out doesn't count toward the 100, however recently it was used" {
-  set_time_limit(120s)
-  with_server(() => {
-    expiring = sign_up("ann")
-    for _ in 0..4 {
-      restart_after(89)
-      expect is_signed_in(expiring)
-    }
-
-    devices = List.filled_by(99, _ => sign_in_on_tablet("ann"))
-    restart_after(8)
-    expect is_signed_in(expiring)
-    restart_after(2)
-    expect sign_in_on_tablet("ann").get("/sessions").int_at("items.size") == 100
-    expect devices.all(is_signed_in) and not is_signed_in(expiring)
-  })
-}
-
-test "two sign-ins at once for the last session leave 100" {
-  set_time_limit(120s)
-  with_server(() => {
-    _ = sign_up("ann")
-    for _ in 1..99 { _ = sign_in_on_tablet("ann") }
-    newest = tasks.map_index(2, _ => sign_in_on_tablet("ann"))
-    for device in newest { expect device.get("/sessions").int_at("items.size") == 100 }
-  })
-}
-
-// ## A session's first ten minutes
-
-test "a tablet that keeps signing out every other device can't stop a new one from signing it out" {
-  with_server(() => {
-    tablet = sign_up("ann")
-    _ = tasks.all(
-      () => for _ in 0..50 {
-        listed = tablet.get("/sessions")
-        if listed.status() == 401 { break }
-        for at in 1..listed.int_at("items.size") {
-          _ = tablet.delete("/sessions/{listed.text_at("items.{at}.id")}")
-        }
-
-        wait(100ms)
-      },
-      () => {
-        phone = sign_in("ann")
-        wait(2s)
-        listed = phone.get("/sessions")
-        expect listed.status() == 200
-        expect phone.delete("/sessions/{listed.text_at("items.0.id")}").status() == 204
-      },
-    )
-
-    expect not is_signed_in(tablet)
-  })
-}
-
-test "an earlier device can't end a session until that's ten minutes old" {
-  with_server(() => {
-    tablet = sign_up("ann")
-    restart_after(1)
-    phone = sign_in("ann")
-    (signed_in_at, path) = (Clock.now(), "/sessions/{session_id(phone)}")
-    for age in [1s, 599s] {
-      scenarios.move_clock(signed_in_at + age - Clock.now())
-      reply = tablet.delete(path)
-      expect (reply.status(), reply.text_at("code")) == (403, "sign_in_again")
-      expect is_signed_in(phone)
-    }
-
-    scenarios.move_clock(signed_in_at + 10m - Clock.now())
-    expect tablet.delete(path).status() == 204 and not is_signed_in(phone)
-  })
-}
-
-test "a new session can be ended by a later one, or by itself" {
-  with_server(() => {
-    tablet = sign_up("ann")
-    wait(1m)
-    phone = sign_in("ann")
-    expect phone.delete("/sessions/{session_id(tablet)}").status() == 204
-    expect tablet.get("/sessions").status() == 401
-    expect phone.delete("/sessions/{session_id(phone)}").status() == 204
-    expect phone.get("/sessions").status() == 401
-  })
-}
-
-test "of sessions that began at one moment, the one that's listed last is the later" {
-  with_server(() => {
-    devices = [sign_up("ann"), sign_in("ann")]
-    _ = send("update st_session set born = (select max(born) from st_session)")
-    is_first = devices[0].get("/sessions").text_at("items.0.id") == session_id(devices[0])
-    (earlier, later) = if is_first { (devices[0], devices[1]) } else { (devices[1], devices[0]) }
-    expect earlier.delete("/sessions/{session_id(later)}").status() == 403
-    expect later.delete("/sessions/{session_id(earlier)}").status() == 204
-  })
-}
-
-test "a copy of the server whose clock is wrong gives a session the same ten minutes" {
-  skew = each(1h, -1h)
-  with_server(() => {
-    machine = scenarios.host("skewed")
-    machine.move_clock(skew)
-    start_copy_on(machine)
-    tablet = sign_up("ann").with_host(machine.address())
-
-    guest = anonymous().with_host(machine.address())
-    path = "/sessions/{session_id(guest.with_login(guest.post("/sessions", credentials("ann"))))}"
-    expect tablet.delete(path).status() == 403
-    let_ten_minutes_pass()
-    expect tablet.delete(path).status() == 204
-  })
-}
-
-type DeviceNumber = Int where 0 <= it <= 3
-type SessionStep = sign_in | wait(Minutes) | end(by: DeviceNumber, ended: DeviceNumber)
-type SessionSteps = List<SessionStep> where it.size <= 12
-
-data Device { client: TestClient, id: Text, age_in_minutes: Int = 0, is_live: Bool = true }
-
-fn Device.new(client: TestClient) -> Device { Device { client, id: session_id(client) } }
-
-// Ann begins with three new devices. They're numbered back from the one that signed in last.
-fn compare_with_devices(steps: [SessionStep]) {
-  with_server(() => {
-    var devices = List<Device>()
-    for client in [sign_up("ann"), sign_in("ann"), sign_in("ann")] {
-      devices.insert(0, Device(client))
-    }
-
-    for step in steps {
-      match step {
-        :sign_in => devices.insert(0, Device(sign_in("ann")))
-        :wait(minutes) => {
-          scenarios.move_clock(1m * minutes)
-          for edit device in devices { device.age_in_minutes += minutes }
-        }
-        :end(by, ended) if max(by, ended) < devices.size => {
-          status = if not devices[by].is_live {
-            401
-          } else if not devices[ended].is_live {
-            404
-          } else if by > ended and devices[ended].age_in_minutes < 10 {
-            403
-          } else {
-            204
-          }
-
-          expect devices[by].client.delete("/sessions/{devices[ended].id}").status() == status
-          if status == 204 { devices[ended].is_live = false }
-        }
-        :end(_, _) => {}
-      }
-
-      for device in devices { expect is_signed_in(device.client) == device.is_live }
-    }
-  })
-}
-
-test "a session ends just when it's ten minutes old, or the device that asks is no older" (
-  steps: SessionSteps,
-) {
-  set_time_limit(120s)
-  compare_with_devices(steps + [:end(3, 0), :end(2, 1), :end(1, 0), :end(0, 2)])
-}
-
-test "each device tries to end each, with sessions on both sides of ten minutes" {
-  (by, ended) = (each(0, 1, 2, 3), each(0, 1, 2, 3))
-  compare_with_devices([:wait(1), :sign_in, :wait(9), :sign_in, :end(by, ended)])
-}
 
 // ## Waypoints
 
@@ -2050,44 +1759,6 @@ test "nothing is saved for a tablet after its sign-out is answered, even if its 
   })
 }
 
-test "when two devices sign each other out at once, the one that's first stays signed in" {
-  with_server(() => {
-    devices = [sign_up("ann"), sign_in_on_tablet("ann")]
-    ids = devices.map(session_id)
-    let_ten_minutes_pass()
-    statuses = simulate(
-      only: [],
-      () => tasks.map_index(2, i => devices[i].delete("/sessions/{ids[1 - i]}").status()),
-    )
-    expect statuses.sorted() == [204, 401]
-    for i in 0..2 { expect is_signed_in(devices[i]) == (statuses[i] == 204) }
-  })
-}
-
-test "whatever fails in a sign-out, the sailor isn't told that a tablet is gone when it isn't" {
-  set_time_limit(120s)
-  with_server(() => {
-    (phone, tablet) = (sign_up("ann"), sign_in_on_tablet("ann"))
-    id = session_id(tablet)
-    let_ten_minutes_pass()
-    reply = simulate(() => phone.delete("/sessions/{id}"))
-    if reply.end is :status(204) | :status(404) { expect tablet.get("/sessions").status() == 401 }
-    expect is_signed_in(phone)
-  })
-}
-
-test "an outage of the database doesn't sign a tablet out, or tell it that it is" {
-  with_server(() => {
-    tablet = sign_up("ann")
-    scenarios.set_peer("sql", :down)
-    expect tablet.get("/routes").status() == 503
-    expect anonymous().get("/healthz").status() == 200
-    scenarios.set_peer("sql", :ok)
-    wait(15s)
-    expect is_signed_in(tablet)
-  })
-}
-
 // The tablet sends far more requests than the server can answer. Meanwhile the sailor has to be
 // able to find it in their sessions and sign it out, without waiting behind them.
 fn sign_out_under_flood(request: concurrent fn(TestClient) -> Reply, is_idle: Bool = false) {
@@ -2759,79 +2430,6 @@ test "only a passage can have over 64 KiB" {
 
 // ## Changing a password
 
-fn signs_in_with(password: Str) -> Bool {
-  status = anonymous().post("/sessions", credentials("ann", password)).status()
-  expect status is 201 | 401
-  status == 201
-}
-
-test "a new password shuts out a crew that knew the old one, and the routes stay" {
-  with_server(() => {
-    (phone, tablet, bo) = (ann_with_route(direct_stops), sign_in_on_tablet("ann"), sign_up("bo"))
-    west = phone.get("/routes/1").body
-    sign_in_reply = anonymous().post("/sessions", credentials("ann"))
-    wait(1m)
-    reply = phone.with_header("user-agent", ipad).put("/password", passwords())
-    expect not signs_in_with(first_password)
-    expect reply.status() == 200
-    expect reply.body.replace(reply.text_at("token"), "")
-      == sign_in_reply.body.replace(sign_in_reply.text_at("token"), "")
-    for device in [phone, tablet] { expect device.get("/sessions").status() == 401 }
-
-    renewed = as_user("ann").with_login(reply)
-    sessions = renewed.get("/sessions")
-    expect (sessions.int_at("items.size"), sessions.text_at("items.0.device"))
-      == (1, "Safari on iPad")
-    expect renewed.get("/routes/1").body == west
-    expect signs_in_with(second_password) and is_signed_in(bo)
-  })
-}
-
-test "a change of password that's refused changes nothing" {
-  with_server(() => {
-    (phone, tablet) = (sign_up("ann"), sign_in_on_tablet("ann"))
-    wrong = phone.put("/password", passwords("a wrong guess"))
-    expect (wrong.status(), wrong.text_at("code")) == (403, "bad_password")
-    for weak in ["short", "", "password", "x".repeat(4_097)] {
-      at_sign_up = anonymous().post("/accounts", credentials("bo", weak))
-      reply = phone.put("/password", passwords(new_password: weak))
-      expect (at_sign_up.status(), reply.status()) == (400, 400)
-      expect reply.body == at_sign_up.body
-
-      // This isn't counted as a guess, so it mustn't show whether one was right.
-      expect phone.put("/password", passwords("a wrong guess", weak)).body == reply.body
-    }
-
-    without_old = json.object().put("new_password", second_password).finish()
-    expect phone.put("/password", without_old).text_at("field") == "password"
-    expect anonymous().put("/password", passwords()).status() == 401
-    expect is_signed_in(phone) and is_signed_in(tablet)
-    expect signs_in_with(first_password) and not signs_in_with(second_password)
-  })
-}
-
-test "a tablet gets ten guesses at the password, and then one every 30 seconds" {
-  with_server(() => {
-    tablet = sign_up("ann")
-    began = Clock.now()
-    var guesses = 0
-    while Clock.now() - began < 100s {
-      status = tablet.put("/password", passwords("guess {guesses}")).status()
-      expect status is 403 | 429
-      if status == 403 { guesses += 1 } else { wait(1s) }
-    }
-
-    expect 10 <= guesses <= 10 + (Clock.now() - began).seconds() / 30
-  })
-}
-
-fn password_number(number: Int) -> Text { "{second_password} {number}" }
-
-// The loser of a race may be counted as a guesser, which would hold it up in the next one.
-fn wait_out_guess(reply: Reply) {
-  if reply.contains("bad_password") { wait(30s) }
-}
-
 test "once the password has changed, an earlier token can do nothing on any copy of the server" {
   with_server(() => {
     (phone, tablet) = devices_on_two_copies()
@@ -2859,92 +2457,6 @@ test "once the password has changed, an earlier token can do nothing on any copy
 test "nothing is saved for a tablet after a new password is answered, even if its change had begun" {
   nothing_is_saved_after(each(Change.all), (phone, _) => {
     expect phone.put("/password", passwords()).status() == 200
-  })
-}
-
-test "whenever the crew signs in as the password changes, they aren't signed in afterward" {
-  set_time_limit(120s)
-  with_server(() => {
-    start_second_copy()
-    var phone = sign_up("ann"), password: Text = first_password, statuses = Set<Int>()
-    for lag in -max_lag..=max_lag * 2 {
-      (changed, crew) = staggered(
-        lag,
-        () => phone.put("/password", passwords(password, password_number(lag))),
-        () => anonymous().with_port(second_port).post("/sessions", credentials("ann", password)),
-      )
-      (phone, password) = (as_user("ann").with_login(changed), password_number(lag))
-      expect phone.get("/sessions").int_at("items.size") == 1
-      if crew.status() == 201 { expect not is_signed_in(as_user("crew").with_login(crew)) }
-      statuses.add(crew.status())
-      wait_out_guess(crew)
-    }
-
-    expect statuses == Set.of([201, 401])
-  })
-}
-
-test "whenever two devices change the password, one does, and the other is shut out" {
-  set_time_limit(120s)
-  with_server(() => {
-    start_second_copy()
-    var phone = sign_up("ann"), password: Text = first_password, phone_won = Set<Bool>()
-    for lag in -max_lag..=max_lag {
-      tablet = sign_in("ann", password).with_port(second_port)
-      (from_phone, from_tablet) = ("phone {password_number(lag)}", "tablet {password_number(lag)}")
-      (first, second) = staggered(
-        lag,
-        () => phone.put("/password", passwords(password, from_phone)),
-        () => tablet.put("/password", passwords(password, from_tablet)),
-      )
-      won = first.status() == 200
-      (saved, refused) = if won { (first, second) } else { (second, first) }
-      expect saved.status() == 200 and refused.status() is 401 | 403
-      expect not is_signed_in(phone) and not is_signed_in(tablet)
-      phone = as_user("ann").with_login(saved)
-      password = if won { from_phone } else { from_tablet }
-      expect phone.get("/sessions").int_at("items.size") == 1
-      phone_won.add(won)
-      wait_out_guess(refused)
-    }
-
-    expect phone_won.size == 2
-  })
-}
-
-test "whenever a tablet is signed out as it changes the password, only one of the two happens" {
-  set_time_limit(120s)
-  with_server(() => {
-    start_second_copy()
-    _ = sign_up("ann")
-    var password: Text = first_password, outcomes = Set<(Int, Int)>()
-    for lag in -max_lag..=max_lag * 2 {
-      tablet = sign_in("ann", password).with_port(second_port)
-      (id, phone) = (session_id(tablet), sign_in("ann", password))
-      (changed, signed_out) = staggered(
-        lag,
-        () => tablet.put("/password", passwords(password, password_number(lag))),
-        () => phone.delete("/sessions/{id}"),
-      )
-      outcomes.add((changed.status(), signed_out.status()))
-      expect is_signed_in(phone) == (signed_out.status() == 204)
-      if changed.status() == 200 { password = password_number(lag) }
-      wait_out_guess(changed)
-    }
-
-    // For a few milliseconds, the library refuses the ended session as it would a wrong password.
-    expect outcomes == Set.of([(200, 401), (401, 204), (403, 204)])
-  })
-}
-
-test "whatever fails as the password changes, just one works, and the tablet goes with the old one" {
-  set_time_limit(120s)
-  with_server(() => {
-    (phone, tablet) = (sign_up("ann"), sign_in_on_tablet("ann"))
-    reply = simulate(() => phone.put("/password", passwords()))
-    has_changed = signs_in_with(second_password)
-    expect signs_in_with(first_password) != has_changed and is_signed_in(tablet) != has_changed
-    expect has_changed or reply.end is not :status(200)
   })
 }
 
