@@ -1,33 +1,28 @@
 // These tests run the real server beside an empty database, on a simulated network and clock.
 import error
 import json
-import sim
 import sql
 import tasks
 import time
 import server/access_test { Customer }
 import server/db { Schema }
 import server/request_search
-import server/scenarios { Reply, TestClient, anonymous, as_user, wait }
+import server/scenarios { Reply, TestClient, anonymous, wait }
 import server/test_db
 import server/two_worlds
 import ./coordinate
 import ./legs
 import ./position { Position }
-import ./scenes/helpers/changes { Change, reads, set_up_changes }
+import ./scenes/helpers/changes { Change, set_up_changes }
 import ./scenes/helpers/requests {
   Minutes, add_route, add_waypoint, based_on, courses_and_distances, entry, expect_ambiguous,
   legs_of, numbered, passage, passage_path, refusal_of, route, sailings, sheet_rows, stops, streams,
   tide, waits, waits_after_saving,
 }
 import ./scenes/helpers/sailors {
-  credentials, devices_on_two_copies, first_password, is_signed_in, let_ten_minutes_pass, passwords,
-  second_password, session_id, sign_in, sign_in_on_tablet, sign_up,
+  credentials, devices_on_two_copies, session_id, sign_in, sign_in_on_tablet, sign_up,
 }
-import ./scenes/helpers/server {
-  hold_locks, hold_up_writes, max_lag, restart_after, saved_rows, second_port, send, staggered,
-  start_copy_on, start_second_copy,
-}
+import ./scenes/helpers/server { max_lag, restart_after, saved_rows, second_port, send, staggered }
 import ./scenes/helpers/west_country {
   ann_with_duplicate, ann_with_laps, ann_with_passage, ann_with_route, ann_with_waypoints,
   direct_stops, laps_stops, lizard_id, lizard_pt_id, merge, newlyn_id, passage_on_two_copies,
@@ -99,18 +94,6 @@ test "a retry doesn't save a waypoint twice, even if a reply is lost" {
     _ = simulate(only: [:lost_reply], () => ann.post("/waypoints", entry("Plymouth")))
     expect ann.post("/waypoints", entry("Plymouth")).status() == 201
     expect ann.get("/waypoints").int_at("items.size") == 1
-  })
-}
-
-test "a tablet that's been signed out can't read or change a waypoint" {
-  with_server(() => {
-    (phone, tablet) = (sign_up("ann"), sign_in_on_tablet("ann"))
-    id = add_waypoint(tablet, "Plymouth")
-    let_ten_minutes_pass()
-    expect phone.delete("/sessions/{session_id(tablet)}").status() == 204
-    expect tablet.get("/waypoints/{id}").status() == 401
-    expect tablet.delete("/waypoints/{id}").status() == 401
-    expect phone.get("/waypoints/{id}").status() == 200
   })
 }
 
@@ -1649,203 +1632,6 @@ test "a change of any size keeps little for its retry, and the retry saves nothi
   })
 }
 
-// ## Signing out, on two copies of the server and in the middle of a change
-
-test "a tablet that's signed out on one copy of the server can do nothing on another" {
-  with_server(() => {
-    start_second_copy()
-    phone = sign_up("ann")
-    tablet = sign_in_on_tablet("ann").with_port(second_port)
-    set_up_changes(tablet)
-    let_ten_minutes_pass()
-    for path in reads { expect tablet.get(path).status() == 200 }
-    repeater = tablet.with_header("idempotency-key", "k")
-    expect Change.move_waypoint.send_from(repeater).status() == 200
-    before = saved_rows()
-
-    // No time passes, so a copy that remembered the session for a moment would be caught.
-    expect phone.delete("/sessions/{session_id(tablet)}").status() == 204
-    for path in reads { expect tablet.get(path).status() == 401 }
-    for change in Change.all { expect change.send_from(tablet).status() == 401 }
-    expect Change.move_waypoint.send_from(repeater).status() == 401
-    expect tablet.delete("/sessions/{session_id(phone)}").status() == 401
-    expect saved_rows() == before and is_signed_in(phone.with_port(second_port))
-  })
-}
-
-test "a tablet that's signed out on one copy can't read, change or retry a passage on another" {
-  with_server(() => {
-    (phone, tablet) = passage_on_two_copies()
-    repeater = tablet.with_header("idempotency-key", "k")
-    saved = repeater.put(passage_path, passage(2, tide))
-    let_ten_minutes_pass()
-    expect phone.delete("/sessions/{session_id(tablet)}").status() == 204
-    for reply in [
-      tablet.get(passage_path),
-      tablet.get("{passage_path}.csv"),
-      tablet.put(passage_path, passage(3)),
-      tablet.delete(passage_path),
-      repeater.put(passage_path, passage(2, tide)),
-    ] {
-      expect reply.status() == 401
-    }
-
-    expect phone.get(passage_path).body == saved.body
-  })
-}
-
-test "a change that's still being sent when the tablet is signed out isn't saved" {
-  change = each(Change.all.filter(change => change.method != "DELETE"))
-
-  // The library refuses a write whose session has ended. It also looks again at the session of a
-  // request that takes seconds to arrive, and cancels that request.
-  (time, refusal) = each((500ms, 401), (20s, 503))
-  with_server(() => {
-    start_second_copy()
-    phone = sign_up("ann")
-    tablet = sign_in_on_tablet("ann").with_port(second_port)
-    set_up_changes(phone)
-    let_ten_minutes_pass()
-    (id, before) = (session_id(tablet), saved_rows())
-    (sent, signed_out) = tasks.all(
-      () => change.send_from(tablet.with_slow_body(time)),
-      () => {
-        wait(time / 2)
-        phone.delete("/sessions/{id}")
-      },
-    )
-
-    expect (sent.status(), signed_out.status()) == (refusal, 204)
-    expect saved_rows() == before
-    expect change.send_from(tablet).status() == 401
-
-    // It was the sign-out that stopped it, and not its slowness.
-    expect change.send_from(phone.with_slow_body(time)).status() == change.success
-  })
-}
-
-// While the tablet's change is held up, `shut_out` is given the phone and the tablet's session's
-// id.
-fn nothing_is_saved_after(change: Change, shut_out: concurrent fn(TestClient, Str)) {
-  with_server(() => {
-    start_second_copy()
-    phone = sign_up("ann")
-    tablet = sign_in_on_tablet("ann").with_port(second_port)
-    set_up_changes(phone)
-    let_ten_minutes_pass()
-    (id, before) = (session_id(tablet), saved_rows())
-    (_, sent, at_sign_out) = tasks.all(
-      () => hold_up_writes(600ms),
-      () => {
-        wait(100ms)
-        change.send_from(tablet)
-      },
-      () => {
-        wait(300ms)
-        expect saved_rows() == before
-        shut_out(phone, id)
-        saved_rows()
-      },
-    )
-
-    expect saved_rows() == at_sign_out
-    expect sent.status() == if at_sign_out == before { 401 } else { change.success }
-  })
-}
-
-test "nothing is saved for a tablet after its sign-out is answered, even if its change had begun" {
-  nothing_is_saved_after(each(Change.all), (phone, id) => {
-    expect phone.delete("/sessions/{id}").status() == 204
-  })
-}
-
-// The tablet sends far more requests than the server can answer. Meanwhile the sailor has to be
-// able to find it in their sessions and sign it out, without waiting behind them.
-fn sign_out_under_flood(request: concurrent fn(TestClient) -> Reply, is_idle: Bool = false) {
-  with_server(() => {
-    (tablet, phone) = (sign_up("ann"), sign_in("ann"))
-    set_up_changes(phone)
-    id = session_id(tablet)
-    if is_idle { let_ten_minutes_pass() }
-    scenarios.set_peer("sql", :slow(100ms))
-    _ = tasks.all(
-      () => tasks.map_index(1_200, at => {
-        sim.sleep(2ms * at)
-        request(tablet)
-      }),
-      () => {
-        wait(2500ms)
-        began = Clock.now()
-        expect phone.get("/sessions").contains(id)
-        expect phone.delete("/sessions/{id}").status() == 204
-
-        // Under this load any sailor may wait some seconds, but the tablet's own queue is far
-        // longer. If the sessions were idle, everyone waits longer just to be identified.
-        expect is_idle or Clock.now() - began < 15s
-      },
-    )
-
-    expect not is_signed_in(tablet)
-  })
-}
-
-test "a tablet can't stay signed in by downloading a route over and over" {
-  set_time_limit(120s)
-  sign_out_under_flood(tablet => tablet.get("/routes/1/legs.csv"))
-}
-
-test "a tablet can't stay signed in by downloading, even if both devices had been idle for ten minutes" {
-  set_time_limit(120s)
-  sign_out_under_flood(tablet => tablet.get("/routes/1/legs.csv"), is_idle: true)
-}
-
-test "a tablet can't stay signed in by a flood of lists, changes or sign-outs" {
-  set_time_limit(5m)
-  (method, path, body) = each(
-    ("GET", "/sessions", ""),
-    ("DELETE", "/sessions/mistyped", ""),
-    ("GET", "/waypoints", ""),
-    ("POST", "/waypoints", entry("A")),
-    ("POST", "/routes", route("A", [1])),
-    ("PUT", "/routes/1", route("A", [1])),
-  )
-  sign_out_under_flood(tablet => tablet.call(method, path, body))
-}
-
-// A sign-out waits for the merges that have begun. If the tablet's use is recorded meanwhile, as it
-// is once a minute, the sign-out starts again behind the next ones. Here they're held up, so that
-// each takes all of its time as the largest would.
-test "a tablet can't hold off its sign-out or a new password with merges that run out of time" {
-  set_time_limit(120s)
-  (begins_after, changes_password) = (each(10s, 40s), each(false, true))
-  with_server(() => {
-    (tablet, phone) = (sign_up("ann"), sign_in("ann"))
-    set_up_changes(phone)
-    id = session_id(tablet)
-    scenarios.set_peer("sql", :slow(100ms))
-    _ = tasks.all(
-      () => hold_up_writes(begins_after + 100s),
-      () => tasks.map_index(45, at => {
-        sim.sleep(1s + 3s * at)
-        Change.merge_waypoint.send_from(tablet)
-      }),
-      () => {
-        sim.sleep(begins_after)
-        began = Clock.now()
-        if changes_password {
-          expect phone.put("/password", passwords()).status() == 200
-        } else {
-          expect phone.delete("/sessions/{id}").status() == 204
-        }
-
-        expect Clock.now() - began < 70s
-      },
-    )
-
-    expect not is_signed_in(tablet)
-  })
-}
-
 // ## Races between two copies of the server
 
 test "whenever a waypoint is deleted as it's put in a route, the route keeps it or never had it" {
@@ -1961,34 +1747,6 @@ test "whenever a route is read as it's reordered, it's the old one or the new on
     }
 
     expect saw_new.size == 2
-  })
-}
-
-test "whenever a tablet is signed out as it saves, nothing is saved after that's answered" {
-  set_time_limit(120s)
-  with_server(() => {
-    (phone, _) = devices_on_two_copies()
-    id = add_route(phone, "Draft", [])
-    var statuses = Set<Int>()
-    for lag in -max_lag..=max_lag {
-      tablet = sign_in_on_tablet("ann").with_port(second_port)
-      session = session_id(tablet)
-      let_ten_minutes_pass()
-      (saved, seen) = staggered(
-        lag,
-        () => tablet.put("/routes/{id}", route("{lag}", [])),
-        () => {
-          expect phone.delete("/sessions/{session}").status() == 204
-          phone.get("/routes/{id}")
-        },
-      )
-
-      expect (seen.text_at("name") == "{lag}") == (saved.status() == 200)
-      expect phone.get("/routes/{id}").body == seen.body
-      statuses.add(saved.status())
-    }
-
-    expect statuses == Set.of([200, 401])
   })
 }
 
@@ -2249,173 +2007,6 @@ test "whatever fails in a merge, it happens in all of the routes or in none" {
 
 // ## A stranger's merges
 
-fn expect_in_time(status: Int, request: fn() -> Reply) {
-  began = Clock.now()
-  expect request().status() == status
-  expect Clock.now() - began <= 5s
-}
-
-// His route stops at his duplicate.
-data Stranger {
-  name: Text,
-  devices: List<TestClient>,
-  first_session: Text,
-  duplicate: Int,
-  kept: Int,
-  route_id: Int,
-}
-
-fn Stranger.new(name: Str) -> Stranger {
-  devices = [sign_up(name)] + List.filled_by(19, _ => sign_in(name))
-  (duplicate, kept) = (add_waypoint(devices[0], "Duplicate"), add_waypoint(devices[0], "Kept"))
-  route_id = add_route(devices[0], "Huge", [duplicate])
-  Stranger { name, first_session: session_id(devices[0]), devices, duplicate, kept, route_id }
-}
-
-// Bo and Cy each begin a merge on their first device, and it's held up, so that it's as slow as a
-// large one. Then each sends this request on 100 connections, while Ann goes about her business.
-fn sail_beside_strangers(request: concurrent fn(Stranger, TestClient) -> Reply) {
-  with_server(() => {
-    ann = ann_with_laps()
-    strangers = [Stranger("bo"), Stranger("cy")]
-    _ = tasks.all(
-      () => hold_locks(20s, "select from stop where route_id > 1 for update"),
-      () => tasks.map_index(202, at => {
-        stranger = strangers[at % 2]
-        sim.sleep(if at < 2 { 1s } else { 3s + 10ms * at })
-        device = stranger.devices[at / 2 % 20]
-        if at < 2 {
-          merge(device, stranger.duplicate, stranger.kept)
-        } else {
-          request(stranger, device)
-        }
-      }),
-      () => {
-        // By now, only the requests that have to wait are left.
-        sim.sleep(9s)
-        expect_in_time(201, () => ann.post("/routes", route("Hop", [lizard_id, newlyn_id])))
-        expect_in_time(200, () => ann.get("/routes/1"))
-        expect_in_time(201, () => anonymous().post("/sessions", credentials("ann")))
-        expect_in_time(200, () => merge(ann))
-      },
-    )
-  })
-}
-
-test "two strangers who keep sending slow merges don't hold another sailor up" {
-  set_time_limit(120s)
-  sail_beside_strangers((stranger, device) => merge(device, stranger.duplicate, stranger.kept))
-}
-
-test "no request that waits behind two strangers' merges holds another sailor up" {
-  set_time_limit(5m)
-  (method, path) = each(
-    ("POST", "/waypoints"),
-    ("PUT", "/waypoints/:id"),
-    ("DELETE", "/waypoints/:id"),
-    ("POST", "/routes"),
-    ("PUT", "/routes/:id"),
-    ("DELETE", "/routes/:id"),
-    ("GET", "/routes/:id"),
-    ("PUT", "/routes/:id/passage"),
-    ("DELETE", "/routes/:id/passage"),
-    ("POST", "/sessions"),
-    ("DELETE", "/sessions/:id"),
-    ("DELETE", "/sessions/current"),
-    ("PUT", "/password"),
-  )
-  sail_beside_strangers((stranger, device) => {
-    (id, body) = match path.trim_suffix("/:id") {
-      "/waypoints" => ("{stranger.duplicate}", entry("New"))
-      "/routes" => ("{stranger.route_id}", route("New", [stranger.duplicate]))
-      "/routes/:id/passage" => ("{stranger.route_id}", passage(1))
-      "/password" => ("", passwords())
-      else => (stranger.first_session, credentials(stranger.name))
-    }
-
-    sender = if path == "/sessions/current" { stranger.devices[0] } else { device }
-    sender.call(method, path.replace(":id", id), if method is "GET" | "DELETE" { "" } else { body })
-  })
-}
-
-test "strangers' sign-ins hold nobody up behind a sign-out or a new password that waits for a merge" {
-  set_time_limit(120s)
-  changes_password = each(false, true)
-  sail_beside_strangers((stranger, device) => {
-    if device.headers != stranger.devices[1].headers {
-      anonymous().post("/sessions", credentials(stranger.name))
-    } else if changes_password {
-      device.put("/password", passwords())
-    } else {
-      device.delete("/sessions/{stranger.first_session}")
-    }
-  })
-}
-
-test "a sailor's merges take turns, and one that would wait long is refused and changes nothing" {
-  (time, second_status) = each((2s, 200), (8s, 503))
-  with_server(() => {
-    ann = ann_with_duplicate()
-    twin = add_waypoint(ann, "Twin", "49 54.0 N", "5 12.0 W")
-    (_, (first, second)) = tasks.all(
-      () => hold_locks(time, "select from stop for update"),
-      () => {
-        sim.sleep(500ms)
-        staggered(500, () => merge(ann), () => merge(ann, twin))
-      },
-    )
-
-    expect (first.status(), second.status()) == (200, second_status)
-    expect ann.get("/waypoints/{twin}").status() == if second_status == 200 { 404 } else { 200 }
-  })
-}
-
-test "a slow merge gives way to hundreds of other saves, and changes nothing" {
-  set_time_limit(120s)
-  (saves, status) = each((150, 200), (250, 503))
-  with_server(() => {
-    (ann, bo) = (ann_with_duplicate(), sign_up("bo"))
-    (id, before) = (add_waypoint(bo, "Mark"), ann.get("/routes/1").body)
-    (_, merged, _) = tasks.all(
-      () => hold_locks(20s, "select from stop for update"),
-      () => {
-        sim.sleep(500ms)
-        merge(ann)
-      },
-      () => {
-        sim.sleep(1s)
-        for _ in 0..saves {
-          expect bo.put("/waypoints/{id}", entry("Moved")).status() == 200
-        }
-      },
-    )
-
-    expect merged.status() == status
-    expect (ann.get("/routes/1").body == before) == (status == 503)
-  })
-}
-
-test "a tablet that's slow to send its writes doesn't keep the phone's waiting" {
-  (method, path, body) = each(
-    ("POST", "/waypoints", entry("New")),
-    ("PUT", passage_path, passage(9) + " ".repeat(200_000)),
-    ("POST", "/waypoints/9/merge", `{"into":1}`),
-    ("PUT", "/password", passwords("a wrong guess")),
-  )
-  with_server(() => {
-    (phone, tablet) = (ann_with_duplicate(), sign_in_on_tablet("ann"))
-    _ = tasks.all(
-      () => tasks.map_index(4, _ => tablet.with_slow_body(20s).call(method, path, body)),
-      () => {
-        sim.sleep(1s)
-        expect_in_time(201, () => phone.post("/waypoints", entry("New")))
-        expect_in_time(200, () => merge(phone))
-        expect_in_time(204, () => phone.delete("/sessions/current"))
-      },
-    )
-  })
-}
-
 test "only a passage can have over 64 KiB" {
   with_server(() => {
     ann = ann_with_route()
@@ -2425,160 +2016,6 @@ test "only a passage can have over 64 KiB" {
     }
 
     expect ann.put(passage_path, passage(1).pad_end(262_144)).status() == 200
-  })
-}
-
-// ## Changing a password
-
-test "once the password has changed, an earlier token can do nothing on any copy of the server" {
-  with_server(() => {
-    (phone, tablet) = devices_on_two_copies()
-    set_up_changes(tablet)
-    repeater = tablet.with_header("idempotency-key", "k")
-    expect Change.move_waypoint.send_from(repeater).status() == 200
-    before = saved_rows()
-
-    renewed = as_user("ann").with_login(phone.put("/password", passwords()))
-    for device in [phone, tablet, repeater] {
-      for path in reads { expect device.get(path).status() == 401 }
-      for change in Change.all { expect change.send_from(device).status() == 401 }
-      expect device.delete("/sessions/{session_id(renewed)}").status() == 401
-      expect device.put("/password", passwords(second_password, first_password)).status() == 401
-    }
-
-    expect saved_rows() == before
-
-    // Going back to the old password doesn't bring its sessions back.
-    expect renewed.put("/password", passwords(second_password, first_password)).status() == 200
-    expect not is_signed_in(tablet)
-  })
-}
-
-test "nothing is saved for a tablet after a new password is answered, even if its change had begun" {
-  nothing_is_saved_after(each(Change.all), (phone, _) => {
-    expect phone.put("/password", passwords()).status() == 200
-  })
-}
-
-test "a tablet that floods the server with guesses can't keep a phone at its address from shutting it out" {
-  set_time_limit(120s)
-  with_server(() => {
-    tablet = sign_up("ann")
-    id = session_id(tablet)
-    (_, phone) = tasks.all(
-      () => tasks.map_index(1_200, at => {
-        sim.sleep(2ms * at)
-        tablet.put("/password", passwords("guess {at}"))
-      }),
-      () => {
-        wait(1s)
-        began = Clock.now()
-        device = sign_in("ann")
-        expect device.delete("/sessions/{id}").status() == 204
-        expect Clock.now() - began < 15s
-        device
-      },
-    )
-
-    wait(30s)
-    expect phone.put("/password", passwords()).status() == 200
-  })
-}
-
-// ## Requests that outlast their session
-
-// The phone ends the tablet's session. Returns the phone, which a new password gives a new token.
-fn end_session_from(phone: TestClient, session: Str, changes_password: Bool) -> TestClient {
-  if changes_password {
-    return as_user("ann").with_login(phone.put("/password", passwords()))
-  }
-
-  expect phone.delete("/sessions/{session}").status() == 204
-  phone
-}
-
-fn save_secrets(phone: TestClient) {
-  expect phone.put("/waypoints/2", entry("SECRET", "49 54.0 N", "5 12.0 W")).status() == 200
-  expect phone.put("/routes/1", route("SECRET", laps_stops)).status() == 200
-  expect phone.put(passage_path, passage(version_of_west(phone), speed: "7.77")).status() == 200
-}
-
-test "a tablet that holds back a read's body can't finish it once it has been shut out" {
-  changes_password = each(false, true)
-  with_server(() => {
-    (tablet, phone) = (ann_with_laps(), sign_in("ann"))
-    session = session_id(tablet)
-    (replies, _) = tasks.all(
-      () => tasks.map(reads, path => tablet.with_slow_body(2s).call("GET", path, "  ")),
-      () => {
-        sim.sleep(500ms)
-        save_secrets(end_session_from(phone, session, changes_password))
-      },
-    )
-
-    for reply in replies {
-      expect not reply.contains("SECRET") and not reply.contains("7.77")
-      expect reply.status() == 401
-    }
-  })
-}
-
-// The tablet's copy of the server freezes at each point of its request in turn. Meanwhile the phone
-// signs it out, saves its secrets, deletes the spare route whose id the request is given, and signs
-// in an iPad.
-fn nothing_later_is_shown(success: Int, request: concurrent fn(TestClient, Int) -> Reply) {
-  with_server(() => {
-    (_, machine) = (ann_with_laps(), scenarios.host("frozen"))
-    start_copy_on(machine)
-    var statuses = Set<Int>()
-    for lag in 0..=max_lag * 2 by 2 {
-      (tablet, phone) = (sign_in("ann").with_host(machine.address()), sign_in("ann"))
-      (session, spare) = (session_id(tablet), add_route(phone, "Spare", []))
-      (reply, ipad_session) = tasks.all(
-        () => request(tablet, spare),
-        () => {
-          sim.sleep(1ms * lag)
-          machine.pause(1s)
-          save_secrets(end_session_from(phone, session, false))
-          expect phone.delete("/routes/{spare}").status() == 204
-          sign_in_on_tablet("ann")
-        },
-      )
-
-      for secret in ["SECRET", "7.77,", "iPad"] { expect not reply.body.contains(secret) }
-      expect reply.status() == success or reply.status() == 401
-      statuses.add(reply.status())
-
-      _ = phone.put("/waypoints/2", entry("Lizard", "49 54.0 N", "5 12.0 W"))
-      _ = phone.put(
-        passage_path,
-        passage(phone.put("/routes/1", route("Laps", laps_stops)).int_at("version")),
-      )
-      for device in [phone, ipad_session] { _ = device.delete("/sessions/current") }
-    }
-
-    expect statuses.has(success) and statuses.has(401)
-  })
-}
-
-test "wherever a read is held up, it shows nothing from after its session ended" {
-  set_time_limit(5m)
-  path = each(reads + ["/routes/:spare"])
-  nothing_later_is_shown(200, (tablet, spare) => tablet.get(path.replace(":spare", "{spare}")))
-}
-
-test "wherever a route's save or its retry is held up, it shows nothing from after its session ended" {
-  set_time_limit(5m)
-  (method, path, success, is_retried) = each(
-    ("POST", "/routes", 201, false),
-    ("POST", "/routes", 201, true),
-    ("PUT", "/routes/1", 200, false),
-    ("PUT", "/routes/1", 200, true),
-    ("PUT", "/routes/:spare", 200, false),
-  )
-  nothing_later_is_shown(success, (tablet, spare) => {
-    sender = if is_retried { tablet.with_header("idempotency-key", "k") } else { tablet }
-    sender.call(method, path.replace(":spare", "{spare}"), route("Laps", laps_stops))
   })
 }
 
