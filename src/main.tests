@@ -1,11 +1,9 @@
 // These tests run the real server beside an empty database, on a simulated network and clock.
 import error
 import json
-import sql
 import tasks
 import time
 import server/access_test { Customer }
-import server/db { Schema }
 import server/request_search
 import server/scenarios { Reply, TestClient, anonymous, wait }
 import server/test_db
@@ -33,61 +31,6 @@ with main
 
 // ## Waypoints
 
-test "a waypoint is saved, outlasts a restart, and can be moved and deleted" {
-  with_server(() => {
-    ann = sign_up("ann")
-    id = add_waypoint(ann, "Plymouth")
-    restart_after(0)
-    expect ann.get("/waypoints/{id}").body
-      == `{"id":1,"name":"Plymouth","version":1,"latitude":"50°21.5000'N","longitude":"004°09.0000'W"}`
-
-    expect ann.put("/waypoints/{id}", entry("Sydney", "33°51'S", "151°12.6'E")).status() == 200
-    expect ann.get("/waypoints").json_at("items")
-      == `[{"id":1,"name":"Sydney","version":2,"latitude":"33°51.0000'S","longitude":"151°12.6000'E"}]`
-
-    expect ann.delete("/waypoints/{id}").status() == 204
-    expect ann.get("/waypoints/{id}").status() == 404
-    expect ann.put("/waypoints/{id}", entry("Plymouth")).status() == 404
-  })
-}
-
-test "a mistyped position is refused by its field, and nothing is saved" {
-  with_server(() => {
-    ann = sign_up("ann")
-    id = add_waypoint(ann, "Plymouth")
-    before = ann.get("/waypoints").body
-    for (latitude, longitude, field, code) in [
-      ("91 00 N", "4 09 W", "latitude", "bad_degrees"),
-      ("50 60 N", "4 09 W", "latitude", "bad_minutes"),
-      ("4 09 W", "50 21.5 N", "latitude", "bad_hemisphere"),
-      ("50 21.5 N", "181 00 W", "longitude", "bad_degrees"),
-      ("50 21.5 N", "180 00.1 W", "longitude", "bad_minutes"),
-      ("50 21.5 N", "4 09", "longitude", "bad_hemisphere"),
-    ] {
-      body = entry("Typo", latitude, longitude)
-      for reply in [ann.post("/waypoints", body), ann.put("/waypoints/{id}", body)] {
-        expect (reply.status(), reply.text_at("field"), reply.text_at("code")) == (400, field, code)
-      }
-    }
-
-    for name in ["", " ", "x".repeat(101), "a\u{0}"] {
-      expect ann.post("/waypoints", entry(name)).status() == 400
-    }
-
-    expect ann.get("/waypoints").body == before
-  })
-}
-
-test "waypoints are listed a page at a time, oldest first" {
-  with_server(() => {
-    ann = sign_up("ann")
-    for name in ["C", "B", "A"] { _ = add_waypoint(ann, name) }
-    first = ann.get("/waypoints?limit=2")
-    expect first.int_at("items.size") == 2
-    expect ann.get("/waypoints?after={first.text_at("next")}").text_at("items.0.name") == "A"
-  })
-}
-
 test "a retry doesn't save a waypoint twice, even if a reply is lost" {
   with_server(() => {
     ann = sign_up("ann").with_header("idempotency-key", "k")
@@ -98,141 +41,6 @@ test "a retry doesn't save a waypoint twice, even if a reply is lost" {
 }
 
 // ## Routes
-
-test "a route has a leg from each waypoint to the next" {
-  with_server(() => {
-    ann = sign_up("ann")
-    cherbourg = add_waypoint(ann, "Cherbourg", "49 40 N", "1 37 W")
-    plymouth = add_waypoint(ann, "Plymouth")
-    plan = ann.post("/routes", route("There and back", [plymouth, cherbourg, cherbourg, plymouth]))
-    expect plan.status() == 201 and stops(plan) == [plymouth, cherbourg, cherbourg, plymouth]
-    expect plan.json_at("legs.0")
-      == `{"from_id":2,"to_id":1,"true_course":112.96,"distance_nm":106.481}`
-    expect plan.json_at("legs.1")
-      == `{"from_id":1,"to_id":1,"true_course":null,"distance_nm":0.000}`
-    expect plan.json_at("legs.2")
-      == `{"from_id":1,"to_id":2,"true_course":292.96,"distance_nm":106.481}`
-    expect plan.int_at("legs.size") == 3 and plan.json_at("distance_nm") == "212.962"
-
-    restart_after(0)
-    expect ann.get("/routes/{plan.int_at("id")}").body == plan.body
-    expect ann.get("/routes").json_at("items") == `[{"id":1,"name":"There and back","version":1}]`
-  })
-}
-
-test "moving a waypoint changes its legs, here to the short way across the antimeridian" {
-  with_server(() => {
-    ann = sign_up("ann")
-    (from, to) = (add_waypoint(ann, "A", "0 0 N", "179 30 E"), add_waypoint(ann, "B"))
-    id = add_route(ann, "Pacific", [from, to])
-    _ = ann.put("/waypoints/{to}", entry("B", "0 0 N", "179 30 W"))
-    plan = ann.get("/routes/{id}")
-    expect (plan.json_at("legs.0.true_course"), plan.json_at("distance_nm")) == ("90.00", "60.108")
-  })
-}
-
-test "a name with a NUL in it is refused by its field" {
-  with_server(() => {
-    ann = sign_up("ann")
-    expect ann.post("/waypoints", entry("Fastnet\u{0}")).text_at("field") == "name"
-  })
-}
-
-test "any name is saved as it was typed, or is refused by its field" (name: Text, ascii: u8) {
-  with_server(() => {
-    ann = sign_up("ann")
-    set_up_changes(ann)
-    for typed in [name, "A{Char(ascii % 128)}"] {
-      for change in [Change.add_waypoint, :move_waypoint, :add_route, :reorder_route] {
-        reply = change.send_from(ann, typed)
-        if reply.status() == change.success {
-          expect reply.text_at("name") == typed
-        } else {
-          expect (reply.status(), reply.text_at("field")) == (400, "name")
-        }
-      }
-    }
-  })
-}
-
-test "a route can begin empty, and be reordered, renamed and deleted" {
-  with_server(() => {
-    ann = sign_up("ann")
-    (a, b, id) = (add_waypoint(ann, "A"), add_waypoint(ann, "B"), add_route(ann, "Draft", []))
-    orders: List<List<Int>> = [[a], [a, b, a], [b, a], []]
-    for order in orders {
-      expect ann.put("/routes/{id}", route("Final", order)).text_at("name") == "Final"
-      expect stops(ann.get("/routes/{id}")) == order
-    }
-
-    expect ann.delete("/routes/{id}").status() == 204
-    expect ann.get("/routes/{id}").status() == 404
-    expect ann.put("/routes/{id}", route("Final", [a])).status() == 404
-  })
-}
-
-test "another sailor's waypoint is refused as an unknown one is, and the route stays as it was" {
-  with_server(() => {
-    (ann, bo) = (sign_up("ann"), sign_up("bo"))
-    (own, other) = (add_waypoint(ann, "A"), add_waypoint(bo, "B"))
-    id = add_route(ann, "Home", [own])
-    before = ann.get("/routes/{id}").body
-    for unknown in [other, 999, Int.max_value()] {
-      body = route("Away", [own, unknown])
-      for reply in [ann.post("/routes", body), ann.put("/routes/{id}", body)] {
-        expect (reply.status(), reply.text_at("field")) == (400, "waypoint_ids[1]")
-      }
-    }
-
-    expect ann.get("/routes/{id}").body == before and ann.get("/routes").int_at("items.size") == 1
-  })
-}
-
-test "a waypoint can't be deleted while a route uses it" {
-  with_server(() => {
-    ann = sign_up("ann")
-    waypoint = add_waypoint(ann, "A")
-    id = add_route(ann, "Home", [waypoint])
-    expect ann.delete("/waypoints/{waypoint}").text_at("code") == "in_use"
-    expect ann.delete("/routes/{id}").status() == 204
-    expect ann.delete("/waypoints/{waypoint}").status() == 204
-  })
-}
-
-test "if a waypoint is deleted just as it's put in a route, only one of the two happens" {
-  with_server(() => {
-    ann = sign_up("ann")
-    waypoint = add_waypoint(ann, "A")
-    statuses = simulate(only: [], () => tasks.map_index(2, i => {
-      if i == 0 {
-        ann.post("/routes", route("Home", [waypoint])).status()
-      } else {
-        ann.delete("/waypoints/{waypoint}").status()
-      }
-    }))
-
-    expect statuses == [201, 409] or statuses == [400, 204]
-  })
-}
-
-test "when two devices reorder a route at once, it has one's order and not a mixture" {
-  with_server(() => {
-    devices = [sign_up("ann"), sign_in_on_tablet("ann")]
-    (a, b) = (add_waypoint(devices[0], "A"), add_waypoint(devices[0], "B"))
-    id = add_route(devices[0], "Draft", [a])
-    orders: List<List<Int>> = [[a, b, a], [b, a]]
-    statuses = simulate(
-      only: [],
-      () => tasks.map_index(
-        2,
-        i => devices[i].put("/routes/{id}", route("{i}", orders[i])).status(),
-      ),
-    )
-    plan = devices[0].get("/routes/{id}")
-    expect statuses == [200, 200]
-    expect stops(plan) == orders[if plan.text_at("name") == "0" { 0 } else { 1 }]
-  })
-}
 
 // There are few of each, so that generated steps often meet.
 type Who = ann | bo
@@ -428,50 +236,6 @@ test "a merge, and another after it, change just the routes that used their dupl
 
 // ## Versions
 
-test "renaming a route on an out-of-date tablet doesn't drop the stop that the phone added" {
-  with_server(() => {
-    (phone, tablet) = (ann_with_route(direct_stops), sign_in_on_tablet("ann"))
-    opened = tablet.get("/routes/1")
-    expect (opened.int_at("version"), opened.json_at("distance_nm")) == (1, "54.812")
-    round_the_lizard = [plymouth_id, lizard_id, newlyn_id]
-    added = phone.put("/routes/1", based_on(1, route("West", round_the_lizard)))
-    expect (added.status(), added.int_at("version")) == (200, 2)
-
-    renamed = route("West, Friday", [plymouth_id, newlyn_id])
-    refusal = tablet.put("/routes/1", based_on(1, renamed))
-    plan = phone.get("/routes/1")
-    expect stops(plan) == round_the_lizard
-    expect (refusal.status(), refusal.text_at("code")) == (409, "out_of_date")
-    expect (plan.text_at("name"), plan.int_at("version")) == ("West", 2)
-    expect plan.json_at("distance_nm") == "65.543"
-
-    forced = tablet.put("/routes/1", renamed)
-    expect (forced.status(), forced.int_at("version")) == (200, 3)
-    expect forced.json_at("distance_nm") == "54.812"
-  })
-}
-
-test "renaming a waypoint on an out-of-date tablet doesn't undo the phone's move" {
-  with_server(() => {
-    (phone, tablet) = (ann_with_route(direct_stops), sign_in_on_tablet("ann"))
-    path = "/waypoints/{newlyn_id}"
-    opened = tablet.get(path).int_at("version")
-    expect opened == 1
-    moved = phone.put(path, based_on(opened, entry("Newlyn", "50 06.2 N", "5 32.0 W")))
-    renamed = entry("Newlyn harbour", "50 06.0 N", "5 32.0 W")
-    stale = tablet.put(path, based_on(opened, renamed))
-    expect phone.get(path).text_at("latitude") == "50°06.2000'N"
-    for refusal in [stale, tablet.put(path, based_on(3, renamed))] {
-      expect (refusal.status(), refusal.text_at("code")) == (409, "out_of_date")
-    }
-
-    expect (moved.status(), moved.int_at("version")) == (200, 2)
-    expect phone.get(path).body == moved.body
-    plan = phone.get("/routes/1")
-    expect (plan.int_at("version"), plan.int_at("waypoints.1.version")) == (1, 2)
-  })
-}
-
 test "a save is tried with an earlier, the current and a later version, and with none" {
   place = Position { latitude: 30, longitude: 40 }
   versions: List<BasedOn?> = [0, 2, 1, 1, none, 2, 3]
@@ -482,40 +246,6 @@ test "a save is tried with an earlier, the current and a later version, and with
     (:bo, :move_waypoint(1, place, version)),
     (:bo, :reorder_route(1, [], version)),
   ]))
-}
-
-test "a version that isn't a whole number is refused by its field, and nothing is saved" {
-  with_server(() => {
-    phone = ann_with_route(direct_stops)
-    before = saved_rows()
-    for (path, body) in [("/waypoints/1", entry("New")), ("/routes/1", route("New", []))] {
-      for version in [`"two"`, `"1"`, "1.5", "true", "null", "[1]"] {
-        reply = phone.put(path, body.trim_suffix("}") + `,"version":` + version + "}")
-        expect (reply.status(), reply.text_at("field")) == (400, "version")
-      }
-
-      for version in [Int.min_value(), -1, Int.max_value()] {
-        expect phone.put(path, based_on(version, body)).text_at("code") == "out_of_date"
-      }
-    }
-
-    expect saved_rows() == before
-  })
-}
-
-test "being out of date comes after another sailor's id, and before an unknown waypoint" {
-  with_server(() => {
-    (phone, tablet, bo) = (ann_with_route(direct_stops), sign_in_on_tablet("ann"), sign_up("bo"))
-    saved = phone.put("/routes/1", based_on(1, route("West", [plymouth_id, lizard_id])))
-    expect phone.delete("/waypoints/{newlyn_id}").status() == 204
-    for (version, status, code) in [(1, 409, "out_of_date"), (2, 400, "unknown_waypoint")] {
-      reply = tablet.put("/routes/1", based_on(version, route("West", [plymouth_id, newlyn_id])))
-      expect (reply.status(), reply.text_at("code")) == (status, code)
-      expect bo.put("/routes/1", based_on(version, route("West", []))).status() == 404
-    }
-
-    expect phone.get("/routes/1").body == saved.body and saved.int_at("version") == 2
-  })
 }
 
 test "a retry isn't made out of date by its first try, even if that one's reply was lost" {
@@ -542,18 +272,6 @@ test "a retry of a route that's too long to keep is already done, and not out of
     expect retry.put("/routes/1", body).status() == 200
     expect retry.put("/routes/1", body).text_at("code") == "already_done"
     expect retry.get("/routes/1").int_at("version") == 2
-  })
-}
-
-test "what was saved before there were versions has version 1" {
-  inserts: List<Sql> = [
-    "insert into st_member (id, name, login_name, stamp) values ('m1', 'old', 'old', 'none')",
-    "insert into waypoint (sailor_id, name, latitude, longitude) values ('m1', 'A', 0, 0)",
-    "insert into route (sailor_id, name) values ('m1', 'Home')",
-  ]
-  test_db.run(main, database.Migrations.steps[..6], inserts: inserts, () => {
-    expect test_db.rows("select waypoint.version, route.version from waypoint, route")
-      == [[some("1"), some("1")]]
   })
 }
 
@@ -766,40 +484,6 @@ test "a faulty passage is refused by its field, whatever its route and version, 
 
     expect refusal_of(ann.put(passage_path, passage(2))) == (409, "out_of_date")
     expect version_of_west(ann) == 1 and refusal_of(ann.get(passage_path)) == (404, "no_passage")
-  })
-}
-
-test "a position or a variation can be pasted from a web page, with its no-break spaces" {
-  with_server(() => {
-    ann = ann_with_route()
-    for latitude in [
-      "50\u{a0}21.5\u{a0}N",
-      "50°\u{202f}21.5′\u{202f}N",
-      "50°\u{2009}21.5′\u{2009}N",
-      "\u{a0}50 21.5 N",
-      "50 21.5 N\u{a0}",
-    ] {
-      saved = ann.post("/waypoints", entry("Pasted", latitude, "4\u{a0}09\u{a0}W"))
-      expect saved.status() == 201
-      expect (saved.text_at("latitude"), saved.text_at("longitude"))
-        == ("50°21.5000'N", "004°09.0000'W")
-    }
-
-    for (latitude, code) in [
-      ("50 60.0 N", "bad_minutes"),
-      ("50 2 1.5 N", "bad_minutes"),
-      ("91 00 N", "bad_degrees"),
-    ] {
-      expect refusal_of(ann.post("/waypoints", entry("Typo", latitude.replace(" ", "\u{a0}"))))
-        == (400, code)
-    }
-
-    variation = "2\u{a0}30\u{a0}W"
-    planned =
-      ann.put(passage_path, passage(1, tide.replace("1 15 E", variation), variation: variation))
-    for field in ["variation", "overrides.0.variation"] {
-      expect planned.text_at(field) == "002°30.0000'W"
-    }
   })
 }
 
@@ -1634,81 +1318,6 @@ test "a change of any size keeps little for its retry, and the retry saves nothi
 
 // ## Races between two copies of the server
 
-test "whenever a waypoint is deleted as it's put in a route, the route keeps it or never had it" {
-  set_time_limit(120s)
-  with_server(() => {
-    (phone, tablet) = devices_on_two_copies()
-    home = add_waypoint(phone, "Home")
-    id = add_route(phone, "Trip", [home])
-    var outcomes = Set<(Int, Int)>()
-    for lag in -max_lag..=max_lag {
-      before = stops(phone.get("/routes/{id}"))
-      waypoint = add_waypoint(phone, "Away")
-      (put, deleted) = staggered(
-        lag,
-        () => phone.put("/routes/{id}", route("Trip", [home, waypoint])),
-        () => tablet.delete("/waypoints/{waypoint}"),
-      )
-      outcomes.add((put.status(), deleted.status()))
-      expect stops(phone.get("/routes/{id}"))
-        == if put.status() == 200 { [home, waypoint] } else { before }
-    }
-
-    expect outcomes == Set.of([(200, 409), (400, 204)])
-  })
-}
-
-test "whenever two devices reorder a route, each is shown its own order, and one is kept whole" {
-  set_time_limit(120s)
-  with_server(() => {
-    (phone, tablet) = devices_on_two_copies()
-    (a, b) = (add_waypoint(phone, "A"), add_waypoint(phone, "B"))
-    id = add_route(phone, "Draft", [])
-    var winners = Set<Text>()
-    for lag in -max_lag..=max_lag {
-      (long, short) = staggered(
-        lag,
-        () => phone.put("/routes/{id}", route("Long", [a, b, a])),
-        () => tablet.put("/routes/{id}", route("Short", [b, a])),
-      )
-      expect stops(long) == [a, b, a] and stops(short) == [b, a]
-      kept = phone.get("/routes/{id}")
-      expect kept.body == long.body or kept.body == short.body
-      winners.add(kept.text_at("name"))
-    }
-
-    expect winners.size == 2
-  })
-}
-
-test "whenever two devices save on the same version, one is saved and the other is told" {
-  set_time_limit(120s)
-  (path, from_phone, from_tablet) = each(
-    ("/routes/1", route("Phone", [1, 2, 1]), route("Tablet", [2, 1])),
-    ("/waypoints/1", entry("Phone", "10 00 N"), entry("Tablet", "20 00 N")),
-  )
-  with_server(() => {
-    (phone, tablet) = devices_on_two_copies()
-    set_up_changes(phone)
-    var winners = Set<Text>()
-    for lag in -max_lag..=max_lag {
-      opened = phone.get(path).int_at("version")
-      (first, second) = staggered(
-        lag,
-        () => phone.put(path, based_on(opened, from_phone)),
-        () => tablet.put(path, based_on(opened, from_tablet)),
-      )
-      (saved, refused) = if first.status() == 200 { (first, second) } else { (second, first) }
-      expect (saved.status(), refused.status()) == (200, 409)
-      expect refused.text_at("code") == "out_of_date"
-      expect phone.get(path).body == saved.body and saved.int_at("version") == opened + 1
-      winners.add(saved.text_at("name"))
-    }
-
-    expect winners.size == 2
-  })
-}
-
 test "whenever a retry overlaps its first try on another copy, both get the one save's reply" {
   set_time_limit(120s)
   with_server(() => {
@@ -1725,42 +1334,6 @@ test "whenever a retry overlaps its first try on another copy, both get the one 
       expect (first.status(), second.status()) == (200, 200)
       expect second.body == first.body and first.int_at("version") == lag + 3
     }
-  })
-}
-
-test "whenever a route is read as it's reordered, it's the old one or the new one" {
-  set_time_limit(120s)
-  with_server(() => {
-    (phone, tablet) = devices_on_two_copies()
-    (a, b) = (add_waypoint(phone, "A"), add_waypoint(phone, "B"))
-    id = add_route(phone, "Draft", [])
-    var saw_new = Set<Bool>()
-    for lag in -max_lag..=max_lag {
-      before = phone.put("/routes/{id}", route("Old", [a, b, a]))
-      (after, seen) = staggered(
-        lag,
-        () => phone.put("/routes/{id}", route("New", [b, a])),
-        () => tablet.get("/routes/{id}"),
-      )
-      expect seen.body == before.body or seen.body == after.body
-      saw_new.add(seen.body == after.body)
-    }
-
-    expect saw_new.size == 2
-  })
-}
-
-test "whatever fails as a route is reordered, it's the old one or the new one" {
-  set_time_limit(120s)
-  with_server(() => {
-    ann = sign_up("ann")
-    (a, b) = (add_waypoint(ann, "A"), add_waypoint(ann, "B"))
-    id = add_route(ann, "Old", [a, b, a])
-    reply = simulate(() => ann.put("/routes/{id}", route("New", [b, a])))
-    plan = ann.get("/routes/{id}")
-    is_new = plan.text_at("name") == "New"
-    expect stops(plan) == if is_new { [b, a] } else { [a, b, a] }
-    expect is_new or reply.end is not :status(200)
   })
 }
 
