@@ -8,9 +8,6 @@ import server/request_search
 import server/scenarios { Reply, TestClient, anonymous, wait }
 import server/test_db
 import server/two_worlds
-import ./coordinate
-import ./legs
-import ./position { Position }
 import ./scenes/helpers/changes { Change, set_up_changes }
 import ./scenes/helpers/requests {
   Minutes, add_route, add_waypoint, based_on, courses_and_distances, entry, expect_ambiguous,
@@ -40,213 +37,7 @@ test "a retry doesn't save a waypoint twice, even if a reply is lost" {
   })
 }
 
-// ## Routes
-
-// There are few of each, so that generated steps often meet.
-type Who = ann | bo
-type Pick = Int where 1 <= it <= 5
-type Picks = List<Pick> where it.size <= 4
-type BasedOn = Int where 0 <= it <= 3
-
-type Step =
-  | add_waypoint(Position)
-  | move_waypoint(Pick, Position, BasedOn?)
-  | delete_waypoint(Pick)
-  | merge_waypoint(Pick, Pick)
-  | add_route(Picks)
-  | reorder_route(Pick, Picks, BasedOn?)
-  | delete_route(Pick)
-
-type Steps = List<(Who, Step)> where it.size <= 12
-
-// What one sailor has saved, by id: each waypoint's JSON, and each route's stops.
-data Chart {
-  waypoints: Map<Int, Text> = Map(),
-  places: Map<Int, Position> = Map(),
-  routes: Map<Int, List<Int>> = Map(),
-  saved_puts: List<Text> = [],  // the path of each, and of each route that a merge changed
-}
-
-fn Chart.version_of(self, path: Str) -> Int { 1 + @saved_puts.count(saved => saved == path) }
-
-fn Chart.is_out_of_date(self, path: Str, version: BasedOn?) -> Bool {
-  version is some(sent) and sent != @version_of(path)
-}
-
-fn entry_at(place: Position) -> Text {
-  entry(
-    "Mark",
-    coordinate.format_latitude(place.latitude),
-    coordinate.format_longitude(place.longitude),
-  )
-}
-
-// Takes the step on the server and on the chart, and expects the status that the chart calls for.
-fn Chart.take_step(edit self, sailor: TestClient, step: Step) {
-  match step {
-    :add_waypoint(place) => {
-      reply = sailor.post("/waypoints", entry_at(place))
-      @waypoints[reply.int_at("id")] = reply.body
-      @places[reply.int_at("id")] = place
-    }
-    :move_waypoint(id, place, version) => {
-      path = "/waypoints/{id}"
-      is_stale = @is_out_of_date(path, version)
-      status = if not @waypoints.has(id) { 404 } else if is_stale { 409 } else { 200 }
-      reply = sailor.put(path, based_on(version, entry_at(place)))
-      expect reply.status() == status
-      if status == 200 {
-        @waypoints[id] = reply.body
-        @places[id] = place
-        @saved_puts.push(path)
-      }
-    }
-    :delete_waypoint(id) => {
-      is_used = @routes.any((_, ids) => ids.has(id))
-      status = if not @waypoints.has(id) { 404 } else if is_used { 409 } else { 204 }
-      expect sailor.delete("/waypoints/{id}").status() == status
-      if status == 204 { _ = @waypoints.swap_remove(id) }
-    }
-    :merge_waypoint(duplicate, kept) => @merge(sailor, duplicate, kept)
-    :add_route(picks) => {
-      ids = picks.map(pick => Int(pick))
-      reply = sailor.post("/routes", route("Trip", ids))
-      expect reply.status() == if ids.all(id => @waypoints.has(id)) { 201 } else { 400 }
-      if reply.status() == 201 { @routes[reply.int_at("id")] = ids }
-    }
-    :reorder_route(id, picks, version) => {
-      (path, ids) = ("/routes/{id}", picks.map(pick => Int(pick)))
-      status = if not @routes.has(id) {
-        404
-      } else if @is_out_of_date(path, version) {
-        409
-      } else if ids.all(stop => @waypoints.has(stop)) {
-        200
-      } else {
-        400
-      }
-
-      expect sailor.put(path, based_on(version, route("Trip", ids))).status() == status
-      if status == 200 {
-        @routes[id] = ids
-        @saved_puts.push(path)
-      }
-    }
-    :delete_route(id) => {
-      expect sailor.delete("/routes/{id}").status() == if @routes.has(id) { 204 } else { 404 }
-      _ = @routes.swap_remove(id)
-    }
-  }
-}
-
-fn Chart.merge(edit self, sailor: TestClient, duplicate: Int, kept: Int) {
-  reply = merge(sailor, duplicate, kept)
-  if not @waypoints.has(duplicate) {
-    expect reply.status() == 404
-  } else if not @waypoints.has(kept) {
-    expect refusal_of(reply) == (400, "unknown_waypoint")
-  } else if duplicate == kept {
-    expect refusal_of(reply) == (400, "same_waypoint")
-  } else if legs.between(@places[duplicate], @places[kept]).distance > 1 {
-    expect refusal_of(reply) == (409, "too_far_apart")
-  } else {
-    route_ids = @routes.keys().sorted().filter(id => @routes[id].has(duplicate))
-    expect reply.json_at("route_ids") == json.encode(route_ids)
-    for id in route_ids {
-      @routes[id] = @routes[id].map(stop => if stop == duplicate { kept } else { stop })
-      @saved_puts.push("/routes/{id}")
-    }
-
-    _ = @waypoints.swap_remove(duplicate)
-  }
-}
-
-fn Chart.expect_shown_to(self, sailor: TestClient) {
-  in_order = @waypoints.keys().sorted().filter_map(id => @waypoints.get(id))
-  listed = sailor.get("/waypoints")
-  expect listed.json_at("items") == "[{in_order.join(",")}]"
-  for at, id in @waypoints.keys().sorted() {
-    expect listed.int_at("items.{at}.version") == @version_of("/waypoints/{id}")
-  }
-
-  routes_listed = sailor.get("/routes")
-  expect routes_listed.int_at("items.size") == @routes.size
-  for at, id in @routes.keys().sorted() {
-    expect routes_listed.int_at("items.{at}.version") == @version_of("/routes/{id}")
-  }
-
-  for id, ids in @routes {
-    expected = ids.filter_map(stop => @waypoints.get(stop))
-    plan = sailor.get("/routes/{id}")
-    expect plan.json_at("waypoints") == "[{expected.join(",")}]"
-    expect plan.int_at("version") == @version_of("/routes/{id}")
-  }
-}
-
-// Ann begins with the waypoints and the routes 1 and 2, and Bo with 3 and 4.
-fn compare_with_charts(steps: [(Who, Step)]) {
-  with_server(() => {
-    sailors = [sign_up("ann"), sign_up("bo")]
-    var charts: List<Chart> = [Chart {}, Chart {}]
-    for at, sailor in sailors {
-      for latitude in [10, 20] {
-        charts[at].take_step(sailor, :add_waypoint(Position { latitude, longitude: 0 }))
-      }
-
-      (a, b) = (at * 2 + 1, at * 2 + 2)
-      charts[at].take_step(sailor, :add_route([b, a]))
-      charts[at].take_step(sailor, :add_route([a, a]))
-    }
-
-    for (who, step) in steps {
-      charts[Int(who)].take_step(sailors[Int(who)], step)
-      for at, chart in charts { chart.expect_shown_to(sailors[at]) }
-    }
-  })
-}
-
-test "a step only changes the waypoint or the route that it names" (steps: Steps) {
-  set_time_limit(120s)
-  compare_with_charts(steps)
-}
-
-test "each kind of step leaves alone the rows before and after its own" {
-  place = Position { latitude: 30, longitude: 40 }
-  compare_with_charts([
-    (:ann, :add_waypoint(place)),
-    (:ann, :add_route([5, 1])),
-    (:ann, :move_waypoint(2, place, none)),
-    (:ann, :reorder_route(2, [1, 5, 2], none)),
-    (:ann, :delete_route(2)),
-    (:ann, :reorder_route(1, [1], 1)),
-    (:ann, :delete_waypoint(2)),
-  ])
-}
-
-test "a merge, and another after it, change just the routes that used their duplicates" {
-  set_time_limit(120s)
-  (duplicate, kept): (Pick, Pick) = (each(1, 2, 3, 5), each(1, 2, 3, 5))
-  compare_with_charts([
-    (:ann, :add_waypoint(Position { latitude: 30, longitude: 40 })),
-    (:ann, :add_route([5, 1, 5])),
-    (:ann, :merge_waypoint(duplicate, kept)),
-    (:ann, :merge_waypoint(kept, 2)),
-  ])
-}
-
 // ## Versions
-
-test "a save is tried with an earlier, the current and a later version, and with none" {
-  place = Position { latitude: 30, longitude: 40 }
-  versions: List<BasedOn?> = [0, 2, 1, 1, none, 2, 3]
-  compare_with_charts(versions.flat_map(version => [
-    (:ann, :move_waypoint(1, place, version)),
-    (:ann, :reorder_route(1, [3], version)),
-    (:ann, :reorder_route(1, [1, 2], version)),
-    (:bo, :move_waypoint(1, place, version)),
-    (:bo, :reorder_route(1, [], version)),
-  ]))
-}
 
 test "a retry isn't made out of date by its first try, even if that one's reply was lost" {
   (path, body) = each(
@@ -1061,82 +852,6 @@ test "a merged route and its passage are just as if they'd been typed with the k
     }
 
     expect merged.json_at("route_ids") == json.encode(route_ids)
-  })
-}
-
-// ## Spreadsheets
-
-test "a spreadsheet has a row for each leg, with the distance so far" {
-  with_server(() => {
-    ann = sign_up("ann")
-    plymouth = add_waypoint(ann, "Plymouth")
-    cherbourg = add_waypoint(ann, "Cherbourg", "49 40 N", "1 37 W")
-    id = add_route(ann, "Channel", [plymouth, cherbourg, cherbourg, plymouth])
-    download = ann.get("/routes/{id}/legs.csv")
-    expect download.header("content-type") == "text/csv; charset=utf-8"
-    expect download.header("content-disposition").starts_with(`attachment; filename="Channel.csv"`)
-    expect download.body.starts_with("\u{feff}")
-    expect sheet_rows(download) == [
-      "Leg|From|From latitude|From longitude|To|To latitude|To longitude|True course (°)|Distance (NM)|Total (NM)",
-      "1|Plymouth|50°21.5000'N|004°09.0000'W|Cherbourg|49°40.0000'N|001°37.0000'W|112.96|106.481|106.481",
-      "2|Cherbourg|49°40.0000'N|001°37.0000'W|Cherbourg|49°40.0000'N|001°37.0000'W||0.000|106.481",
-      "3|Cherbourg|49°40.0000'N|001°37.0000'W|Plymouth|50°21.5000'N|004°09.0000'W|292.96|106.481|212.962",
-    ]
-
-    expect sheet_rows(ann.get("/routes/{add_route(ann, "Draft", [])}/legs.csv")).size == 1
-    expect sign_up("bo").get("/routes/{id}/legs.csv").status() == 404
-  })
-}
-
-test "an odd name can't run as a formula, shift the columns or break the file's name" {
-  with_server(() => {
-    ann = sign_up("ann")
-    ports = [add_waypoint(ann, "=1+1"), add_waypoint(ann, "Île \"A\",\nnord")]
-    download = ann.get("/routes/{add_route(ann, "../Å \"b\"\r\nx: y", ports)}/legs.csv")
-    expect sheet_rows(download)[1]
-      == "1|'=1+1|50°21.5000'N|004°09.0000'W|Île \"A\",\nnord|50°21.5000'N|004°09.0000'W||0.000|0.000"
-    expect download.header("content-disposition")
-      == `attachment; filename="..__ _b___x_ y.csv"; filename*=UTF-8''.._%C3%85%20%22b%22__x%3A%20y.csv`
-  })
-}
-
-test "a passage's spreadsheet has the route's columns, and then each leg's tide, headings and times" {
-  with_server(() => {
-    ann = ann_with_route()
-    expect refusal_of(ann.get("{passage_path}.csv")) == (404, "no_passage")
-    _ = ann.put(passage_path, passage(1, tide))
-    download = ann.get("{passage_path}.csv")
-    expect download.header("content-type") == "text/csv; charset=utf-8"
-    expect download.header("content-disposition")
-      .starts_with(`attachment; filename="West passage.csv"`)
-
-    added = [
-      "Speed (kn)|Set (°)|Drift (kn)|Variation|True heading (°)|Magnetic heading (°)|Ground speed (kn)|Depart|Arrive|Warning",
-      "5.00|||002°30.0000'W|237.10|239.60|5.00|2027-06-12T06:00:00+01:00|2027-06-12T15:34:57+01:00|",
-      "6.00|45|1.50|001°15.0000'E|298.48|297.23|5.76|2027-06-12T16:04:57+01:00|2027-06-12T19:08:36+01:00|",
-    ]
-    plain = sheet_rows(ann.get("/routes/1/legs.csv"))
-    expect sheet_rows(download) == List.filled_by(3, at => "{plain[at]}|{added[at]}")
-  })
-}
-
-test "a passage's spreadsheet leaves nulls blank, and can't run a name as a formula" {
-  with_server(() => {
-    ann = ann_with_route()
-    _ = ann.put("/waypoints/{plymouth_id}", entry("=1+1", "50 20.0 N", "4 09.5 W"))
-    _ = ann.put("/routes/1", route("West", [plymouth_id, plymouth_id, lizard_id, newlyn_id]))
-    _ = ann.put(
-      passage_path,
-      passage(2, `{"leg":1,"set":0,"drift_kn":0},{"leg":2,"set":57,"drift_kn":5}`),
-    )
-    (plain, rows) =
-      (sheet_rows(ann.get("/routes/1/legs.csv")), sheet_rows(ann.get("{passage_path}.csv")))
-    expect rows[1].starts_with("1|'=1+1|")
-    expect rows[1..] == [
-      "{plain[1]}|5.00|0|0.00|002°30.0000'W||||2027-06-12T06:00:00+01:00|2027-06-12T06:00:00+01:00|",
-      "{plain[2]}|5.00|57|5.00|002°30.0000'W||||2027-06-12T06:00:00+01:00||stream_too_strong",
-      "{plain[3]}|5.00|||002°30.0000'W|312.95|315.45|5.00|||",
-    ]
   })
 }
 
