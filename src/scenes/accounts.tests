@@ -94,6 +94,16 @@ test "a new password shuts out a crew that knew the old one, and the routes stay
   })
 }
 
+test "changing a password to the same one still ends every earlier session" {
+  with_server(() => {
+    (phone, tablet) = (sign_up("ann"), sign_in_on_tablet("ann"))
+    reply = phone.put("/password", passwords(new_password: first_password))
+    expect reply.status() == 200
+    for device in [phone, tablet] { expect device.get("/sessions").status() == 401 }
+    expect is_signed_in(as_user("ann").with_login(reply)) and signs_in_with(first_password)
+  })
+}
+
 test "a change of password that's refused changes nothing" {
   with_server(() => {
     (phone, tablet) = (sign_up("ann"), sign_in_on_tablet("ann"))

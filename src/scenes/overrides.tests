@@ -206,6 +206,23 @@ test "laps can be moved together, added to at the end, or all dropped" {
   })
 }
 
+test "a lap can't be dropped even if its override gives nothing, or is the same on every lap" {
+  (given, leg): (Text, Int) = each((`{"leg":3}`, 3), (streams.on([(1, 90), (3, 90)]), 1))
+  with_server(() => {
+    ann = ann_with_passage(laps_stops, given)
+    expect_ambiguous(ann.put("/routes/1", route("West", [lizard_id, newlyn_id])), leg)
+  })
+}
+
+test "laps keep their streams when other legs are put before and between them" {
+  with_server(() => {
+    ann = ann_with_laps()
+    ids = [newlyn_id, lizard_id, newlyn_id, plymouth_id, lizard_id, newlyn_id]
+    expect ann.put("/routes/1", route("West", ids)).status() == 200
+    expect streams.shown_in(ann.get(passage_path)) == [(2, 90), (5, 270)]
+  })
+}
+
 test "a lap can only be added in front if its leg has no override" {
   with_server(() => {
     ann = ann_with_passage(west_stops, streams.on([(1, 90), (2, 270)]))

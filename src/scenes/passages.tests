@@ -2,14 +2,14 @@
 import server/test_db
 import /src/main { with_server }
 import ./helpers/requests {
-  add_route, add_waypoint, based_on, entry, passage, passage_path, refusal_of, route, sailings,
-  tide, waits,
+  add_route, add_waypoint, based_on, courses_and_distances, entry, passage, passage_path,
+  refusal_of, route, sailings, tide, waits,
 }
 import ./helpers/sailors { sign_in_on_tablet, sign_up }
 import ./helpers/server { max_lag, restart_after, staggered }
 import ./helpers/west_country {
-  ann_with_route, lizard_id, newlyn_id, passage_on_two_copies, plymouth_id, version_of_west,
-  west_stops,
+  ann_with_route, ann_with_waypoints, lizard_id, newlyn_id, passage_on_two_copies, plymouth_id,
+  version_of_west, west_stops,
 }
 
 with main
@@ -91,6 +91,23 @@ test "a stream that's too strong is saved and warned of, and a strong fair one i
 
     expect sailings(ann.put(passage_path, passage(3, `{"leg":1,"set":250,"drift_kn":6}`)))
       == ["221.56 224.06 10.67 06:00:00 10:29:26 null", "312.95 315.45 5.00 10:29:26 14:01:00 null"]
+  })
+}
+
+test "a leg that's shown as 0.000 NM but has a course is steered like any other" {
+  with_server(() => {
+    ann = ann_with_waypoints()
+    id = add_route(ann, "Nudge", [
+      plymouth_id,
+      add_waypoint(ann, "Near", "50 20.0001 N", "4 09.5 W"),
+    ])
+    expect courses_and_distances(ann.get("/routes/{id}")) == ["0.00 0.000"]
+
+    across = ann.put("/routes/{id}/passage", passage(1, `{"leg":1,"set":90,"drift_kn":3}`))
+    expect sailings(across) == ["323.13 325.63 4.00 06:00:00 06:00:00 null"]
+    against = ann.put("/routes/{id}/passage", passage(2, `{"leg":1,"set":180,"drift_kn":5}`))
+    expect sailings(against) == ["null null null 06:00:00 null stream_too_strong"]
+    expect against.json_at("arrive") == "null"
   })
 }
 

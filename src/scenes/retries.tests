@@ -4,13 +4,13 @@ import server/test_db
 import /src/main { with_server }
 import ./helpers/changes { Change, set_up_changes }
 import ./helpers/requests {
-  add_route, add_waypoint, based_on, entry, passage, passage_path, refusal_of, route, tide,
+  add_route, add_waypoint, based_on, entry, passage, passage_path, refusal_of, route, stops, tide,
 }
 import ./helpers/sailors { devices_on_two_copies, sign_up }
 import ./helpers/server { max_lag, saved_rows, second_port, staggered }
 import ./helpers/west_country {
-  ann_with_duplicate, ann_with_route, direct_stops, lizard_id, lizard_pt_id, merge, newlyn_id,
-  plymouth_id, version_of_west,
+  ann_with_duplicate, ann_with_route, ann_with_waypoints, direct_stops, lizard_id, lizard_pt_id,
+  merge, newlyn_id, plymouth_id, version_of_west,
 }
 
 with main
@@ -21,6 +21,26 @@ test "a retry doesn't save a waypoint twice, even if a reply is lost" {
     _ = simulate(only: [:lost_reply], () => ann.post("/waypoints", entry("Plymouth")))
     expect ann.post("/waypoints", entry("Plymouth")).status() == 201
     expect ann.get("/waypoints").int_at("items.size") == 1
+  })
+}
+
+test "a key is free after a refusal, and then is for one request of one sailor" {
+  with_server(() => {
+    (ann, bo) = (ann_with_waypoints(), sign_up("bo"))
+    (retry, ids) = (ann.with_header("idempotency-key", "k"), [plymouth_id, lizard_id])
+    expect refusal_of(retry.post("/routes", route("West", [plymouth_id, 99])))
+      == (400, "unknown_waypoint")
+    first = retry.post("/routes", route("West", ids))
+    expect first.status() == 201 and stops(first) == ids
+    expect refusal_of(retry.post("/routes", route("East", ids))) == (409, "key_reused")
+
+    again = retry.post("/routes", route("West", ids))
+    expect (again.status(), again.body) == (201, first.body)
+    expect ann.get("/routes").int_at("items.size") == 1
+
+    mark = add_waypoint(bo, "Mark")
+    his = bo.with_header("idempotency-key", "k").post("/routes", route("North", [mark]))
+    expect (his.status(), his.text_at("name")) == (201, "North") and stops(his) == [mark]
   })
 }
 

@@ -1,7 +1,7 @@
 // Saving routes, and their legs.
 import tasks
 import /src/main { with_server }
-import ./helpers/requests { add_route, add_waypoint, entry, route, stops }
+import ./helpers/requests { add_route, add_waypoint, courses_and_distances, entry, route, stops }
 import ./helpers/sailors { devices_on_two_copies, sign_in_on_tablet, sign_up }
 import ./helpers/server { max_lag, restart_after, staggered }
 
@@ -36,6 +36,22 @@ test "moving a waypoint changes its legs, here to the short way across the antim
     _ = ann.put("/waypoints/{to}", entry("B", "0 0 N", "179 30 W"))
     plan = ann.get("/routes/{id}")
     expect (plan.json_at("legs.0.true_course"), plan.json_at("distance_nm")) == ("90.00", "60.108")
+  })
+}
+
+test "zero is shown as N or E, 180° as it was typed, and opposite meridians are sailed eastward" {
+  with_server(() => {
+    ann = sign_up("ann")
+    longitudes = ["0 0 W", "180 0 W", "180 0 E", "0 0 E"]
+    ids = longitudes.map(longitude => add_waypoint(ann, "Mark", "0 0 S", longitude))
+    plan = ann.post("/routes", route("Equator", ids))
+    for at, shown in ["000°00.0000'E", "180°00.0000'W", "180°00.0000'E", "000°00.0000'E"] {
+      expect plan.text_at("waypoints.{at}.latitude") == "00°00.0000'N"
+      expect plan.text_at("waypoints.{at}.longitude") == shown
+    }
+
+    expect courses_and_distances(plan) == ["90.00 10819.389", "null 0.000", "90.00 10819.389"]
+    expect plan.json_at("distance_nm") == "21638.778"
   })
 }
 

@@ -4,7 +4,9 @@ import ./helpers/requests {
   add_route, add_waypoint, entry, passage, passage_path, refusal_of, route, sheet_rows, tide,
 }
 import ./helpers/sailors { sign_up }
-import ./helpers/west_country { ann_with_route, lizard_id, newlyn_id, plymouth_id }
+import ./helpers/west_country {
+  ann_with_route, ann_with_waypoints, lizard_id, newlyn_id, plymouth_id,
+}
 
 with main
 
@@ -79,5 +81,17 @@ test "a passage's spreadsheet leaves nulls blank, and can't run a name as a form
       "{plain[2]}|5.00|57|5.00|002°30.0000'W||||2027-06-12T06:00:00+01:00||stream_too_strong",
       "{plain[3]}|5.00|||002°30.0000'W|312.95|315.45|5.00|||",
     ]
+  })
+}
+
+test "in both spreadsheets, a name that would be taken for a date or a number has a ' in front" {
+  with_server(() => {
+    ann = ann_with_waypoints()
+    id = add_route(ann, "Marks", ["3-4", "007", "No. 7"].map(name => add_waypoint(ann, name)))
+    expect ann.put("/routes/{id}/passage", passage(1)).status() == 200
+    for sheet in ["legs.csv", "passage.csv"] {
+      rows = sheet_rows(ann.get("/routes/{id}/{sheet}"))[1..].map(row => row.split('|').list())
+      expect rows.map(cells => "{cells[1]} to {cells[4]}") == ["'3-4 to '007", "'007 to No. 7"]
+    }
   })
 }

@@ -5,10 +5,13 @@ import server/test_db
 import /src/database
 import /src/main { with_server }
 import ./helpers/changes { set_up_changes }
-import ./helpers/requests { based_on, entry, route, stops }
+import ./helpers/requests { based_on, entry, passage_path, refusal_of, route, stops }
 import ./helpers/sailors { devices_on_two_copies, sign_in_on_tablet, sign_up }
 import ./helpers/server { max_lag, saved_rows, staggered }
-import ./helpers/west_country { ann_with_route, direct_stops, lizard_id, newlyn_id, plymouth_id }
+import ./helpers/west_country {
+  ann_with_passage, ann_with_route, ann_with_waypoints, direct_stops, lizard_id, newlyn_id,
+  plymouth_id, version_of_west,
+}
 
 with main
 
@@ -72,6 +75,30 @@ test "a version that isn't a whole number is refused by its field, and nothing i
     }
 
     expect saved_rows() == before
+  })
+}
+
+test "a POST can't name a version, and a faulty position is refused before one is compared" {
+  with_server(() => {
+    ann = ann_with_waypoints()
+    for (path, body) in [("/waypoints", entry("New")), ("/routes", route("New", []))] {
+      reply = ann.post(path, based_on(1, body))
+      expect (reply.status(), reply.text_at("field")) == (400, "version")
+    }
+
+    mistyped = based_on(7, entry("Newlyn", "50 60 N", "5 32.0 W"))
+    expect refusal_of(ann.put("/waypoints/{newlyn_id}", mistyped)) == (400, "bad_minutes")
+  })
+}
+
+test "a DELETE ignores an out-of-date version" {
+  with_server(() => {
+    ann = ann_with_passage()
+    expect version_of_west(ann) == 2
+    for path in [passage_path, "/routes/1"] {
+      expect ann.call("DELETE", path, `{"version": 1}`).status() == 204
+      expect ann.get(path).status() == 404
+    }
   })
 }
 

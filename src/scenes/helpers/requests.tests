@@ -118,6 +118,7 @@ pub fn waits_after_saving(
 
 pub type Minutes = Int where 1 <= it <= 10
 
+// Returns the number and the wait of each leg that has one.
 pub fn numbered(by_leg: [Minutes?]) -> List<(Int, Int)> {
   var given = List<(Int, Int)>()
   for at, wait in by_leg {
