@@ -22,13 +22,6 @@ pub Editor is verbs.Caller<Text> {
   }
 }
 
-// Does the same for a route that takes its own steps, and isn't added with one of the library's
-// verbs.
-pub fn count_change(take sailor: SignedIn<Text>) -> Editor {
-  rate.enforce(changes, sailor.id)
-  Editor { sailor }
-}
-
 pub type Waypoints {}
 
 Waypoints is tables.OfMember {

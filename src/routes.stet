@@ -11,6 +11,7 @@ import server/row
 import server/row_ids { Id }
 import server/verbs { Verbs }
 import ./access { Editor, Routes, Stops, Waypoints }
+import ./additions
 import ./legs { Course, NauticalMiles }
 import ./overrides
 import ./reads
@@ -22,7 +23,7 @@ const max_stops = 1_000
 
 pub fn add_routes(edit router: http.Router<Text>) {
   reads.read(edit router, "GET /routes", list)
-  reads.change_then(edit router, "POST /routes", add, show_added)
+  additions.add_then_show(edit router, "POST /routes", add, show_added)
   reads.query(edit router, "GET /routes/:id", show)
   router.change("PUT /routes/:id", update)
   router.change("DELETE /routes/:id", remove)
