@@ -31,21 +31,28 @@ pub fn identify_caller(request: http.SignInRequest) -> auth.SignIn<Text> {
   caller.limit_by_tenant(sailor_id => "{sailor_id}/{codec.hex(token.hash()[..4])}")
 }
 
+// turns.stet keeps these out of the queue for a sailor's other writes.
+pub const password_endpoint = "PUT /password"
+pub const sign_out_endpoint = "DELETE /sessions/current"
+pub const remote_sign_out_endpoint = "DELETE /sessions/:id"
+
+// A remote sign-out waits for the merges that have begun, which can take all of a request's 30 s.
+// If the tablet's use is recorded meanwhile, as it is once a minute, it waits again for the next.
+pub const sign_out_time_limit = 90s
+
 pub fn add_routes(edit router: http.Router<Text>) {
   // The library limits the rate of these itself.
   router.with(members.slow, group => {
     group.write("POST /accounts", sign_up)
     group.write("POST /sessions", sign_in)
-    group.write("PUT /password", change_password)
+    group.write(password_endpoint, change_password)
   })
 
   router.read("GET /sessions", list_sessions)
-  router.write("DELETE /sessions/current", sign_out)
+  router.write(sign_out_endpoint, sign_out)
 
-  // This waits for the merges that have begun, which can take all of a request's 30 s. If the
-  // tablet's use is recorded meanwhile, as it is once a minute, it waits again for the next ones.
-  router.with(http.Options { time_limit: 90s }, group => {
-    group.write("DELETE /sessions/:id", sign_out_remotely)
+  router.with(http.Options { time_limit: sign_out_time_limit }, group => {
+    group.write(remote_sign_out_endpoint, sign_out_remotely)
   })
 }
 

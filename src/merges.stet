@@ -14,10 +14,13 @@ import ./waypoints { Saved }
 // A merge can't be undone, so a mistyped id mustn't send a route far away.
 const max_distance: NauticalMiles = 1.000
 
+// turns.stet gives this a queue of its own.
+pub const endpoint = "POST /waypoints/:id/merge"
+
 pub fn add_routes(edit router: http.Router<Text>) {
   // Don't give this more time than other requests. A sign-out has to outwait it, and at a minute or
   // more it might never get its turn.
-  router.change("POST /waypoints/:id/merge", merge)
+  router.change(endpoint, merge)
 }
 
 data Entry is Json { into: Int }
