@@ -8,11 +8,11 @@ import server/http { SignedIn }
 import server/row_ids { Id }
 import ./access { Editor, Overrides, Routes }
 import ./coordinate
+import ./fields
 import ./leg_keys { LegKey }
 import ./position { Longitude }
 import ./steering { Drift, Speed, Stream, StreamSet }
 import ./timetable { Conditions, WaitMinutes }
-import ./waypoints
 
 pub type LegNumber = Int where it >= 1
 
@@ -94,7 +94,7 @@ fn Entry.parse(self, at: Int) -> Override {
   Override {
     speed_kn: @speed_kn,
     variation: if @variation is some(text) {
-      parse_variation(text, "overrides[{at}].variation")
+      fields.parse_longitude(text, "overrides[{at}].variation")
     } else {
       none
     },
@@ -102,10 +102,6 @@ fn Entry.parse(self, at: Int) -> Override {
     stream_set: @set,
     drift_kn: @drift_kn,
   }
-}
-
-pub fn parse_variation(text: Str, field: Str) -> Longitude {
-  coordinate.parse_longitude(text) catch fault { fail waypoints.refusal(field, :longitude, fault) }
 }
 
 fn refusal(at: Int, field: Str, take reason: error.Error) -> error.Error {

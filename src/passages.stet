@@ -11,6 +11,7 @@ import server/row_ids { Id }
 import server/verbs { Verbs }
 import ./access { Editor, Passages, Routes }
 import ./coordinate
+import ./fields
 import ./leg_keys { LegKey }
 import ./legs { Leg }
 import ./overrides { Override }
@@ -173,7 +174,7 @@ fn save(editor: Editor, edit tx: Tx, id: Id<Routes>, entry: Entry) -> Receipt {
       and replacements == overrides.parse(entry.overrides)
   }
 
-  variation = overrides.parse_variation(entry.variation, "variation")
+  variation = fields.parse_longitude(entry.variation, "variation")
   given = overrides.parse(entry.overrides)
   versions.check_follows(entry.version, routes.raise_version(editor, edit tx, id))
   passage_id = row.required(tx.execute_one<Id<Passages>>("""

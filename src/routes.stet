@@ -12,11 +12,12 @@ import server/row_ids { Id }
 import server/verbs { Verbs }
 import ./access { Editor, Routes, Stops, Waypoints }
 import ./additions
+import ./fields { Name }
 import ./legs { Course, NauticalMiles }
 import ./overrides
 import ./reads
 import ./versions
-import ./waypoints { Name, Saved, Waypoint }
+import ./waypoints { Saved, Waypoint }
 
 const max_per_sailor = 1_000
 const max_stops = 1_000

@@ -3,7 +3,6 @@ import error
 import format { Flat }
 import json { Json }
 import sql { Row }
-import unicode
 import server/db { Page, Tx }
 import server/http { Created, SignedIn }
 import server/owned
@@ -11,7 +10,8 @@ import server/row
 import server/row_ids { Id }
 import server/verbs { Verbs }
 import ./access { Editor, Waypoints }
-import ./coordinate { Axis, Fault }
+import ./coordinate
+import ./fields { Name }
 import ./position { Latitude, Longitude, Position }
 import ./reads
 import ./versions
@@ -25,11 +25,6 @@ pub fn add_routes(edit router: http.Router<Text>) {
   router.change("PUT /waypoints/:id", update)
   router.change("DELETE /waypoints/:id", remove)
 }
-
-// Postgres can't store a NUL in a text.
-pub type Name = Text
-  where it.char_count() <= 100 and not unicode.trim(it).is_empty() and not it.has('\u{0}'),
-    "must have 1 to 100 characters, none of them NUL, and not be blank"
 
 // A waypoint as it's stored.
 pub data Saved {
@@ -75,30 +70,9 @@ fn Entry.position(self) -> Position {
   }
 
   Position {
-    latitude: coordinate.parse_latitude(@latitude) catch fault {
-      fail refusal("latitude", :latitude, fault)
-    },
-    longitude: coordinate.parse_longitude(@longitude) catch fault {
-      fail refusal("longitude", :longitude, fault)
-    },
+    latitude: fields.parse_latitude(@latitude, "latitude"),
+    longitude: fields.parse_longitude(@longitude, "longitude"),
   }
-}
-
-pub fn refusal(field: Str, axis: Axis, fault: Fault) -> error.Error {
-  most = axis.max_degrees
-  reason = match fault {
-    :degrees =>
-      error.bad_request("the degrees must be a whole number from 0 to {most}", code: "bad_degrees")
-    :minutes => error.bad_request(
-      "the minutes must be a number below 60, such as 21.5, and 0 at {most} degrees",
-      code: "bad_minutes",
-    )
-    :hemisphere if axis is :latitude =>
-      error.bad_request("the hemisphere must be N or S", code: "bad_hemisphere")
-    :hemisphere => error.bad_request("the hemisphere must be E or W", code: "bad_hemisphere")
-  }
-
-  error.with_field(reason, field)
 }
 
 // Another sailor's waypoint is refused just as one that doesn't exist is.
