@@ -38,17 +38,6 @@ pub fn along(waypoint_ids: [Int]) -> List<LegKey> {
   keys
 }
 
-// Whether the new keys can't show which lap this leg has become. They can if its pair is sailed as
-// often as it was, or not at all, or if legs have only been added at the end.
-pub fn is_ambiguous(key: LegKey, before: [LegKey], after: [LegKey]) -> Bool {
-  laps = key.laps_in(after)
-  laps > 0 and laps != key.laps_in(before) and not after.starts_with(before)
-}
-
-fn LegKey.laps_in(self, keys: [LegKey]) -> Int {
-  keys.count(key => key.from_id == @from_id and key.to_id == @to_id)
-}
-
 // Returns a route's stops after a merge.
 pub fn merged(waypoint_ids: [Int], duplicate: Int, kept: Int) -> List<Int> {
   waypoint_ids.map(id => if id == duplicate { kept } else { id })

@@ -48,11 +48,11 @@ claim never uses access.editable_passages except [passages.save, passages.remove
 
 claim never uses access.editable_overrides except [
   passages.save,
-  overrides.follow_reorder,
+  overrides.check_laps_and_delete_lost,
   overrides.follow_merge,
 ]
 
-claim never uses overrides.follow_reorder except [routes.update]
+claim never uses overrides.check_laps_and_delete_lost except [routes.update]
 claim never uses overrides.follow_merge except [routes.replace_waypoint]
 
 // Only saving or deleting a waypoint writes to waypoints. A merge deletes its duplicate that way.

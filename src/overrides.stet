@@ -9,6 +9,7 @@ import server/row_ids { Id }
 import ./access { Editor, Overrides, Routes }
 import ./coordinate
 import ./fields
+import ./laps
 import ./leg_keys { LegKey }
 import ./position { Longitude }
 import ./steering { Drift, Speed, Stream, StreamSet }
@@ -169,7 +170,12 @@ pub fn replace_all(
 // Call this before a route's stops are replaced. It refuses new ones that could put an override on
 // another lap. Otherwise it deletes the overrides whose legs have gone, so that they can't come
 // back.
-pub fn follow_reorder(editor: Editor, edit tx: Tx, route_id: Id<Routes>, new_stops: [Int]) {
+pub fn check_laps_and_delete_lost(
+  editor: Editor,
+  edit tx: Tx,
+  route_id: Id<Routes>,
+  new_stops: [Int],
+) {
   table = access.editable_overrides(editor)
   overridden = tx.all<LegKey>("select * from {table} where route_id = {route_id}")
   if overridden.is_empty() { return }
@@ -178,7 +184,7 @@ pub fn follow_reorder(editor: Editor, edit tx: Tx, route_id: Id<Routes>, new_sto
     select waypoint_id from {access.stops(editor.sailor)} where route_id = {route_id} order by number
     """)
   keys = leg_keys.along(new_stops)
-  check_laps(Set.of(overridden), leg_keys.along(old_stops), keys)
+  laps.check(Set.of(overridden), leg_keys.along(old_stops), keys)
 
   from_ids = keys.map(key => key.from_id)
   to_ids = keys.map(key => key.to_id)
@@ -188,38 +194,6 @@ pub fn follow_reorder(editor: Editor, edit tx: Tx, route_id: Id<Routes>, new_sto
     where route_id = {route_id} and (from_id, to_id, repeat) not in (
       select * from unnest({from_ids}::bigint[], {to_ids}::bigint[], {repeats}::bigint[]))
     """)
-}
-
-fn check_laps(overridden: Set<LegKey>, before: [LegKey], after: [LegKey]) {
-  // If a pair is now sailed more or less often, each of its overrides is either deleted, or is on
-  // the same leg of a route that's unchanged up to there.
-  claim every at, key in before {
-    laps = leg_keys.count_between(after, key.from_id, key.to_id)
-    if succeeds
-        and overridden.has(key)
-        and laps != leg_keys.count_between(before, key.from_id, key.to_id) {
-      not after.has(key) or (at < after.size and after[..at + 1] == before[..at + 1])
-    }
-  }
-
-  // Nothing else is refused.
-  claim if fails {
-    not after.starts_with(before) and any key in before {
-      laps = leg_keys.count_between(after, key.from_id, key.to_id)
-      overridden.has(key)
-        and laps > 0
-        and laps != leg_keys.count_between(before, key.from_id, key.to_id)
-    }
-  }
-
-  for at, key in before {
-    if overridden.has(key) and leg_keys.is_ambiguous(key, before, after) {
-      fail error.conflict(
-        "take the override on leg {at + 1} out first, since these stops don't show which lap it's for",
-        code: "ambiguous_overrides",
-      )
-    }
-  }
 }
 
 // A route's stops, in order.

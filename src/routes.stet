@@ -163,13 +163,13 @@ fn update(editor: Editor, edit tx: Tx, id: Id<Routes>, revision: Revision) -> Pl
       and if revision.version is some(seen) { saved_as == seen + 1 }
   }
 
-  claim before overrides.follow_reorder(_, _, _, ids) {
+  claim before overrides.check_laps_and_delete_lost(_, _, _, ids) {
     check_waypoints(waypoint_ids: ids) returned _
   }
 
   // Nor are they replaced unless the overrides can follow them.
   claim before add_stops(_, _, saved, ids) {
-    overrides.follow_reorder(route_id: saved, new_stops: ids) returned _
+    overrides.check_laps_and_delete_lost(route_id: saved, new_stops: ids) returned _
   }
 
   entry = revision.entry.value
@@ -179,7 +179,7 @@ fn update(editor: Editor, edit tx: Tx, id: Id<Routes>, revision: Revision) -> Pl
     """))
   versions.check_follows(revision.version, version)
   check_waypoints(editor, edit tx, entry.waypoint_ids)
-  overrides.follow_reorder(editor, edit tx, id, entry.waypoint_ids)
+  overrides.check_laps_and_delete_lost(editor, edit tx, id, entry.waypoint_ids)
   tx.execute("delete from {access.editable_stops(editor)} where route_id = {id}")
   add_stops(editor, edit tx, id, entry.waypoint_ids)
   show(editor.sailor, edit tx, id)
