@@ -21,6 +21,7 @@ import ./database
 import ./merges
 import ./overrides
 import ./passages
+import ./rekeying
 import ./routes
 import ./sheet
 import ./turns
@@ -49,11 +50,11 @@ claim never uses access.editable_passages except [passages.save, passages.remove
 claim never uses access.editable_overrides except [
   passages.save,
   overrides.check_laps_and_delete_lost,
-  overrides.follow_merge,
+  rekeying.follow_merge,
 ]
 
 claim never uses overrides.check_laps_and_delete_lost except [routes.update]
-claim never uses overrides.follow_merge except [routes.replace_waypoint]
+claim never uses rekeying.follow_merge except [routes.replace_waypoint]
 
 // Only saving or deleting a waypoint writes to waypoints. A merge deletes its duplicate that way.
 claim never uses access.editable_waypoints except [

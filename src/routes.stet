@@ -16,6 +16,7 @@ import ./fields { Name }
 import ./legs { Course, NauticalMiles }
 import ./overrides
 import ./reads
+import ./rekeying
 import ./versions
 import ./waypoints { Saved, Waypoint }
 
@@ -212,7 +213,7 @@ pub fn replace_waypoint(
     "update {access.editable_routes(editor)} set version = version + 1 where id = any({ids})"
   )
   for batch in ids.chunks(routes_per_batch) {
-    overrides.follow_merge(editor, edit tx, batch, duplicate.value, kept.value)
+    rekeying.follow_merge(editor, edit tx, batch, duplicate.value, kept.value)
   }
 
   tx.execute("update {stops} set waypoint_id = {kept} where waypoint_id = {duplicate}")
