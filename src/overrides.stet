@@ -1,35 +1,16 @@
 // What a sailor gives for one leg of a passage. It's saved under the leg's key and not its number,
 // so it follows that leg when the route is reordered.
-import error
-import json { Json }
 import sql { Row }
 import server/db { Tx }
 import server/http { SignedIn }
 import server/row_ids { Id }
 import ./access { Editor, Overrides, Routes }
-import ./coordinate
-import ./fields
 import ./laps
 import ./leg_keys { LegKey }
 import ./position { Longitude }
 import ./steering { Drift, Speed, Stream, StreamSet }
 import ./timetable { Conditions, WaitMinutes }
 
-pub type LegNumber = Int where it >= 1
-
-// An override as a sailor types it and reads it.
-pub data Entry {
-  leg: LegNumber,
-  speed_kn: Speed?,
-  variation: Text?,
-  wait_minutes: WaitMinutes?,
-  set: StreamSet?,
-  drift_kn: Drift?,
-}
-
-pub Entry is Json
-
-// An override as it's stored.
 pub data Override {
   speed_kn: Speed?,
   variation: Longitude?,
@@ -39,17 +20,6 @@ pub data Override {
 }
 
 pub Override is Row
-
-pub fn Override.view(self, leg: LegNumber) -> Entry {
-  Entry {
-    leg,
-    speed_kn: @speed_kn,
-    variation: @variation.map(angle => coordinate.format_longitude(angle)),
-    wait_minutes: @wait_minutes,
-    set: @stream_set,
-    drift_kn: @drift_kn,
-  }
-}
 
 pub fn Override.applied_to(self, usual: Conditions) -> Conditions {
   Conditions {
@@ -64,50 +34,8 @@ pub fn Override.applied_to(self, usual: Conditions) -> Conditions {
   }
 }
 
-// ## Checking what was typed
-
+pub type LegNumber = Int where it >= 1
 pub data Numbered { leg: LegNumber, override: Override }
-
-// Returns the overrides in the order that they were typed.
-pub fn parse(entries: [Entry]) -> List<Numbered> {
-  claim if succeeds {
-    result.size == entries.size and every at, numbered in result {
-      numbered.leg == entries[at].leg and numbered.override == entries[at].parse(at)
-    }
-  }
-
-  var parsed = List<Numbered>(), named = Set<Int>()
-  for at, entry in entries {
-    if named.has(entry.leg) { fail refusal(at, "leg", error.bad_request("is named twice")) }
-    named.add(entry.leg)
-    parsed.push(Numbered { leg: entry.leg, override: entry.parse(at) })
-  }
-
-  parsed
-}
-
-fn Entry.parse(self, at: Int) -> Override {
-  if (@set is none) != (@drift_kn is none) {
-    missing = if @set is none { "set" } else { "drift_kn" }
-    fail refusal(at, missing, error.bad_request("a stream needs both a set and a drift"))
-  }
-
-  Override {
-    speed_kn: @speed_kn,
-    variation: if @variation is some(text) {
-      fields.parse_longitude(text, "overrides[{at}].variation")
-    } else {
-      none
-    },
-    wait_minutes: @wait_minutes,
-    stream_set: @set,
-    drift_kn: @drift_kn,
-  }
-}
-
-fn refusal(at: Int, field: Str, take reason: error.Error) -> error.Error {
-  error.with_field(reason, "overrides[{at}].{field}")
-}
 
 // ## The table
 
@@ -145,6 +73,8 @@ pub fn replace_all(
   keys: [LegKey],
   given: [Numbered],
 ) {
+  require given.all(numbered => numbered.leg <= keys.size)
+
   // Each is inserted for this route, under the key of the leg that it names.
   claim if succeeds { db.Tx.insert_all.calls.size == 1 }
   claim before db.Tx.insert_all<Overrides, sql.OneOwner, Saved>(_, _, items) {
@@ -153,10 +83,6 @@ pub fn replace_all(
         and saved.key == keys[given[at].leg - 1]
         and saved.override == given[at].override
     }
-  }
-
-  if given.find_where(numbered => numbered.leg > keys.size) is some(at) {
-    fail refusal(at, "leg", error.bad_request("isn't one of the route's legs", code: "unknown_leg"))
   }
 
   table = access.editable_overrides(editor)

@@ -14,6 +14,7 @@ import ./coordinate
 import ./fields
 import ./leg_keys { LegKey }
 import ./legs { Leg }
+import ./override_entries
 import ./overrides { Override }
 import ./position { Longitude }
 import ./reads
@@ -42,7 +43,7 @@ pub data Passage {
   depart: Time,
   speed_kn: Speed,
   variation: Text,
-  overrides: List<overrides.Entry>,
+  overrides: List<override_entries.Entry>,
   legs: List<PassageLeg>,
   arrive: Time?,
 }
@@ -109,9 +110,9 @@ fn work_out(plan: Plan, saved: Saved, given: [Override?]) -> Worked {
   conditions = given.map(override => override?.applied_to(usual) else usual)
   times = timetable.along(saved.depart, route, conditions)
 
-  var listed = List<overrides.Entry>()
+  var listed = List<override_entries.Entry>()
   for at, override in given {
-    if override is some(found) { listed.push(found.view(at + 1)) }
+    if override is some(found) { listed.push(override_entries.view(found, at + 1)) }
   }
 
   passage = Passage {
@@ -146,7 +147,7 @@ data Entry {
   depart: Time,
   speed_kn: Speed,
   variation: Text,
-  overrides: List<overrides.Entry> = [],
+  overrides: List<override_entries.Entry> = [],
 }
 
 Entry is Json
@@ -171,11 +172,11 @@ fn save(editor: Editor, edit tx: Tx, id: Id<Routes>, entry: Entry) -> Receipt {
   claim before overrides.replace_all(_, _, _, keys, replacements) {
     last routes.show(id: id) returned shown
       and keys == keys_of(shown)
-      and replacements == overrides.parse(entry.overrides)
+      and replacements == override_entries.parse(entry.overrides)
   }
 
   variation = fields.parse_longitude(entry.variation, "variation")
-  given = overrides.parse(entry.overrides)
+  given = override_entries.parse(entry.overrides)
   versions.check_follows(entry.version, routes.raise_version(editor, edit tx, id))
   passage_id = row.required(tx.execute_one<Id<Passages>>("""
     insert into {access.editable_passages(editor)} (route_id, depart, speed_kn, variation)
@@ -185,6 +186,7 @@ fn save(editor: Editor, edit tx: Tx, id: Id<Routes>, entry: Entry) -> Receipt {
     returning id
     """))
   plan = routes.show(editor.sailor, edit tx, id)
+  override_entries.check_legs(given, plan.legs.size)
   overrides.replace_all(editor, edit tx, id, keys_of(plan), given)
   Receipt { id: passage_id, legs: plan.legs, passage: load(editor.sailor, edit tx, plan).passage }
 }
