@@ -1,4 +1,5 @@
 // A route's legs, in the units and to the places that a sailor reads.
+import json { Json }
 import ./position { Position }
 import ./rhumb
 
@@ -10,6 +11,12 @@ pub type NauticalMiles = Decimal(3)
 
 // A leg that goes nowhere has no course.
 pub data Leg { course: Course?, distance: NauticalMiles }
+
+pub Leg is Json {
+  writes_null = true
+  course as "true_course"
+  distance as "distance_nm"
+}
 
 pub fn between(from: Position, to: Position) -> Leg {
   claim result.distance >= 0

@@ -13,7 +13,6 @@ import ./access { Editor, Passages, Routes }
 import ./coordinate
 import ./fields
 import ./leg_keys { LegKey }
-import ./legs { Leg }
 import ./override_entries
 import ./overrides { Override }
 import ./position { Longitude }
@@ -90,10 +89,9 @@ fn work_out(plan: Plan, saved: Saved, given: [Override?]) -> Worked {
   // It's shown with its own course and distance, and sailed from the end of the leg before.
   claim every at, leg in result.passage.legs {
     planned = plan.legs[at]
-    line = Leg { course: planned.true_course, distance: planned.distance_nm }
     leg.planned.value == planned
       and leg.sailing.value
-        == timetable.sail(reached(result.passage, at), line, result.conditions[at])
+        == timetable.sail(reached(result.passage, at), planned.line.value, result.conditions[at])
   }
 
   claim result.passage.depart == saved.depart
@@ -105,7 +103,7 @@ fn work_out(plan: Plan, saved: Saved, given: [Override?]) -> Worked {
       and timetable.is_in_order(leg.sailing.value.depart, leg.sailing.value.arrive)
   }
 
-  route = plan.legs.map(leg => Leg { course: leg.true_course, distance: leg.distance_nm })
+  route = plan.legs.map(leg => leg.line.value)
   usual = Conditions { speed: saved.speed_kn, variation: saved.variation }
   conditions = given.map(override => override?.applied_to(usual) else usual)
   times = timetable.along(saved.depart, route, conditions)

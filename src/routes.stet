@@ -13,7 +13,7 @@ import server/verbs { Verbs }
 import ./access { Editor, Routes, Stops, Waypoints }
 import ./additions
 import ./fields { Name }
-import ./legs { Course, NauticalMiles }
+import ./legs { Leg, NauticalMiles }
 import ./overrides
 import ./reads
 import ./rekeying
@@ -46,13 +46,8 @@ pub data Plan {
 
 pub Plan is Json
 
-pub data PlannedLeg {
-  from_id: Id<Waypoints>,
-  to_id: Id<Waypoints>,
-  true_course: Course?,
-  distance_nm: NauticalMiles,
-}
-
+// A leg, with the waypoints at its ends.
+pub data PlannedLeg { from_id: Id<Waypoints>, to_id: Id<Waypoints>, line: Flat<Leg> }
 pub PlannedLeg is Json { writes_null = true }
 
 fn list(sailor: SignedIn<Text>, paging: owned.Wanted<500>) -> Page<Route> {
@@ -77,8 +72,8 @@ fn plan_of(route: Route, stops: [Saved]) -> Plan {
   claim result.distance_nm >= 0
   claim result.legs.size == max(stops.size - 1, 0)
   claim every at, leg in result.legs {
-    leg.distance_nm >= 0
-      and if stops[at].position() == stops[at + 1].position() { leg.distance_nm == 0 }
+    leg.line.value.distance >= 0
+      and if stops[at].position() == stops[at + 1].position() { leg.line.value.distance == 0 }
   }
 
   // The stops are all shown, in order, and each leg is the one between its own two.
@@ -87,16 +82,15 @@ fn plan_of(route: Route, stops: [Saved]) -> Plan {
 
   claim every at, leg in result.legs {
     (from, to) = (stops[at], stops[at + 1])
-    line = legs.between(from.position(), to.position())
     (leg.from_id, leg.to_id) == (from.id, to.id)
-      and (leg.true_course, leg.distance_nm) == (line.course, line.distance)
+      and leg.line.value == legs.between(from.position(), to.position())
   }
 
-  claim result.distance_nm == result.legs.sum(leg => leg.distance_nm)
+  claim result.distance_nm == result.legs.sum(leg => leg.line.value.distance)
 
   // No leg heads away from its waypoint, or the long way round.
   claim every at, leg in result.legs {
-    if leg.true_course is some(course) {
+    if leg.line.value.course is some(course) {
       legs.heads_toward(course, stops[at].position(), stops[at + 1].position())
     }
   }
@@ -110,8 +104,7 @@ fn plan_of(route: Route, stops: [Saved]) -> Plan {
     legs: List.filled_by(sailed.size, at => PlannedLeg {
       from_id: stops[at].id,
       to_id: stops[at + 1].id,
-      true_course: sailed[at].course,
-      distance_nm: sailed[at].distance,
+      line: Flat(sailed[at]),
     }),
     distance_nm: legs.total(sailed),
   }

@@ -54,9 +54,9 @@ fn write(plan: Plan) -> csv.Writer {
 
   var total: NauticalMiles = 0
   for at, leg in plan.legs {
-    invariant total == plan.legs[..at].sum(sailed => sailed.distance_nm)
+    invariant total == plan.legs[..at].sum(sailed => sailed.line.value.distance)
 
-    total += leg.distance_nm
+    total += leg.line.value.distance
     sheet.write_row(leg_cells(plan, at, total))
   }
 
@@ -64,7 +64,7 @@ fn write(plan: Plan) -> csv.Writer {
 }
 
 fn leg_cells(plan: Plan, at: Int, total: NauticalMiles) -> List<Text> {
-  (leg, from, to) = (plan.legs[at], plan.waypoints[at], plan.waypoints[at + 1])
+  (leg, from, to) = (plan.legs[at].line.value, plan.waypoints[at], plan.waypoints[at + 1])
   Column.all.map(column => match column {
     :leg => "{at + 1}"
     :from_name => from.name
@@ -73,20 +73,19 @@ fn leg_cells(plan: Plan, at: Int, total: NauticalMiles) -> List<Text> {
     :to_name => to.name
     :to_latitude => to.latitude
     :to_longitude => to.longitude
-    :course => if leg.true_course is some(course) { course.text() } else { "" }
-    :distance => leg.distance_nm.text()
+    :course => if leg.course is some(course) { course.text() } else { "" }
+    :distance => leg.distance.text()
     :total => total.text()
   })
 }
 
 spec fn shows_leg(cells: [Text], plan: Plan, at: Int) -> Bool {
-  (leg, from, to) = (plan.legs[at], plan.waypoints[at], plan.waypoints[at + 1])
-  so_far = plan.legs[..at + 1].sum(sailed => sailed.distance_nm)
+  (leg, from, to) = (plan.legs[at].line.value, plan.waypoints[at], plan.waypoints[at + 1])
+  so_far = plan.legs[..at + 1].sum(sailed => sailed.line.value.distance)
   shows(cells, :from_name, from)
     and shows(cells, :to_name, to)
-    and cells[Int(Column.course)]
-      == (if leg.true_course is some(course) { course.text() } else { "" })
-    and cells[Int(Column.distance)] == leg.distance_nm.text()
+    and cells[Int(Column.course)] == (if leg.course is some(course) { course.text() } else { "" })
+    and cells[Int(Column.distance)] == leg.distance.text()
     and cells[Int(Column.total)] == so_far.text()
 }
 
@@ -149,9 +148,9 @@ fn write_passage(plan: Plan, worked: Worked) -> csv.Writer {
 
   var total: NauticalMiles = 0
   for at, leg in plan.legs {
-    invariant total == plan.legs[..at].sum(sailed => sailed.distance_nm)
+    invariant total == plan.legs[..at].sum(sailed => sailed.line.value.distance)
 
-    total += leg.distance_nm
+    total += leg.line.value.distance
     sailing = worked.passage.legs[at].sailing.value
     sheet.write_row(leg_cells(plan, at, total) + passage_cells(worked.conditions[at], sailing))
   }
