@@ -18,7 +18,17 @@ pub data Entry {
 
 pub Entry is Json
 
-pub fn view(override: Override, leg: LegNumber) -> Entry {
+// `by_leg` has each leg's override. Returns those that were given, in leg order.
+pub fn list(by_leg: [Override?]) -> List<Entry> {
+  var entries = List<Entry>()
+  for at, given in by_leg {
+    if given is some(override) { entries.push(view(override, at + 1)) }
+  }
+
+  entries
+}
+
+fn view(override: Override, leg: LegNumber) -> Entry {
   Entry {
     leg,
     speed_kn: override.speed_kn,

@@ -19,7 +19,7 @@ import ./position { Longitude }
 import ./reads
 import ./routes { Plan, PlannedLeg }
 import ./steering { Speed }
-import ./timetable { Conditions, Sailing }
+import ./timetable { Conditions, Sailing, Timetable }
 import ./versions
 import ./zoned { Time }
 
@@ -103,30 +103,29 @@ fn work_out(plan: Plan, saved: Saved, given: [Override?]) -> Worked {
       and timetable.is_in_order(leg.sailing.value.depart, leg.sailing.value.arrive)
   }
 
-  route = plan.legs.map(leg => leg.line.value)
+  conditions = conditions_of(saved, given)
+  times = timetable.along(saved.depart, plan.legs.map(leg => leg.line.value), conditions)
+  Worked { passage: view(plan, saved, given, times), conditions }
+}
+
+fn conditions_of(saved: Saved, given: [Override?]) -> List<Conditions> {
   usual = Conditions { speed: saved.speed_kn, variation: saved.variation }
-  conditions = given.map(override => override?.applied_to(usual) else usual)
-  times = timetable.along(saved.depart, route, conditions)
+  given.map(override => override?.applied_to(usual) else usual)
+}
 
-  var listed = List<override_entries.Entry>()
-  for at, override in given {
-    if override is some(found) { listed.push(override_entries.view(found, at + 1)) }
-  }
-
-  passage = Passage {
+fn view(plan: Plan, saved: Saved, given: [Override?], times: Timetable) -> Passage {
+  Passage {
     version: plan.version,
     depart: saved.depart,
     speed_kn: saved.speed_kn,
     variation: coordinate.format_longitude(saved.variation),
-    overrides: listed,
-    legs: List.filled_by(route.size, at => PassageLeg {
+    overrides: override_entries.list(given),
+    legs: List.filled_by(plan.legs.size, at => PassageLeg {
       planned: Flat(plan.legs[at]),
       sailing: Flat(times.sailings[at]),
     }),
     arrive: times.arrive,
   }
-
-  Worked { passage, conditions }
 }
 
 // When the boat has sailed this many legs.
