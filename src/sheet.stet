@@ -21,11 +21,61 @@ pub fn add_routes(edit router: http.Router<Text>) {
 fn download(sailor: SignedIn<Text>, edit tx: Tx, id: Id<Routes>) -> Response {
   // The sheet is written from the plan of the route that was asked for.
   claim if succeeds { write called }
-  claim before write(written) { last routes.show(id: id) returned shown and written == shown }
+  claim before write(written, figures) {
+    last routes.show(id: id) returned shown and written == shown and figures is none
+  }
 
   plan = routes.show(sailor, edit tx, id)
-  sheets.download("{plan.name}.csv", write(plan))
+  sheets.download("{plan.name}.csv", write(plan, none))
 }
+
+fn download_passage(sailor: SignedIn<Text>, edit tx: Tx, id: Id<Routes>) -> Response {
+  // The sheet is written from that route's plan, and from the passage as its JSON would show it.
+  claim if succeeds { write called }
+  claim before write(written, figures) {
+    last routes.show(id: id) returned shown
+      and written == shown
+      and last passages.load(plan: shown) returned loaded
+      and figures == some(loaded)
+  }
+
+  plan = routes.show(sailor, edit tx, id)
+  worked = passages.load(sailor, edit tx, plan)
+  sheets.download("{plan.name} passage.csv", write(plan, worked))
+}
+
+// With a passage, each row has its columns after the route's.
+fn write(plan: Plan, with_passage: Worked?) -> csv.Writer {
+  // There's a row for each leg, in order, with that leg's own figures and the total up to its end.
+  claim csv.Writer.write_row.calls.size == plan.legs.size
+  claim before csv.Writer.write_row(_, cells) {
+    at = csv.Writer.write_row.calls.size
+    shows_leg(cells, plan, at)
+      and if with_passage is some(worked) { shows_passage(cells[Column.all.size..], worked, at) }
+  }
+
+  var sheet = csv.Writer.for_people(',', Column.all.map(column => column.format))
+  for column in Column.all { sheet.write_cell(column.heading) }
+  if with_passage is not none {
+    for column in PassageColumn.all { sheet.write_cell(column.heading) }
+  }
+
+  sheet.end_row()
+
+  var total: NauticalMiles = 0
+  for at, leg in plan.legs {
+    invariant total == plan.legs[..at].sum(sailed => sailed.line.value.distance)
+
+    total += leg.line.value.distance
+    var cells = leg_cells(plan, at, total)
+    if with_passage is some(worked) { cells += passage_cells(worked, at) }
+    sheet.write_row(cells)
+  }
+
+  sheet
+}
+
+// ## A route's columns
 
 // With :words, a spreadsheet won't turn a name such as 3-4 into a date.
 table Column     | heading: Str      | format: csv.ColumnFormat {
@@ -39,28 +89,6 @@ table Column     | heading: Str      | format: csv.ColumnFormat {
   course         | "True course (°)" | :general
   distance       | "Distance (NM)"   | :general
   total          | "Total (NM)"      | :general
-}
-
-fn write(plan: Plan) -> csv.Writer {
-  // There's a row for each leg, in order, with that leg's own figures and the total up to its end.
-  claim csv.Writer.write_row.calls.size == plan.legs.size
-  claim before csv.Writer.write_row(_, cells) {
-    shows_leg(cells, plan, csv.Writer.write_row.calls.size)
-  }
-
-  var sheet = csv.Writer.for_people(',', Column.all.map(column => column.format))
-  for column in Column.all { sheet.write_cell(column.heading) }
-  sheet.end_row()
-
-  var total: NauticalMiles = 0
-  for at, leg in plan.legs {
-    invariant total == plan.legs[..at].sum(sailed => sailed.line.value.distance)
-
-    total += leg.line.value.distance
-    sheet.write_row(leg_cells(plan, at, total))
-  }
-
-  sheet
 }
 
 fn leg_cells(plan: Plan, at: Int, total: NauticalMiles) -> List<Text> {
@@ -98,24 +126,8 @@ spec fn shows(cells: [Text], column: Column, waypoint: Waypoint) -> Bool {
     and cells[at + 2] == waypoint.longitude
 }
 
-// ## With a passage
+// ## A passage's columns
 
-fn download_passage(sailor: SignedIn<Text>, edit tx: Tx, id: Id<Routes>) -> Response {
-  // The sheet is written from that route's plan, and from the passage as its JSON would show it.
-  claim if succeeds { write_passage called }
-  claim before write_passage(written, figures) {
-    last routes.show(id: id) returned shown
-      and written == shown
-      and last passages.load(plan: shown) returned loaded
-      and figures == loaded
-  }
-
-  plan = routes.show(sailor, edit tx, id)
-  worked = passages.load(sailor, edit tx, plan)
-  sheets.download("{plan.name} passage.csv", write_passage(plan, worked))
-}
-
-// These come after the route's own columns.
 table PassageColumn | heading: Str {
   speed             | "Speed (kn)"
   set               | "Set (°)"
@@ -129,36 +141,8 @@ table PassageColumn | heading: Str {
   warning           | "Warning"
 }
 
-fn write_passage(plan: Plan, worked: Worked) -> csv.Writer {
-  // There's a row for each leg, in order, with the route's ten cells and then that leg's own
-  // figures.
-  claim csv.Writer.write_row.calls.size == plan.legs.size
-  claim before csv.Writer.write_row(_, cells) {
-    at = csv.Writer.write_row.calls.size
-    cells.size == 20
-      and shows_leg(cells, plan, at)
-      and shows_conditions(cells[10..14], worked.conditions[at])
-      and shows_sailing(cells[14..], worked.passage.legs[at].sailing.value)
-  }
-
-  var sheet = csv.Writer.for_people(',', Column.all.map(column => column.format))
-  for column in Column.all { sheet.write_cell(column.heading) }
-  for column in PassageColumn.all { sheet.write_cell(column.heading) }
-  sheet.end_row()
-
-  var total: NauticalMiles = 0
-  for at, leg in plan.legs {
-    invariant total == plan.legs[..at].sum(sailed => sailed.line.value.distance)
-
-    total += leg.line.value.distance
-    sailing = worked.passage.legs[at].sailing.value
-    sheet.write_row(leg_cells(plan, at, total) + passage_cells(worked.conditions[at], sailing))
-  }
-
-  sheet
-}
-
-fn passage_cells(conditions: Conditions, sailing: Sailing) -> List<Text> {
+fn passage_cells(worked: Worked, at: Int) -> List<Text> {
+  (conditions, sailing) = (worked.conditions[at], worked.passage.legs[at].sailing.value)
   PassageColumn.all.map(column => match column {
     :speed => conditions.speed.text()
     :set => if conditions.stream is some(stream) { "{stream.set}" } else { "" }
@@ -171,6 +155,14 @@ fn passage_cells(conditions: Conditions, sailing: Sailing) -> List<Text> {
     :arrive => sailing.arrive?.text() else ""
     :warning => if sailing.warning is some(warning) { warning.name } else { "" }
   })
+}
+
+// The leg's conditions come first, and how it's sailed begins at the true heading.
+spec fn shows_passage(cells: [Text], worked: Worked, at: Int) -> Bool {
+  heading_at = Int(PassageColumn.true_heading)
+  cells.size == PassageColumn.all.size
+    and shows_conditions(cells[..heading_at], worked.conditions[at])
+    and shows_sailing(cells[heading_at..], worked.passage.legs[at].sailing.value)
 }
 
 spec fn shows_conditions(cells: [Text], conditions: Conditions) -> Bool {
