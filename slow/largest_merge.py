@@ -6,16 +6,16 @@ This takes minutes. Run it from the project's top, after `stet build`, with an e
     DATA=$(mktemp -d) PROGRAM=$PWD/tmp/main PORT=8090 URL=http://127.0.0.1:8090 \\
       kit/bin/with-database slow/largest_merge.py
 """
-import json, os, sys, time
+import os, sys, time
 from concurrent.futures import ThreadPoolExecutor
 
 sys.path.insert(0, os.path.join(os.path.dirname(__file__), "..", "test"))
-from client import call, expect, with_server
-from merge import add_route, add_waypoints, check_route, login
+from client import call, expect, expect_json, with_server
+from sailor import add_route, add_waypoints, check_route, sign_in, sign_up
 
 
 def sign_out_during_merges():
-    tablet = json.loads(expect(201, "POST", "/accounts", None, login))["token"]
+    tablet = sign_up()
     duplicate, kept = add_waypoints(tablet, 2)
     ids = [add_route(tablet, [duplicate] * 1000) for _ in range(1000)]
 
@@ -31,8 +31,8 @@ def sign_out_during_merges():
         sent = pool.map(keep_merging, [0, 3, 6, 9])
         time.sleep(12)
         began = time.monotonic()
-        phone = json.loads(expect(201, "POST", "/sessions", None, login))["token"]
-        session = json.loads(expect(200, "GET", "/sessions", phone))["items"][0]["id"]
+        phone = sign_in()
+        session = expect_json(200, "GET", "/sessions", phone)["items"][0]["id"]
         expect(204, "DELETE", f"/sessions/{session}", phone)
         print(f"signing in, and signing the tablet out: {time.monotonic() - began:.2f} s")
         statuses = [status for each in sent for status in each]

@@ -3,22 +3,25 @@
 
 Another sailor imports 1,000 routes as fast as they can meanwhile.
 
+The last check, that no merge got 500, can fail. While several sailors send huge merges, one can run out of
+processor time, and get 500 instead of 503. It then changes nothing. README.md gives that as a limit, and
+the owner, who saw it in one run of two, wants the check kept.
+
 This takes minutes. Run it as slow/largest_merge.py says.
 """
-import itertools, json, os, sys, threading, time
+import itertools, os, sys, threading, time
 from collections import Counter
 from concurrent.futures import ThreadPoolExecutor
 
 sys.path.insert(0, os.path.join(os.path.dirname(__file__), "..", "test"))
 from client import call, expect, with_server
-from merge import add_route, add_waypoints, check_route, login
+from sailor import add_route, add_waypoints, check_route, login, sign_in, sign_up
 
 
 class Stranger:
     def __init__(self, name):
-        own = {**login, "name": name}
-        expect(201, "POST", "/accounts", None, own)
-        self.tokens = [json.loads(expect(201, "POST", "/sessions", None, own))["token"] for _ in range(20)]
+        sign_up(name)
+        self.tokens = [sign_in(name) for _ in range(20)]
         self.waypoints = add_waypoints(self.tokens[0], 60)
         self.routes = [add_route(self.tokens[0], self.waypoints[:1] * 1000) for _ in range(750)]
         self.statuses = []
@@ -58,7 +61,7 @@ def sail_through_flood(ann, strangers):
                 if turn % 4 == 0:
                     timed("sign-in", 201, "POST", "/sessions", None, login)
                 if turn == 2:
-                    importer = json.loads(expect(201, "POST", "/accounts", None, {**login, "name": f"di{laps}"}))["token"]
+                    importer = sign_up(f"di{laps}")
                     hop = {"name": "Hop", "waypoint_ids": add_waypoints(importer, 2)}
                     for _ in range(1000):
                         timed("import", 201, "POST", "/routes", importer, hop)
@@ -74,7 +77,7 @@ def sail_through_flood(ann, strangers):
 
 
 def flood_with_merges():
-    ann = json.loads(expect(201, "POST", "/accounts", None, login))["token"]
+    ann = sign_up()
     strangers = []
     for name in ["bo", "cy"]:
         strangers.append(Stranger(name))
@@ -84,5 +87,4 @@ def flood_with_merges():
         stranger.check_routes()
 
 
-if __name__ == "__main__":
-    with_server(flood_with_merges)
+with_server(flood_with_merges)

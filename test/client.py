@@ -21,6 +21,10 @@ def expect(status, *request):
     return body
 
 
+def expect_json(status, *request, parse_float=None):
+    return json.loads(expect(status, *request), parse_float=parse_float)
+
+
 def wait_until_ready(server):
     for _ in range(600):
         assert server.poll() is None, "the server stopped"

@@ -4,7 +4,8 @@ import csv, io, json, math, random, time
 from concurrent.futures import ThreadPoolExecutor
 from datetime import datetime, timedelta
 
-from client import call, expect, with_server
+from client import call, expect, expect_json, with_server
+from sailor import login, sign_in, sign_up
 
 
 def check_leg(leg, given, ready):
@@ -59,13 +60,12 @@ def sail_route(path, token, route, rng):
     ids = route["waypoint_ids"]
     expect(200, "PUT", path, token, {**route, "waypoint_ids": ids[1:] + ids[:1]})
     moved = [{**given, "leg": given["leg"] - 1} for given in overrides[1:]]
-    assert json.loads(expect(200, "GET", path + "/passage", token))["overrides"] == moved
+    assert expect_json(200, "GET", path + "/passage", token)["overrides"] == moved
 
 
 def plan_passage():
-    login = {"name": "ann", "password": "fair winds, following seas"}
-    tablet = json.loads(expect(201, "POST", "/accounts", None, login))["token"]
-    phone = json.loads(expect(201, "POST", "/sessions", None, login))["token"]
+    tablet = sign_up()
+    phone = sign_in()
 
     # The names are as many bytes as a name can be.
     rng, name, saved = random.Random(1), "🧭" * 100, []
@@ -75,20 +75,20 @@ def plan_passage():
             "latitude": f"{rng.randrange(90):02}°{rng.randrange(600000) / 1e4:07.4f}'{rng.choice('NS')}",
             "longitude": f"{rng.randrange(180):03}°{rng.randrange(600000) / 1e4:07.4f}'{rng.choice('EW')}",
         }
-        waypoint = json.loads(expect(201, "POST", "/waypoints", tablet, entry))
+        waypoint = expect_json(201, "POST", "/waypoints", tablet, entry)
         assert waypoint == {"id": waypoint["id"], "version": 1, **entry}, waypoint
         saved.append(waypoint)
-    assert json.loads(expect(200, "GET", "/waypoints", tablet))["items"] == saved[:500]
+    assert expect_json(200, "GET", "/waypoints", tablet)["items"] == saved[:500]
 
     route = {"name": name, "waypoint_ids": [waypoint["id"] for waypoint in saved]}
-    path = "/routes/%d" % json.loads(expect(201, "POST", "/routes", tablet, route))["id"]
+    path = "/routes/%d" % expect_json(201, "POST", "/routes", tablet, route)["id"]
     route["waypoint_ids"].reverse()
     with ThreadPoolExecutor(8) as pool:
         saves = pool.map(lambda _: call("PUT", path, tablet, {**route, "version": 1})[0], range(8))
     assert sorted(saves) == [200] + [409] * 7
 
     began = time.monotonic()
-    plan = json.loads(expect(200, "GET", path, tablet), parse_float=str)
+    plan = expect_json(200, "GET", path, tablet, parse_float=str)
     rows = list(csv.reader(io.StringIO(expect(200, "GET", path + "/legs.csv", tablet))))[1:]
     print(f"999 legs, as JSON and then as a spreadsheet: {time.monotonic() - began:.2f} s")
     assert plan["waypoints"] == saved[::-1] and plan["version"] == 2 and len(rows) == 999
@@ -98,18 +98,18 @@ def plan_passage():
 
     # A coordinate can be as long as a request.
     long = {"name": "A", "latitude": "0 0." + "9" * 65000 + " N", "longitude": "0 0 E"}
-    assert json.loads(expect(201, "POST", "/waypoints", tablet, long))["latitude"] == "00°01.0000'N"
+    assert expect_json(201, "POST", "/waypoints", tablet, long)["latitude"] == "00°01.0000'N"
 
-    sessions = json.loads(expect(200, "GET", "/sessions", phone))["items"]
+    sessions = expect_json(200, "GET", "/sessions", phone)["items"]
     [other] = [session["id"] for session in sessions if not session["is_current"]]
     expect(204, "DELETE", f"/sessions/{other}", phone)
     expect(401, "GET", path + "/legs.csv", tablet)
 
     # The crew signs in again, so Ann changes her password to the longest that's allowed.
-    tablet = json.loads(expect(201, "POST", "/sessions", None, login))["token"]
+    tablet = sign_in()
     longest = "".join(rng.choices("abcdefgh", k=4096))
     change = {"password": login["password"], "new_password": longest}
-    phone = json.loads(expect(200, "PUT", "/password", phone, change))["token"]
+    phone = expect_json(200, "PUT", "/password", phone, change)["token"]
     expect(401, "GET", path, tablet)
     expect(401, "POST", "/sessions", None, login)
     expect(201, "POST", "/sessions", None, {**login, "password": longest})
