@@ -68,7 +68,7 @@ fn write(plan: Plan, with_passage: Worked?) -> csv.Writer {
 
     total += leg.line.value.distance
     var cells = leg_cells(plan, at, total)
-    if with_passage is some(worked) { cells += passage_cells(worked, at) }
+    if with_passage is some(worked) { cells.append(passage_cells(worked, at)) }
     sheet.write_row(cells)
   }
 
