@@ -39,7 +39,7 @@ test "each route keeps sailors apart" {
   access_test.run(with_server, set_up_sailor)
 }
 
-// Ids are counted across all sailors, so both worlds have as many rows (see NOTES.md).
+// Ids are counted across all sailors, so both worlds have as many rows (see README.md).
 test "no reply to another sailor depends on what I've saved" {
   set_time_limit(5m)
   two_worlds.run(with_server, worlds => {
