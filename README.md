@@ -131,8 +131,8 @@ and that the JSON or the spreadsheet has each figure under the right name.
   that hemisphere. Otherwise the parser names the first field that can't be read, and it never panics.
   Each space separator is first made an ordinary space, and nothing else is changed. That the list of those
   matches Unicode's is tested on every character. Which field a stray character belongs to is a choice
-  (NOTES.md), so that's tested on typos too. The wording of a refusal, and writing a position out, are
-  only tested.
+  (NOTES.md), so that's tested on typos too. Turning a fault into a reply, and writing a position out,
+  are only tested.
 - **A route's stops are taken in order.** Saving it inserts a stop for each waypoint that you sent,
   numbered in that order. It shows the stops that were read for it, in the order read. Each leg has the
   ids, the course and the distance of its own two stops, and the total is the sum of the legs.
