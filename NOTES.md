@@ -32,26 +32,21 @@
 - A waypoint may be at a pole. A leg to or from one runs due north or south along a meridian, whatever
   longitude the pole was given.
 - 180°E and 180°W are one meridian, and each is shown as it was typed. Zero is shown as N or E.
-- At 90° of latitude or 180° of longitude, any minutes but zero are the faulty field.
-- If several fields are wrong, the first is named: latitude before longitude, and degrees, then
-  minutes, then hemisphere. Seconds, a decimal comma, a sign and a leading hemisphere are refused.
+- If several fields are wrong, latitude is named before longitude, and degrees, then minutes, then
+  hemisphere. At 90° of latitude or 180° of longitude, any minutes but zero are the faulty field.
+- Seconds, a decimal comma, a sign and a leading hemisphere are refused.
 - A coordinate is read from the left. A stray character that touches the minutes is their fault if a
   hemisphere follows, as in `50 2ON`. Anything after the hemisphere is its fault, as in `50 21.5 N.`
-- Minutes may have any number of decimals. They're saved to the nearest microdegree, which is
-  about 11 cm, and shown with four.
+- Minutes may have any number of decimals, and are shown with four.
 - A leg is nearly east-west if its isometric latitude changes by under 0.00002 radians, which is
   about 130 m at the equator. It then uses the parallel at its middle latitude.
 - A course that rounds to 360.00° is shown as 0.00°. A total is the sum of the rounded legs.
 - A route may have no waypoints yet, or the same one several times. Names needn't be unique.
-- Waypoints and routes are numbered across all sailors, so the gap between two of my ids counts those
-  that the others added meanwhile.
-- A crew shares no routes. Whoever holds a signed-in tablet acts as that sailor.
 - A name can have any character but NUL, and can't be all white space.
 - A `version` of null gets 400, as does one in a `POST`, or one that doesn't fit in 64 bits. Zero or a
   negative one is out of date. A faulty name or position is refused before the version is compared.
-- A `PUT` that's saved raises the version even if it changes nothing else.
-- A passage's figures come from the ones that are shown: the true heading from the rounded course, and
-  the magnetic heading from the rounded true heading.
+- An `Idempotency-Key` is one sailor's own, and a request that's refused doesn't use it up.
+- A true heading comes from the rounded course, and a magnetic heading from the rounded true heading.
 - The 0.1 knots is tested before rounding, so a leg that makes good 0.097 has `stream_too_strong`.
 - A leg goes nowhere only if it has no course. One that's shown as 0.000 NM and has a course is
   steered like any other.
@@ -60,16 +55,14 @@
 - A speed or a drift may be sent in quotes, or with zeros after its two decimals.
 - An override is shown with just the fields that were given, and a null counts as left out. One that
   gives only its `leg` is kept. A `leg` below 1 is a faulty field, and not an `unknown_leg`.
-- An override that was deleted with its leg doesn't come back if the leg does.
 - Any override can make a route's save ambiguous, even one that gives only its `leg`, or that's the same
   on every lap.
-- In a merge, each override stays on the leg with its number, even one that then goes nowhere or has
-  the same two waypoints as another. Later saves of the route go by the new stops.
+- A merge keeps an override even if its leg then goes nowhere, or has the same two waypoints as another.
+  Later saves of the route go by the new stops.
 - A merge names no version, so it goes by where the two waypoints are when it's saved.
 - An `into` that's null, in quotes or too large for 64 bits isn't a whole number. Zero or a negative one
   is an `unknown_waypoint`. As in other requests, a body that isn't a JSON object, a field that isn't
   known and a path whose id isn't a number are refused before `into` is looked at.
-- A passage with one stop has no legs, so its retry gets the first reply even once that waypoint is deleted.
 - A passage's download is named after its route, as in `West passage.csv`.
 - An unknown session's id gets 404, so that a typo doesn't look like success.
 - A session's ten minutes run from its `started_at`, by the database's clock.
@@ -85,4 +78,5 @@
   its `into` or its waypoints are looked at.
 - A sailor's 101st session ends the one that was used least recently. Use is recorded to the minute,
   and a session that has run out doesn't count.
-- In a spreadsheet, a name that would be taken for a formula or a number gets a ' in front.
+- In a spreadsheet, a name that would be taken for a formula or a number, such as `3-4` or `007`, gets a '
+  in front.
